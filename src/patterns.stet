@@ -1,0 +1,134 @@
+// The patterns that a DTD declares for an element's children, and what it means to fit one.
+part proofs/patterns
+
+pub type Names = List<Text> where it.size > 0
+
+// `p?` and `p*` are written in terms of these, by `optional` and `zero_or_more`.
+pub type Pattern =
+  | empty
+  | one_of(Frozen<Names>)
+  | sequence(Frozen<Pattern>, Frozen<Pattern>)
+  | choice(Frozen<Pattern>, Frozen<Pattern>)
+  | one_or_more(Frozen<Pattern>)
+
+// Whether children with these names fit the pattern. Every claim about repairs rests on this.
+pub spec fn fits(pattern: Pattern, names: [Text]) -> Bool {
+  decreases (weight(pattern), names.size)
+
+  match pattern {
+    :empty => names.size == 0
+    :one_of(options) => names.size == 1 and options.has(names[0])
+    :sequence(first, second) => any cut in 0..=names.size {
+      fits(first, names[..cut]) and fits(second, names[cut..])
+    }
+    :choice(left, right) => fits(left, names) or fits(right, names)
+    :one_or_more(item) => fits(item, names)
+      or any cut in 1..names.size { fits(item, names[..cut]) and fits(pattern, names[cut..]) }
+  }
+}
+
+// The number of nodes, which shows that `fits` ends.
+pub spec fn weight(pattern: Pattern) -> Int {
+  claim result >= 1
+
+  match pattern {
+    :empty | :one_of(_) => 1
+    :sequence(a, b) | :choice(a, b) => 1 + weight(a) + weight(b)
+    :one_or_more(item) => 1 + weight(item)
+  }
+}
+
+pub fn one_of(take names: Names) -> Pattern { :one_of(Frozen.of(names)) }
+
+pub fn sequence(take first: Pattern, take second: Pattern) -> Pattern {
+  if first is :empty { return second }
+  :sequence(Frozen.of(first), Frozen.of(second))
+}
+
+pub fn choice(take left: Pattern, take right: Pattern) -> Pattern {
+  :choice(Frozen.of(left), Frozen.of(right))
+}
+
+pub fn one_or_more(take item: Pattern) -> Pattern { :one_or_more(Frozen.of(item)) }
+
+pub fn optional(take item: Pattern) -> Pattern { choice(item, :empty) }
+
+pub fn zero_or_more(take item: Pattern) -> Pattern { optional(one_or_more(item)) }
+
+pub fn Pattern.allows_no_children(self) -> Bool {
+  claim result == fits(self, [])
+
+  match self {
+    :empty => true
+    :one_of(_) => false
+    :sequence(first, second) => first.allows_no_children() and second.allows_no_children()
+    :choice(left, right) => left.allows_no_children() or right.allows_no_children()
+    :one_or_more(item) => item.allows_no_children()
+  }
+}
+
+// One way for children to begin: with one of `names`, followed by children that fit `rest`.
+pub data Move { names: Frozen<Names>, rest: Pattern }
+
+pub spec fn begins(move: Move, names: [Text]) -> Bool {
+  names.size > 0 and move.names.has(names[0]) and fits(move.rest, names[1..])
+}
+
+pub spec fn any_begins(moves: [Move], names: [Text]) -> Bool {
+  any move in moves { begins(move, names) }
+}
+
+// A sequence of any length, for claims about all of them.
+pub spec data Children { names: List<Text> }
+
+// One or more children fit the pattern exactly when they begin with one of these moves.
+pub spec fn are_moves_of(pattern: Pattern, moves: [Move]) -> Bool {
+  opaque
+
+  every children: Children {
+    if children.names.size > 0 {
+      fits(pattern, children.names) == any_begins(moves, children.names)
+    }
+  }
+}
+
+// These are Antimirov's partial derivatives. However often they're taken, they lead to no more
+// patterns than this one has `one_of`s, even if it's ambiguous.
+pub fn Pattern.moves(self) -> List<Move> {
+  claim are_moves_of(self, result)
+
+  match self {
+    :empty => []
+    :one_of(names) => {
+      moves: List<Move> = [Move { names, rest: :empty }]
+      proof moves_of_one(self, moves)
+      moves
+    }
+    :sequence(first, second) => {
+      inner = first.moves()
+      in_first = followed_by(inner, second)
+      in_second = if first.allows_no_children() { second.moves() } else { [] }
+      proof moves_of_sequence(self, first, second, inner, in_first, in_second)
+      in_first + in_second
+    }
+    :choice(left, right) => {
+      in_left = left.moves()
+      in_right = right.moves()
+      proof moves_of_choice(self, left, right, in_left, in_right)
+      in_left + in_right
+    }
+    :one_or_more(item) => {
+      inner = item.moves()
+      again = optional(self)
+      moves = followed_by(inner, again)
+      proof moves_of_repeat(self, item, again, inner, moves)
+      moves
+    }
+  }
+}
+
+fn followed_by(moves: [Move], next: Pattern) -> List<Move> {
+  claim are_followed_by(moves, next, result)
+
+  moves.map(move => Move { names: move.names, rest: sequence(move.rest, next) })
+}
