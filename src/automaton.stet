@@ -1,0 +1,152 @@
+// A pattern compiled to states, each of which stands for what the remaining children have to fit.
+import ./patterns { Children, Move, Pattern, are_moves_of, fits }
+
+part proofs/automaton
+
+// `moves[i]` leads to the state `targets[i]`.
+pub data State { pattern: Pattern, is_final: Bool, moves: List<Move>, targets: List<Size> }
+
+// `known` has the pattern of each state, including those that aren't built yet.
+pub spec fn is_sound(state: State, known: [Pattern]) -> Bool {
+  state.is_final == fits(state.pattern, [])
+    and are_moves_of(state.pattern, state.moves)
+    and state.targets.size == state.moves.size
+    and every at, target in state.targets {
+      target < known.size and known[target] == state.moves[at].rest
+    }
+}
+
+// It begins in state 0. Several moves may take the same name, so it can be in several states.
+pub type Automaton { pub readonly states: List<State> }
+  claim @states.size > 0
+  claim every state in @states { is_sound(state, @states.map(each => each.pattern)) }
+
+pub spec fn Automaton.pattern(self) -> Pattern { @states[0].pattern }
+
+// Gives each distinct pattern the next free number.
+type Numbering { known: List<Pattern> = [], numbers: Map<Pattern, Size> = Map() }
+  claim every pattern, number in @numbers { number < @known.size and @known[number] == pattern }
+
+fn Numbering.number(edit self, pattern: Pattern) -> Size {
+  claim result < @known.size and @known[result] == pattern
+  claim (old @known).is_prefix_of(@known)
+
+  if @numbers.get(pattern) is some(number) { return number }
+  number = @known.size
+  @known.push(pattern)
+  @numbers[pattern] = number
+  number
+}
+
+fn Numbering.state_for(edit self, take pattern: Pattern) -> State {
+  claim result.pattern == old pattern and is_sound(result, @known)
+  claim (old @known).is_prefix_of(@known)
+
+  moves = pattern.moves()
+  var targets = List<Size>()
+  for at, move in moves {
+    invariant (old @known).is_prefix_of(@known) and targets.size == at
+    invariant every i, target in targets {
+      target < @known.size and @known[target] == moves[i].rest
+    }
+
+    targets.push(@number(move.rest))
+  }
+
+  State { is_final: pattern.allows_no_children(), pattern, moves, targets }
+}
+
+pub fn Automaton.new(pattern: Pattern) -> Automaton {
+  claim result.pattern() == pattern
+
+  var numbering = Numbering {}, states = List<State>()
+  _ = numbering.number(pattern)
+  while states.size < numbering.known.size {
+    invariant states.size <= numbering.known.size and numbering.known.size > 0
+    invariant numbering.known[0] == pattern
+    invariant every at, state in states {
+      state.pattern == numbering.known[at] and is_sound(state, numbering.known)
+    }
+
+    states.push(numbering.state_for(numbering.known[states.size]))
+  }
+
+  prove states.map(each => each.pattern) == numbering.known
+  Automaton { states }
+}
+
+spec fn Automaton.has_states(self, active: [Size]) -> Bool {
+  every state in active { state < @states.size }
+}
+
+spec fn Automaton.any_fits(self, active: [Size], names: [Text]) -> Bool {
+  any state in active { state < @states.size and fits(@states[state].pattern, names) }
+}
+
+// `active` are the states that the automaton is in after these children.
+spec fn Automaton.is_after(self, active: [Size], names: [Text]) -> Bool {
+  @has_states(active) and every rest: Children {
+    fits(@pattern(), names + rest.names) == @any_fits(active, rest.names)
+  }
+}
+
+spec fn State.leads_to(self, name: Text, target: Int) -> Bool {
+  any at, move in @moves {
+    move.names.has(name) and at < @targets.size and @targets[at] == target
+  }
+}
+
+fn Automaton.advance(self, active: [Size], name: Text) -> List<Size> {
+  proved require @has_states(active)
+  claim @has_states(result)
+  claim every target: Size {
+    result.has(target) == any from in active { @states[from].leads_to(name, target) }
+  }
+
+  var reached = List<Size>()
+  for done, from in active {
+    invariant @has_states(reached)
+    invariant every target: Size {
+      reached.has(target) == any i in 0..done { @states[active[i]].leads_to(name, target) }
+    }
+
+    state = @states[from]
+    spec before = reached
+    for at, move in state.moves {
+      invariant @has_states(reached)
+      invariant every target: Size {
+        reached.has(target)
+          == (before.has(target) or any i in 0..at {
+            state.moves[i].names.has(name) and state.targets[i] == target
+          })
+      }
+
+      if move.names.has(name) { reached.push_unique(state.targets[at]) }
+    }
+  }
+
+  reached
+}
+
+fn Automaton.can_end(self, active: [Size]) -> Bool {
+  proved require @has_states(active)
+  claim result == @any_fits(active, [])
+
+  active.any(state => @states[state].is_final)
+}
+
+pub fn Automaton.accepts(self, children: [Text]) -> Bool {
+  claim result == fits(@pattern(), children)
+
+  var active: List<Size> = [0]
+  for at, name in children {
+    invariant @is_after(active, children[..at])
+
+    reached = @advance(active, name)
+    proof advanced(self, active, children[..at], name, reached)
+    active = reached
+  }
+
+  proof ends_here(self, active, children)
+  @can_end(active)
+}

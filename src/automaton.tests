@@ -1,0 +1,17 @@
+import ./model { Shape, Word }
+
+test "it accepts what the model does" (shape: Shape, word: Word) {
+  names = model.names(word)
+  expect Automaton(shape.pattern()).accepts(names) == shape.accepts(names)
+}
+
+test "an ambiguous pattern doesn't multiply the states" {
+  // A deterministic automaton for "the 31st child from the end is an a" needs 2^31 states.
+  any_letter = patterns.one_of(["a", "b"])
+  var pattern = patterns.sequence(patterns.zero_or_more(any_letter), patterns.one_of(["a"]))
+  for _ in 0..30 { pattern = patterns.sequence(pattern, any_letter) }
+
+  automaton = Automaton(pattern)
+  expect automaton.states.size <= 33
+  expect automaton.accepts(List.filled(31, "a")) and not automaton.accepts(List.filled(30, "a"))
+}

@@ -1,0 +1,77 @@
+// Why the automaton's states stand for what they should.
+part of automaton
+
+// What a state's moves mean for one sequence of children.
+pub proof fn unfold_state(automaton: Automaton, from: Int, names: [Text]) {
+  require 0 <= from < automaton.states.size, names.size > 0
+  claim fits(automaton.states[from].pattern, names)
+    == any at, move in automaton.states[from].moves {
+      move.names.has(names[0])
+        and fits(automaton.states[automaton.states[from].targets[at]].pattern, names[1..])
+    }
+
+  patterns.use_moves(automaton.states[from].pattern, automaton.states[from].moves, names)
+}
+
+proof fn advanced(
+  automaton: Automaton,
+  active: [Size],
+  names: [Text],
+  name: Text,
+  reached: [Size],
+) {
+  require automaton.is_after(active, names), automaton.has_states(reached)
+  require every target: Size {
+    reached.has(target) == any from in active { automaton.states[from].leads_to(name, target) }
+  }
+
+  claim automaton.is_after(reached, names + [name])
+
+  prove every rest: Children {
+    fits(automaton.pattern(), names + [name] + rest.names)
+      == automaton.any_fits(reached, rest.names)
+  } by {
+    longer = Children { names: [name] + rest.names }
+    prove names + [name] + rest.names == names + longer.names
+    prove longer.names[1..] == rest.names
+    prove fits(automaton.pattern(), names + longer.names)
+      == automaton.any_fits(active, longer.names)
+    prove every from in active {
+      if fits(automaton.states[from].pattern, longer.names) {
+        automaton.any_fits(reached, rest.names)
+      }
+    } by {
+      unfold_state(automaton, from, longer.names)
+      state = automaton.states[from]
+      prove every at, move in state.moves {
+        if move.names.has(name) {
+          state.leads_to(name, state.targets[at]) and reached.has(state.targets[at])
+        }
+      }
+    }
+
+    prove every target in reached {
+      if fits(automaton.states[target].pattern, rest.names) {
+        automaton.any_fits(active, longer.names)
+      }
+    } by {
+      prove reached.has(target)
+      prove every from in active {
+        if automaton.states[from].leads_to(name, target) {
+          fits(automaton.states[from].pattern, longer.names)
+        }
+      } by {
+        unfold_state(automaton, from, longer.names)
+      }
+    }
+  }
+}
+
+proof fn ends_here(automaton: Automaton, active: [Size], names: [Text]) {
+  require automaton.is_after(active, names)
+  claim fits(automaton.pattern(), names) == automaton.any_fits(active, [])
+
+  nothing = Children { names: [] }
+  prove fits(automaton.pattern(), names + nothing.names)
+    == automaton.any_fits(active, nothing.names)
+}
