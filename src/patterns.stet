@@ -67,6 +67,33 @@ pub fn Pattern.allows_no_children(self) -> Bool {
   }
 }
 
+// One of the shortest sequences that fit, as `shortest_fits` and `none_is_shorter` show.
+pub spec fn shortest_fit(pattern: Pattern) -> [Text] {
+  match pattern {
+    :empty => []
+    :one_of(options) => [options[0]]
+    :sequence(first, second) => shortest_fit(first) + shortest_fit(second)
+    :choice(left, right) => if shortest_fit(left).size <= shortest_fit(right).size {
+      shortest_fit(left)
+    } else {
+      shortest_fit(right)
+    }
+    :one_or_more(item) => shortest_fit(item)
+  }
+}
+
+pub fn Pattern.fewest_children(self) -> Size {
+  claim result == shortest_fit(self).size
+
+  match self {
+    :empty => 0
+    :one_of(_) => 1
+    :sequence(first, second) => first.fewest_children() + second.fewest_children()
+    :choice(left, right) => min(left.fewest_children(), right.fewest_children())
+    :one_or_more(item) => item.fewest_children()
+  }
+}
+
 // One way for children to begin: with one of `names`, followed by children that fit `rest`.
 pub data Move { names: Frozen<Names>, rest: Pattern }
 

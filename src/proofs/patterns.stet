@@ -175,3 +175,52 @@ proof fn moves_of_repeat(
     }
   }
 }
+
+pub proof fn shortest_fits(pattern: Pattern) {
+  claim fits(pattern, shortest_fit(pattern))
+
+  match pattern {
+    :empty | :one_of(_) => {}
+    :sequence(first, second) => {
+      shortest_fits(first)
+      shortest_fits(second)
+      cut = shortest_fit(first).size
+      prove shortest_fit(pattern)[..cut] == shortest_fit(first)
+      prove shortest_fit(pattern)[cut..] == shortest_fit(second)
+    }
+    :choice(left, right) => {
+      shortest_fits(left)
+      shortest_fits(right)
+    }
+    :one_or_more(item) => shortest_fits(item)
+  }
+}
+
+pub proof fn none_is_shorter(pattern: Pattern, names: [Text]) {
+  claim if fits(pattern, names) { shortest_fit(pattern).size <= names.size }
+
+  match pattern {
+    :empty | :one_of(_) => {}
+    :sequence(first, second) => {
+      prove every cut in 0..=names.size {
+        if splits_at(first, second, names, cut) { shortest_fit(pattern).size <= names.size }
+      } by {
+        none_is_shorter(first, names[..cut])
+        none_is_shorter(second, names[cut..])
+      }
+    }
+    :choice(left, right) => {
+      none_is_shorter(left, names)
+      none_is_shorter(right, names)
+    }
+    :one_or_more(item) => {
+      prove every cut in 0..=names.size {
+        if fits(item, names[..cut]) { shortest_fit(item).size <= names.size }
+      } by {
+        none_is_shorter(item, names[..cut])
+      }
+
+      none_is_shorter(item, names)
+    }
+  }
+}
