@@ -1,0 +1,24 @@
+fn decoded(bytes: [u8]) -> Text {
+  decode("f", bytes) catch e { "{e}" }
+}
+
+test "each supported encoding is read" {
+  expect decoded("<é/>") == "<é/>"
+  expect decoded([0xEF, 0xBB, 0xBF, 'a']) == "a"
+  expect decoded([0xFF, 0xFE, 0xE9, 0, 0x3D, 0xD8, 0x00, 0xDE]) == "é😀"
+  expect decoded([0xFE, 0xFF, 0, 0xE9]) == "é"
+
+  declaration = "<?xml version='1.0' encoding = 'ISO-8859-1'?>"
+  expect decoded(declaration.bytes + [0xE9]) == "{declaration}é"
+}
+
+test "every kind of line end becomes a line feed" { expect decoded("a\r\nb\rc\n") == "a\nb\nc\n" }
+
+test "what can't be read is refused at its place" {
+  expect decoded(['a', '\r', 'b', 0xE9]) == "f:2:2: this isn't valid UTF-8"
+  expect decoded([0xFE, 0xFF, 0, 'a', 0xD8, 0x3D]) == "f:1:2: this isn't valid UTF-16"
+  expect decoded([0xFE, 0xFF, 0]) == "f:1:1: this isn't valid UTF-16"
+  expect decoded([0xC3, 0xA9, 0x1B]) == "f:1:2: XML doesn't allow the character U+001B"
+  expect decoded("<?xml version='1.0' encoding='Big5'?>")
+    == "f:1:1: the encoding Big5 isn't supported; use UTF-8, UTF-16 or ISO-8859-1"
+}

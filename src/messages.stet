@@ -1,0 +1,39 @@
+// Places in a file, and the messages that are tied to them.
+
+// Inside an internal entity, this is the place of the outermost reference in the file, and `entity`
+// is the innermost one. `order` counts the bytes read so far, to put messages in order.
+pub data Location {
+  file: Frozen<Text>,
+  line: Size = 1,
+  column: Size = 1,
+  entity: Frozen<Text>? = none,
+  order: Size = 0,
+}
+
+pub Location is Shown {
+  fn text(self) -> Text {
+    place = "{@file.value}:{@line}:{@column}"
+    if @entity is some(entity) { "{place} (in {entity.value})" } else { place }
+  }
+}
+
+pub fn start_of(file: Str) -> Location { Location { file: Frozen.of("{file}") } }
+
+// Moves past some UTF-8 text. A column counts characters.
+pub fn Location.pass(edit self, text: [u8]) {
+  for byte in text {
+    if byte == '\n' {
+      @line += 1
+      @column = 1
+    } else if byte is not 0x80..=0xBF {
+      @column += 1
+    }
+  }
+}
+
+// A reason that a document can't be checked at all.
+pub data Refusal { at: Location, message: Text }
+
+pub Refusal is Shown {
+  fn text(self) -> Text { "{@at}: {@message}" }
+}
