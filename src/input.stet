@@ -1,0 +1,112 @@
+// The text that's being read: a file, and on top of it the entities that are being expanded.
+// Reading stops at the end of each of these until `leave` is called, so no token can span two of
+// them.
+import ./characters
+import ./expansion { Expansion, Refused }
+import ./messages { Location, Refusal }
+
+type Frame { text: Frozen<Text>, offset: Size = 0, location: Location }
+
+pub type Input { frame: Frame, outer: List<Frame> = [], expansion: Expansion, bytes_read: Size = 0 }
+
+pub fn Input.new(file: Str, take text: Text, expansion_limit: Size) -> Input {
+  Input {
+    frame: Frame { text: Frozen.of(text), location: messages.start_of(file) },
+    expansion: Expansion(expansion_limit),
+  }
+}
+
+pub fn Input.rest(self) -> Str { @frame.text.value[@frame.offset..] }
+
+pub fn Input.peek(self) -> u8? { @frame.text.get(@frame.offset) }
+
+pub fn Input.is_at(self, text: Str) -> Bool { @rest().starts_with(text) }
+
+pub fn Input.is_at_end(self) -> Bool { @frame.offset == @frame.text.size }
+
+pub fn Input.depth(self) -> Size { @outer.size }
+
+pub fn Input.here(self) -> Location { Location { ..@frame.location, order: @bytes_read } }
+
+pub fn Input.refusal(self, message: Str) -> Refusal { Refusal { at: @here(), message } }
+
+pub fn Input.advance(edit self, size: Size) {
+  end = @frame.offset + size
+  if @frame.location.entity is none { @frame.location.pass(@frame.text.bytes[@frame.offset..end]) }
+  @frame.offset = end
+  @bytes_read += size
+}
+
+pub fn Input.take_bytes(edit self, size: Size) -> Text {
+  text = copy @rest()[..size]
+  @advance(size)
+  text
+}
+
+pub fn Input.eat(edit self, text: Str) -> Bool {
+  if not @is_at(text) { return false }
+  @advance(text.size)
+  true
+}
+
+pub fn Input.demand(edit self, text: Str) {
+  if not @eat(text) { fail @refusal("expected \"{text}\"") }
+}
+
+// Returns whether there was any.
+pub fn Input.skip_space(edit self) -> ignorable Bool {
+  size = @rest().bytes.skip(0, characters.spaces)
+  @advance(size)
+  size > 0
+}
+
+pub fn Input.name(edit self) -> Text {
+  size = characters.name_size(@rest())
+  if size == 0 { fail @refusal("expected a name") }
+  @take_bytes(size)
+}
+
+pub fn Input.token(edit self) -> Text {
+  size = characters.token_size(@rest())
+  if size == 0 { fail @refusal("expected a name token") }
+  @take_bytes(size)
+}
+
+// Returns all before the next `end`, and moves past that too.
+pub fn Input.until(edit self, end: Str) -> Text {
+  size = @rest().bytes.find_bytes(end) else fail @refusal("this is never closed by {end}")
+  text = @take_bytes(size)
+  @advance(end.size)
+  text
+}
+
+pub fn Input.opening_quote(edit self) -> Text {
+  if @peek() is not some('"' | '\'') { fail @refusal("expected a quoted value") }
+  @take_bytes(1)
+}
+
+// Reads a quoted value in which references mean nothing.
+pub fn Input.quoted(edit self) -> Text {
+  quote = @opening_quote()
+  @until(quote)
+}
+
+// Goes on reading in an entity's replacement text. `at` is where the reference to it began.
+pub fn Input.enter(edit self, reference: Text, take text: Frozen<Text>, at: Location) {
+  @admit(reference, text.size, at)
+  @push(Frame { text, location: Location { ..at, entity: Frozen.of(reference) } })
+}
+
+fn Input.admit(edit self, reference: Text, size: Size, at: Location) {
+  @expansion.enter(reference, size) catch Refused(refused) {
+    fail Refusal { at: Location { ..at, entity: none }, message: refused.message(@expansion.limit) }
+  }
+}
+
+fn Input.push(edit self, take frame: Frame) { @outer.push(replace(edit @frame, frame)) }
+
+// Goes back to the text after the innermost reference.
+pub fn Input.leave(edit self) {
+  @expansion.leave()
+  @frame = @outer.pop() else panic("only an entity is left")
+}
