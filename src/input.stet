@@ -3,11 +3,17 @@
 // them.
 import ./characters
 import ./expansion { Expansion, Refused }
-import ./messages { Location, Refusal }
+import ./messages { Location, Problem, Refusal }
 
 type Frame { text: Frozen<Text>, offset: Size = 0, location: Location }
 
-pub type Input { frame: Frame, outer: List<Frame> = [], expansion: Expansion, bytes_read: Size = 0 }
+pub type Input {
+  frame: Frame,
+  outer: List<Frame> = [],
+  expansion: Expansion,
+  bytes_read: Size = 0,
+  pub readonly problems: List<Problem> = [],
+}
 
 pub fn Input.new(file: Str, take text: Text, expansion_limit: Size) -> Input {
   Input {
@@ -29,6 +35,10 @@ pub fn Input.depth(self) -> Size { @outer.size }
 pub fn Input.here(self) -> Location { Location { ..@frame.location, order: @bytes_read } }
 
 pub fn Input.refusal(self, message: Str) -> Refusal { Refusal { at: @here(), message } }
+
+pub fn Input.report(edit self, at: Location, message: Str) {
+  @problems.push(Problem { at, message })
+}
 
 pub fn Input.advance(edit self, size: Size) {
   end = @frame.offset + size

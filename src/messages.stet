@@ -37,3 +37,6 @@ pub data Refusal { at: Location, message: Text }
 pub Refusal is Shown {
   fn text(self) -> Text { "{@at}: {@message}" }
 }
+
+// A way in which a document or its DTD is invalid. Checking goes on after one.
+pub data Problem { at: Location, message: Text }

@@ -1,0 +1,145 @@
+// The declared entities, and how references to them are expanded in each kind of place.
+import ./characters
+import ./expansion { Expansion, Refused }
+import ./input { Input }
+import ./messages { Location, Refusal }
+import ./syntax
+
+pub type Value = internal(Frozen<Text>) | unparsed(notation: Text)
+
+pub data Entity { value: Value, at: Location }
+
+// The keys are references as they're written, so `&a;` and `%a;` are different entities.
+pub type Entities { pub readonly by_reference: Map<Text, Entity> = Map() }
+
+pub fn Entities.new() -> Entities { Entities {} }
+
+// The first declaration wins, which is how a document overrides its DTD.
+pub fn Entities.declare(edit self, reference: Text, take entity: Entity) {
+  if predefined(reference) is none and not @by_reference.has(reference) {
+    @by_reference[reference] = entity
+  }
+}
+
+table predefined(reference: Str) -> Char? {
+  "&lt;"   => '<'
+  "&gt;"   => '>'
+  "&amp;"  => '&'
+  "&apos;" => '\''
+  "&quot;" => '"'
+  else     => none
+}
+
+// Reads the reference that begins with the next `&`. If it stands for a character, this returns
+// that. Otherwise the input goes on in the entity's text.
+pub fn Entities.expand_general(self, edit input: Input) -> Char? {
+  if syntax.character_reference(edit input) is some(c) { return c }
+  at = input.here()
+  reference = syntax.entity_reference(edit input)
+  if predefined(reference) is some(c) { return c }
+  if @by_reference.get(reference) is some(entity) {
+    enter(edit input, reference, entity, at)
+  } else {
+    input.report(at, "the entity {reference} isn't declared")
+  }
+
+  none
+}
+
+// Reads the reference that begins with the next `%`, and goes on in the entity's text.
+pub fn Entities.expand_parameter(self, edit input: Input) {
+  at = input.here()
+  reference = syntax.entity_reference(edit input)
+  entity = @by_reference.get(reference)
+    else fail Refusal { at, message: "the entity {reference} isn't declared before it's used" }
+  enter(edit input, reference, entity, at)
+}
+
+fn enter(edit input: Input, reference: Text, entity: Entity, at: Location) {
+  match entity.value {
+    :internal(text) => input.enter(reference, text, at)
+    :unparsed(_) => fail Refusal { at, message: "{reference} is an unparsed entity, not text" }
+  }
+}
+
+const special_in_attribute = ascii_set("<&\"'\t\n\r")
+
+// Reads a quoted attribute value, with its references expanded and a space for each line end or
+// tab.
+pub fn Entities.attribute_value(self, edit input: Input) -> Text {
+  at = input.here()
+  quote = input.opening_quote()
+  depth = input.depth()
+  var value = ""
+  loop {
+    value.add(input.take_bytes(input.rest().bytes.find_in_or_end(special_in_attribute)))
+    if input.depth() == depth and input.eat(quote) { return value }
+    match input.peek() {
+      none if input.depth() > depth => input.leave()
+      none => fail Refusal { at, message: "this value is never closed" }
+      some('<') => fail input.refusal("an attribute's value can't have \"<\" in it")
+      some('&') => if @expand_general(edit input) is some(c) { value.push_char(c) }
+      some('"' | '\'') => value.add(input.take_bytes(1))
+      some(_) => {
+        input.advance(1)
+        value.push(' ')
+      }
+    }
+  }
+}
+
+// An entity that's being searched for recursion, and its references that are yet to be followed.
+type Visit { reference: Text, unvisited: List<Text> }
+
+// Refuses an internal general entity that leads back to itself, even if no document uses it.
+pub fn Entities.refuse_recursion(self) {
+  var cleared = Set<Text>()
+  for reference, entity in @by_reference {
+    if not reference.starts_with("&") { continue }
+    @search_from(reference, edit cleared) catch Refused(refused) {
+      fail Refusal { at: entity.at, message: refused.message(0) }
+    }
+  }
+}
+
+fn Entities.search_from(self, first: Text, edit cleared: Set<Text>) {
+  var path = Expansion(0), visits = List<Visit>(), next: Text? = first
+  loop {
+    if next is some(reference) {
+      if not cleared.has(reference)
+          and @by_reference.get(reference)?.value is some(:internal(text)) {
+        path.enter(reference, 0)
+        visits.push(Visit { reference, unvisited: references_in(text).reversed() })
+      }
+    } else {
+      finished = visits.pop() else panic("a visit ran out of references")
+      cleared.add(finished.reference)
+      path.leave()
+    }
+
+    edit visit = visits.last() else return
+    next = visit.unvisited.pop()
+  }
+}
+
+const markup_starts = ascii_set("<&")
+
+// Leaves out what only looks like a reference, in a comment, a CDATA section or an instruction.
+fn references_in(text: Str) -> List<Text> {
+  var references = List<Text>(), rest = text
+  while rest.bytes.find_in(markup_starts) is some(start) {
+    rest = rest[start..]
+    size = characters.name_size(rest[1..])
+    if rest[0] == '&' and rest.get(size + 1) == ';' { references.push(rest[..size + 2]) }
+    rest = after_opening(rest) else break
+  }
+
+  references
+}
+
+fn after_opening(text: Str) -> Str? {
+  if text.strip_prefix("<!--") is some(inside) { return inside.cut_text("-->").1 }
+  if text.strip_prefix("<![CDATA[") is some(inside) { return inside.cut_text("]]>").1 }
+  if text.strip_prefix("<?") is some(inside) { return inside.cut_text("?>").1 }
+  text[1..]
+}
