@@ -55,6 +55,38 @@ pub fn Entities.expand_parameter(self, edit input: Input) {
   enter(edit input, reference, entity, at)
 }
 
+// Like `expand_parameter`, for a reference that's inside a declaration.
+fn Entities.expand_in_declaration(self, edit input: Input) {
+  if not input.is_external() {
+    fail input.refusal(
+      "a parameter entity can only be used inside a declaration in a DTD's own file"
+    )
+  }
+
+  @expand_parameter(edit input)
+}
+
+// Moves to the next token of a declaration, into and out of parameter entities, whose ends count as
+// spaces. Returns whether there was any space.
+pub fn Entities.skip_gap(self, edit input: Input) -> ignorable Bool {
+  var has_space = false
+  loop {
+    if input.is_at_end() and input.depth() > input.declaration_depth {
+      input.leave()
+    } else if input.is_at("%") and characters.name_size(input.rest()[1..]) > 0 {
+      @expand_in_declaration(edit input)
+    } else if not input.skip_space() {
+      return has_space
+    }
+
+    has_space = true
+  }
+}
+
+pub fn Entities.demand_gap(self, edit input: Input) {
+  if not @skip_gap(edit input) { fail input.refusal("expected a space") }
+}
+
 fn enter(edit input: Input, reference: Text, entity: Entity, at: Location) {
   match entity.value {
     :internal(text) => input.enter(reference, text, at)

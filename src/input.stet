@@ -5,13 +5,21 @@ import ./characters
 import ./expansion { Expansion, Refused }
 import ./messages { Location, Problem, Refusal }
 
-type Frame { text: Frozen<Text>, offset: Size = 0, location: Location }
+// `is_external` is false for the document and for the internal entities that it refers to.
+type Frame {
+  text: Frozen<Text>,
+  offset: Size = 0,
+  location: Location,
+  is_external: Bool = false,
+  is_entity: Bool = false,
+}
 
 pub type Input {
   frame: Frame,
   outer: List<Frame> = [],
   expansion: Expansion,
   bytes_read: Size = 0,
+  pub declaration_depth: Size = 0,  // where the DTD's current declaration began
   pub readonly problems: List<Problem> = [],
 }
 
@@ -31,6 +39,8 @@ pub fn Input.is_at(self, text: Str) -> Bool { @rest().starts_with(text) }
 pub fn Input.is_at_end(self) -> Bool { @frame.offset == @frame.text.size }
 
 pub fn Input.depth(self) -> Size { @outer.size }
+
+pub fn Input.is_external(self) -> Bool { @frame.is_external }
 
 pub fn Input.here(self) -> Location { Location { ..@frame.location, order: @bytes_read } }
 
@@ -104,7 +114,13 @@ pub fn Input.quoted(edit self) -> Text {
 // Goes on reading in an entity's replacement text. `at` is where the reference to it began.
 pub fn Input.enter(edit self, reference: Text, take text: Frozen<Text>, at: Location) {
   @admit(reference, text.size, at)
-  @push(Frame { text, location: Location { ..at, entity: Frozen.of(reference) } })
+  location = Location { ..at, entity: Frozen.of(reference) }
+  @push(Frame { text, location, is_external: @is_external(), is_entity: true })
+}
+
+// Goes on reading in the DTD's own file, which doesn't count as an expansion.
+pub fn Input.enter_dtd(edit self, file: Str, take text: Frozen<Text>) {
+  @push(Frame { text, location: messages.start_of(file), is_external: true })
 }
 
 fn Input.admit(edit self, reference: Text, size: Size, at: Location) {
@@ -117,6 +133,6 @@ fn Input.push(edit self, take frame: Frame) { @outer.push(replace(edit @frame, f
 
 // Goes back to the text after the innermost reference.
 pub fn Input.leave(edit self) {
-  @expansion.leave()
-  @frame = @outer.pop() else panic("only an entity is left")
+  if @frame.is_entity { @expansion.leave() }
+  @frame = @outer.pop() else panic("the document itself is never left")
 }

@@ -55,3 +55,32 @@ fn Shape.repeated_ends(self, children: [Text], starts: Set<Int>) -> Set<Int> {
 pub fn Shape.accepts(self, children: [Text]) -> Bool {
   @ends(children, Set.of([0])).has(children.size)
 }
+
+// As it's written in a declaration. Nested groups of one kind are run together, as people do.
+pub fn Shape.group(self) -> Text {
+  match self {
+    :then(first, second) => "({first.items(is_sequence: true)}, {second.items(is_sequence: true)})"
+    :either(left, right) => "({left.items(is_sequence: false)} | {right.items(is_sequence: false)})"
+    else => "({@item()})"
+  }
+}
+
+fn Shape.items(self, is_sequence: Bool) -> Text {
+  item = @item()
+  is_same_kind = if is_sequence { self is :then(_, _) } else { self is :either(_, _) }
+  if is_same_kind { item[1..item.size - 1] } else { item }
+}
+
+fn Shape.item(self) -> Text {
+  match self {
+    :letter(letter) => "{letter}"
+    :then(_, _) | :either(_, _) => @group()
+    :maybe(item) => "{item.operand()}?"
+    :star(item) => "{item.operand()}*"
+    :plus(item) => "{item.operand()}+"
+  }
+}
+
+fn Shape.operand(self) -> Text {
+  if self is :letter(_) { @item() } else { @group() }
+}

@@ -1,0 +1,130 @@
+// Reads what an element's declaration says it may contain.
+import ./entities { Entities }
+import ./input { Input }
+import ./patterns { Names, Pattern }
+
+pub type Content =
+  | empty
+  | anything        // text and any declared elements
+  | mixed(Pattern)  // text and these elements
+  | elements(Pattern)
+
+// `text` is the model as it's shown in messages, with its parameter entities expanded.
+pub data ContentModel { content: Content, text: Text }
+
+pub fn ContentModel.allows_text(self) -> Bool { @content is :anything | :mixed(_) }
+
+pub fn parse(edit input: Input, entities: Entities) -> ContentModel {
+  if input.eat("EMPTY") { return ContentModel { content: :empty, text: "EMPTY" } }
+  if input.eat("ANY") { return ContentModel { content: :anything, text: "ANY" } }
+  if not input.eat("(") { fail input.refusal("expected EMPTY, ANY or \"(\"") }
+  entities.skip_gap(edit input)
+  if input.eat("#PCDATA") { return parse_mixed(edit input, entities) }
+
+  var text = ""
+  pattern = parse_group(edit input, entities, edit text) catch TooDeep(_) {
+    fail input.refusal("groups are nested more than {max_nesting} deep")
+  }
+
+  ContentModel { content: :elements(pattern), text }
+}
+
+fn parse_mixed(edit input: Input, entities: Entities) -> ContentModel {
+  var names = Set<Text>()
+  entities.skip_gap(edit input)
+  while input.eat("|") {
+    entities.skip_gap(edit input)
+    at = input.here()
+    name = input.name()
+    if not names.add(name) { input.report(at, "<{name}> is listed twice") }
+    entities.skip_gap(edit input)
+  }
+
+  if Names.of(names.keys()) is some(listed) {
+    input.demand(")*")
+    pattern = patterns.zero_or_more(patterns.one_of(listed))
+    return ContentModel { content: :mixed(pattern), text: "(#PCDATA | {listed.join(" | ")})*" }
+  }
+
+  input.demand(")")
+  _ = input.eat("*")
+  ContentModel { content: :mixed(:empty), text: "(#PCDATA)" }
+}
+
+// Patterns are handled by recursion, so their depth has to fit on the stack.
+const max_nesting = 128
+
+// Reads what follows a "(", and adds the whole group to `text`.
+fn parse_group(edit input: Input, entities: Entities, edit text: Text) -> Pattern {
+  max_depth max_nesting
+
+  var items = List<Pattern>(), separator: u8? = none
+  text.add("(")
+  loop {
+    entities.skip_gap(edit input)
+    items.push(
+      if input.eat("(") {
+        parse_group(edit input, entities, edit text)
+      } else {
+        parse_name(edit input, edit text)
+      }
+    )
+    entities.skip_gap(edit input)
+    if input.eat(")") { break }
+    next = input.peek()
+    if next is not some(',' | '|') { fail input.refusal("expected \",\", \"|\" or \")\"") }
+    if separator is not none and next != separator {
+      fail input.refusal("a group can't have both \",\" and \"|\"")
+    }
+
+    separator = next
+    input.advance(1)
+    text.add(if next == ',' { ", " } else { " | " })
+  }
+
+  text.add(")")
+  group = if separator == '|' {
+    balanced(with_names_merged(items), (a, b) => patterns.choice(a, b))
+  } else {
+    balanced(items, (a, b) => patterns.sequence(a, b))
+  }
+
+  with_repetition(edit input, group, edit text)
+}
+
+fn parse_name(edit input: Input, edit text: Text) -> Pattern {
+  name = input.name()
+  text.add(name)
+  with_repetition(edit input, patterns.one_of([name]), edit text)
+}
+
+fn with_repetition(edit input: Input, take item: Pattern, edit text: Text) -> Pattern {
+  if input.peek() is not some('?' | '*' | '+') { return item }
+  mark = input.take_bytes(1)
+  text.add(mark)
+  match mark {
+    "?" => patterns.optional(item)
+    "*" => patterns.zero_or_more(item)
+    else => patterns.one_or_more(item)
+  }
+}
+
+// Real DTDs choose among a hundred names or more. As one `one_of`, they make a single move.
+fn with_names_merged(take choices: List<Pattern>) -> List<Pattern> {
+  var names = List<Text>(), merged = List<Pattern>()
+  for choice in take choices {
+    if choice is :one_of(more) { names.extend(more) } else { merged.push(choice) }
+  }
+
+  if Names.of(names) is some(listed) { merged.insert(0, patterns.one_of(listed)) }
+  merged
+}
+
+// Joins the items into a tree that's shallow however many there are.
+fn balanced(items: [Pattern], join: fn(Pattern, Pattern) -> Pattern) -> Pattern {
+  require items.size > 0
+
+  if items.size == 1 { return items[0] }
+  half = items.size / 2
+  join(balanced(items[..half], join), balanced(items[half..], join))
+}
