@@ -120,6 +120,33 @@ pub fn Entities.attribute_value(self, edit input: Input) -> Text {
   }
 }
 
+const special_in_entity = ascii_set("%&\"'")
+
+// Reads the quoted value in the declaration of `declared`, and returns its replacement text.
+// General entities are left in that, to be expanded where it's used.
+pub fn Entities.replacement_text(self, edit input: Input, declared: Text) -> Text {
+  at = input.here()
+  quote = input.opening_quote()
+  depth = input.depth()
+  var text = ""
+  loop {
+    text.add(input.take_bytes(input.rest().bytes.find_in_or_end(special_in_entity)))
+    if input.depth() == depth and input.eat(quote) { return text }
+    match input.peek() {
+      none if input.depth() > depth => input.leave()
+      none => fail Refusal { at, message: "this value is never closed" }
+      some('%') if input.is_at(declared) and not @by_reference.has(declared) =>
+        fail input.refusal(Refused.recursive([declared, declared]).message())
+      some('%') => @expand_in_declaration(edit input)
+      some('&') => match syntax.character_reference(edit input) {
+        some(c) => text.push_char(c)
+        none => text.add(syntax.entity_reference(edit input))
+      }
+      some(_) => text.add(input.take_bytes(1))
+    }
+  }
+}
+
 // An entity that's being searched for recursion, and its references that are yet to be followed.
 type Visit { reference: Text, unvisited: List<Text> }
 
@@ -129,7 +156,7 @@ pub fn Entities.refuse_recursion(self) {
   for reference, entity in @by_reference {
     if not reference.starts_with("&") { continue }
     @search_from(reference, edit cleared) catch Refused(refused) {
-      fail Refusal { at: entity.at, message: refused.message(0) }
+      fail Refusal { at: entity.at, message: refused.message() }
     }
   }
 }

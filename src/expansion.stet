@@ -3,7 +3,7 @@
 pub const default_limit = 10_000_000
 
 // Each holds the chain of references, from the outermost to the one that was refused.
-pub type Refused = recursive(List<Text>) | too_large(List<Text>)
+pub type Refused = recursive(List<Text>) | too_large(List<Text>, limit: Size)
 
 // `chain` has the references that are being expanded, as written: `&name;` or `%name;`. `total` is
 // the size of all the replacement text so far, counted again at each use. That includes the
@@ -37,13 +37,13 @@ pub fn Expansion.enter(edit self, reference: Text, size: Size) {
   claim if (old @chain).has(reference) {
     fails Refused.recursive(chain) and chain == old @chain + [reference]
   } else if old @total + size > @limit {
-    fails Refused.too_large(chain) and chain == old @chain + [reference]
+    fails Refused.too_large(chain, _) and chain == old @chain + [reference]
   } else {
     succeeds and @chain == old @chain + [reference] and @total == old @total + size
   }
 
   if @open.has(reference) { fail Refused.recursive(@chain + [reference]) }
-  if size > @room() { fail Refused.too_large(@chain + [reference]) }
+  if size > @room() { fail Refused.too_large(@chain + [reference], @limit) }
   @total += size
   @chain.push(reference)
   @open.add(reference)
@@ -59,10 +59,10 @@ pub fn Expansion.leave(edit self) {
   _ = @open.swap_remove(reference)
 }
 
-pub fn Refused.message(self, limit: Size) -> Text {
+pub fn Refused.message(self) -> Text {
   match self {
     :recursive(chain) => "an entity refers to itself: {chain.join(" -> ")}"
-    :too_large(chain) =>
+    :too_large(chain, limit) =>
       "entities expand beyond the limit of {limit.with_noun("byte", "bytes")}: {chain.join(" -> ")}"
   }
 }

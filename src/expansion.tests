@@ -12,11 +12,11 @@ test "every use counts toward the limit, which may be reached but not passed" {
   expansion.enter("&a;", 4)
   expansion.leave()
   expansion.enter("&a;", 4)
-  expect expansion.enter("&b;", 3) fails Refused.too_large(["&a;", "&b;"])
+  expect expansion.enter("&b;", 3) fails Refused.too_large(["&a;", "&b;"], 10)
   expect expansion.enter("&c;", 2) succeeds
 }
 
 test "a message gives the chain of names" {
-  expect Refused.too_large(["%a;", "%b;"]).message(2_000)
+  expect Refused.too_large(["%a;", "%b;"], 2_000).message()
     == "entities expand beyond the limit of 2,000 bytes: %a; -> %b;"
 }

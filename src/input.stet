@@ -125,7 +125,7 @@ pub fn Input.enter_dtd(edit self, file: Str, take text: Frozen<Text>) {
 
 fn Input.admit(edit self, reference: Text, size: Size, at: Location) {
   @expansion.enter(reference, size) catch Refused(refused) {
-    fail Refusal { at: Location { ..at, entity: none }, message: refused.message(@expansion.limit) }
+    fail Refusal { at: Location { ..at, entity: none }, message: refused.message() }
   }
 }
 
