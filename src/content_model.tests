@@ -3,7 +3,7 @@ import ./entities { Entity }
 import ./model { Shape, Word }
 
 fn parsed(text: Str) -> ContentModel {
-  var input = Input("document", "", 100), entities = Entities()
+  var input = Input("document", Frozen.of(""), 100), entities = Entities()
   input.enter_dtd("f", Frozen.of("{text}"))
   input.declaration_depth = 1
   entities.declare("%inline;", Entity { value: :internal(Frozen.of("b|i")), at: input.here() })

@@ -1,7 +1,7 @@
 // Reads a DTD's own file. Lists its elements, its general entities and its problems, or the
 // refusal.
 fn summary(text: Str) -> Text {
-  var input = Input("document", "", 200), dtd = Dtd()
+  var input = Input("document", Frozen.of(""), 200), dtd = Dtd()
   input.enter_dtd("f", Frozen.of("{text}"))
   {
     dtd.read_declarations(edit input)

@@ -16,7 +16,7 @@ fn value_of(quoted: Str) -> Text {
     ("tag", "<b/>"),
     ("loop", "&loop;"),
   ])
-  var input = Input("f", quoted, 100)
+  var input = Input("f", Frozen.of("{quoted}"), 100)
   value = entities.attribute_value(edit input) catch e { return "{e}" }
   value + input.problems.map(problem => " [{problem.message}]").join("")
 }

@@ -23,9 +23,9 @@ pub type Input {
   pub readonly problems: List<Problem> = [],
 }
 
-pub fn Input.new(file: Str, take text: Text, expansion_limit: Size) -> Input {
+pub fn Input.new(file: Str, take text: Frozen<Text>, expansion_limit: Size) -> Input {
   Input {
-    frame: Frame { text: Frozen.of(text), location: messages.start_of(file) },
+    frame: Frame { text, location: messages.start_of(file) },
     expansion: Expansion(expansion_limit),
   }
 }

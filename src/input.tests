@@ -1,12 +1,12 @@
 test "lines and columns count characters" {
-  var input = Input("f", "a\n  größe='x y'", 0)
+  var input = Input("f", Frozen.of("a\n  größe='x y'"), 0)
   expect input.name() == "a" and input.skip_space() and input.name() == "größe"
   expect "{input.here()}" == "f:2:8"
   expect input.eat("=") and input.quoted() == "x y" and input.is_at_end()
 }
 
 test "a name ends with its entity, whose place is that of the reference" {
-  var input = Input("f", " after", 10)
+  var input = Input("f", Frozen.of(" after"), 10)
   input.advance(1)
   input.enter("&e;", Frozen.of("\ninside"), input.here())
   expect input.skip_space() and input.name() == "inside" and input.is_at_end()
@@ -17,7 +17,7 @@ test "a name ends with its entity, whose place is that of the reference" {
 }
 
 test "text that's too large isn't entered" {
-  var input = Input("f", "", 3)
+  var input = Input("f", Frozen.of(""), 3)
   expect input.enter("&e;", Frozen.of("four"), input.here()) fails Refusal {
     message: "entities expand beyond the limit of 3 bytes: &e;",
     ..,

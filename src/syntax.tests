@@ -1,6 +1,6 @@
 // Returns what's left after the declaration and any comments and instructions, or the refusal.
 fn after_prolog(text: Str) -> Text {
-  var input = Input("f", text, 0)
+  var input = Input("f", Frozen.of("{text}"), 0)
   {
     skip_xml_declaration(edit input, :document)
     while skip_aside(edit input) {}
@@ -24,7 +24,7 @@ test after_prolog {
 }
 
 fn referenced(text: Str) -> Text {
-  var input = Input("f", text, 0)
+  var input = Input("f", Frozen.of("{text}"), 0)
   (if character_reference(edit input) is some(c) {
     "{c}"
   } else {

@@ -1,0 +1,196 @@
+// Reads a document and its DTD, and refuses one that isn't well-formed.
+import ./dtd { Dtd }
+import ./encoding
+import ./input { Input }
+import ./messages { Location, Problem, Refusal }
+import ./syntax
+
+pub data Attribute { name: Text, value: Text, at: Location }
+
+pub data Element {
+  name: Text,
+  at: Location,
+  end_tag: Location? = none,  // none for a tag such as <a/>
+  attributes: List<Attribute> = [],
+  children: List<Size> = [],     // positions in the document's `elements`
+  first_text: Location? = none,  // not counting the white space between tags
+  has_content: Bool = false,     // anything at all, even a space or a comment
+}
+
+// `elements` are in the order of their start tags, so the root is first. `root_name` is from the
+// DOCTYPE, and `problems` are those that were noticed while reading.
+pub data Document { dtd: Dtd, root_name: Text?, elements: List<Element>, problems: List<Problem> }
+
+pub fn Document.child_names(self, element: Element) -> List<Text> {
+  element.children.map(child => @elements[child].name)
+}
+
+pub data Source { file: Text, text: Frozen<Text> }
+
+pub fn Source.decode(file: Str, bytes: [u8]) -> Source {
+  Source { file, text: Frozen.of(encoding.decode(file, bytes)) }
+}
+
+// `chosen_dtd` takes the place of any file that the DOCTYPE names.
+pub fn read(source: Source, chosen_dtd: Source?, expansion_limit: Size) -> Document {
+  var input = Input(source.file, source.text, expansion_limit), dtd = Dtd()
+  syntax.skip_xml_declaration(edit input, :document)
+  skip_asides(edit input)
+  doctype = if input.is_at("<!DOCTYPE") { some(read_doctype(edit input, edit dtd)) } else { none }
+
+  // This comes second, so that the document's own declarations win.
+  if chosen_dtd is some(chosen) {
+    input.enter_dtd(chosen.file, chosen.text)
+    syntax.skip_xml_declaration(edit input, :external)
+    dtd.read_declarations(edit input)
+    input.leave()
+  } else if doctype is none or doctype?.system_id is not none {
+    fail input.refusal("there's no DOCTYPE to check against; name a DTD with --dtd")
+  }
+
+  dtd.finish(edit input)
+  skip_asides(edit input)
+  elements = read_root(edit input, dtd)
+  skip_asides(edit input)
+  if not input.is_at_end() {
+    fail input.refusal("only comments may follow the root element")
+  }
+
+  Document { dtd, root_name: doctype?.root_name, elements, problems: input.problems }
+}
+
+fn skip_asides(edit input: Input) {
+  while input.skip_space() or syntax.skip_aside(edit input) {}
+}
+
+data Doctype { root_name: Text, system_id: Text? }
+
+fn read_doctype(edit input: Input, edit dtd: Dtd) -> Doctype {
+  input.demand("<!DOCTYPE")
+  if not input.skip_space() { fail input.refusal("expected a space") }
+  root_name = input.name()
+  input.skip_space()
+  is_last = input.is_at("[") or input.is_at(">")
+  system_id = if is_last { none } else { some(dtd.read_system_id(edit input)) }
+  input.skip_space()
+  if input.eat("[") {
+    dtd.read_declarations(edit input)
+    input.demand("]")
+    input.skip_space()
+  }
+
+  input.demand(">")
+  Doctype { root_name, system_id }
+}
+
+// An element whose end tag is yet to come. That has to be in the same entity, so at the same depth.
+data Open { index: Size, depth: Size }
+
+// This keeps its own stack, so that elements can be nested to any depth.
+type Tree { elements: List<Element> = [], open: List<Open> = [] }
+
+fn read_root(edit input: Input, dtd: Dtd) -> List<Element> {
+  if not input.is_at("<") { fail input.refusal("expected the root element") }
+  var tree = Tree {}
+  tree.read_start_tag(edit input, dtd)
+  while tree.open.last() is some(parent) {
+    if input.is_at_end() {
+      element = tree.elements[parent.index]
+      if parent.depth == input.depth() {
+        fail Refusal { at: element.at, message: "<{element.name}> is never closed" }
+      }
+
+      input.leave()
+    } else if input.is_at("</") {
+      read_end_tag(edit input, edit tree.elements[parent.index], parent.depth)
+      tree.open.pop()
+    } else if input.is_at("<") and not input.is_at("<!") and not input.is_at("<?") {
+      tree.read_start_tag(edit input, dtd)
+    } else {
+      read_other_content(edit input, dtd, edit tree.elements[parent.index])
+    }
+  }
+
+  tree.elements
+}
+
+fn Tree.read_start_tag(edit self, edit input: Input, dtd: Dtd) {
+  at = input.here()
+  input.demand("<")
+  name = input.name()
+  attributes = read_attributes(edit input, dtd)
+  index = @elements.size
+  if @open.last() is some(parent) {
+    @elements[parent.index].children.push(index)
+    @elements[parent.index].has_content = true
+  }
+
+  if not input.eat("/>") {
+    input.demand(">")
+    @open.push(Open { index, depth: input.depth() })
+  }
+
+  @elements.push(Element { name, at, attributes })
+}
+
+fn read_attributes(edit input: Input, dtd: Dtd) -> List<Attribute> {
+  var attributes = List<Attribute>(), names = Set<Text>()
+  while input.skip_space() and not input.is_at(">") and not input.is_at("/>") {
+    at = input.here()
+    name = input.name()
+    if not names.add(name) {
+      fail Refusal { at, message: "the attribute {name} is given twice" }
+    }
+
+    syntax.equals_sign(edit input)
+    attributes.push(Attribute { name, value: dtd.entities.attribute_value(edit input), at })
+  }
+
+  attributes
+}
+
+fn read_end_tag(edit input: Input, edit element: Element, depth: Size) {
+  at = input.here()
+  input.demand("</")
+  name = input.name()
+  if name != element.name {
+    fail Refusal {
+      at,
+      message: "</{name}> doesn't close <{element.name}>, which is at {element.at}",
+    }
+  }
+
+  if depth != input.depth() {
+    fail Refusal { at, message: "<{name}> has to end in the entity that it begins in" }
+  }
+
+  input.skip_space()
+  input.demand(">")
+  element.end_tag = at
+}
+
+const text_ends = ascii_set("<&")
+
+// Reads one piece of content that isn't a tag.
+fn read_other_content(edit input: Input, dtd: Dtd, edit parent: Element) {
+  parent.has_content = true
+  if input.skip_space() or syntax.skip_aside(edit input) { return }
+
+  at = input.here()
+  if input.eat("<![CDATA[") {
+    _ = input.until("]]>")
+  } else if input.is_at("<") {
+    fail input.refusal("expected a tag, a comment or a CDATA section")
+  } else if input.is_at("&") {
+    if dtd.entities.expand_general(edit input) is none { return }
+  } else {
+    size = input.rest().bytes.find_in_or_end(text_ends)
+    stray = input.rest().bytes[..size].find_bytes("]]>")
+    input.advance(stray else size)
+    if stray is not none {
+      fail input.refusal("text can't have \"]]>\" in it; write ]]&gt;")
+    }
+  }
+
+  if parent.first_text is none { parent.first_text = at }
+}

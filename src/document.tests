@@ -1,0 +1,54 @@
+fn parsed(text: Str) -> Document { read(Source.decode("f", text), none, 100) }
+
+// Writes the tree as `name[attribute=value](children)`, with a # after an element that has text.
+fn Document.outline(self, index: Size) -> Text {
+  element = @elements[index]
+  var text = element.name + element.attributes.map(each => "[{each.name}={each.value}]").join("")
+  if element.has_content {
+    text.add("({element.children.map(child => @outline(child)).join(" ")})")
+  }
+
+  if element.first_text is none { text } else { text + "#" }
+}
+
+// The body is on line 2.
+fn outline_of(body: Str) -> Text {
+  entities = `<!ENTITY two "<b/> <b/>"><!ENTITY gap " "><!ENTITY open "<b>"><!ENTITY shut "</a>">`
+  parsed("<!DOCTYPE a [{entities}]>\n{body}").outline(0) catch e { "{e}" }
+}
+
+test outline_of {
+  `<a x="1" y = '&lt;2'><b/><c ></c ></a> <!-- end -->` => "a[x=1][y=<2](b c)"
+  "<a>&two;<c>&two;</c></a>"                            => "a(b b c(b b))"
+  "<a> &gap;<!-- c --><?p?></a>"                        => "a()"
+  "<a>&#32;</a>"                                        => "a()#"
+  "<a><![CDATA[<b>]]></a>"                              => "a()#"
+  "<a>one <b/> two</a>"                                 => "a(b)#"
+}
+
+test "a document that isn't well-formed is refused" {
+  expect outline_of("") == "f:2:1: expected the root element"
+  expect outline_of("<a><b></a>") == "f:2:7: </a> doesn't close <b>, which is at f:2:4"
+  expect outline_of("<a><b>") == "f:2:4: <b> is never closed"
+  expect outline_of("<a>&open;</b></a>") == "f:2:4 (in &open;): <b> is never closed"
+  expect outline_of("<a>&shut;")
+    == "f:2:4 (in &shut;): <a> has to end in the entity that it begins in"
+  expect outline_of("<a x='1' x='2'/>") == "f:2:10: the attribute x is given twice"
+  expect outline_of("<a x='1'y='2'/>") == `f:2:9: expected ">"`
+  expect outline_of("<a>x]]></a>") == `f:2:5: text can't have "]]>" in it; write ]]&gt;`
+  expect outline_of("<a><!x></a>") == "f:2:4: expected a tag, a comment or a CDATA section"
+  expect outline_of("<a/><a/>") == "f:2:5: only comments may follow the root element"
+  expect outline_of("<a>{"&two;".repeat(12)}</a>")
+    == "f:2:59: entities expand beyond the limit of 100 bytes: &two;"
+}
+
+test "a document's own declarations can't use parameter entities inside them" {
+  expect parsed(`<!DOCTYPE a [<!ENTITY % m "ANY"><!ELEMENT a %m;>]><a/>`) fails Refusal { .. }
+  expect parsed(`<!DOCTYPE a [<!ENTITY % d "<!ELEMENT a ANY>">%d;]><a/>`).dtd.elements.has("a")
+}
+
+test "a document's own entities win over those of a chosen DTD" {
+  dtd = Source.decode("d", `<?xml encoding="UTF-8"?><!ENTITY e "theirs"><!ENTITY f "theirs">`)
+  source = Source.decode("f", `<!DOCTYPE a SYSTEM "x" [<!ENTITY e "mine">]><a v="&e; &f;"/>`)
+  expect read(source, dtd, 100).outline(0) == "a[v=mine theirs]"
+}
