@@ -3,6 +3,7 @@ import ./content_model { ContentModel }
 import ./entities { Entities, Entity, Value }
 import ./input { Input }
 import ./messages { Refusal }
+import ./patterns { Names, Pattern }
 import ./syntax
 
 pub type Dtd {
@@ -12,6 +13,18 @@ pub type Dtd {
 }
 
 pub fn Dtd.new() -> Dtd { Dtd {} }
+
+// What an element's children have to fit.
+pub fn Dtd.pattern_for(self, model: ContentModel) -> Pattern {
+  match model.content {
+    :empty => :empty
+    :mixed(pattern) | :elements(pattern) => pattern
+    :anything => {
+      declared = Names.of(@elements.keys()) else panic("the model's own element is declared")
+      patterns.zero_or_more(patterns.one_of(declared))
+    }
+  }
+}
 
 // Reads up to the end of the current file, or in a document, up to the "]" that ends the DTD.
 pub fn Dtd.read_declarations(edit self, edit input: Input) {

@@ -39,4 +39,28 @@ pub Refusal is Shown {
 }
 
 // A way in which a document or its DTD is invalid. Checking goes on after one.
-pub data Problem { at: Location, message: Text }
+pub data Problem { at: Location, message: Text, suggestions: List<Suggestion> = [] }
+
+pub data Suggestion { at: Location, message: Text }
+
+const max_shown_chars = 160
+
+// Shortens a pattern or a value, which may be very long, and may be shown in many messages.
+pub fn abridged(text: Str) -> Text {
+  start = text.first_chars(max_shown_chars)
+  if start.size < text.size { "{start}..." } else { start }
+}
+
+// Escapes what would break a line or be acted on by a terminal, as XML would write it.
+pub fn printable(text: Str) -> Text {
+  var line = ""
+  for c in text.chars {
+    if Int(c) < 0x20 or c.is_unsafe_to_print() {
+      line.add("&#{Int(c)};")
+    } else {
+      line.push_char(c)
+    }
+  }
+
+  line
+}

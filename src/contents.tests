@@ -1,0 +1,73 @@
+import ./model { Shape, Word }
+import ./samples { letters }
+
+fn report_for(pattern: Str, body: Str) -> List<Text> {
+  samples.report("<!ELEMENT r {pattern}>{letters}<!ENTITY two '<a/><a/>'>", body)
+}
+
+test "each suggestion has its place" {
+  expect report_for("(a, b+, c)", "<r>\n<b/>\n<a/>\n</r>") == [
+    "f:2:1: the children of <r> don't fit (a, b+, c); the shortest repair is 3 edits:",
+    "  f:3:1: insert <a> before child 1, <b>",
+    "  f:4:1: insert <c> before child 2, <a>",
+    "  f:4:1: remove child 2, <a>",
+  ]
+  expect report_for("(a, b)", "<r><a/></r>")[1] == "  f:2:8: insert <b> at the end"
+  expect report_for("(a)", "<r>&two;</r>")[1] == "  f:2:4 (in &two;): remove child 2, <a>"
+  expect report_for("(x)", "<r/>")[1]
+    == "  f:2:1: insert <x> at the end (the DTD has to declare <x> too)"
+}
+
+test "text is only allowed in mixed content and ANY" {
+  expect report_for("(#PCDATA | a)*", "<r>x<a/>y</r>").is_empty()
+  expect report_for("ANY", "<r>x<a/><r/></r>").is_empty()
+  expect report_for("(a)", "<r> <a/> </r>").is_empty()
+  expect report_for("(a)", "<r><a/> x</r>") == ["f:2:9: text isn't allowed directly in <r>"]
+  expect report_for("(#PCDATA)", "<r>x<a/></r>")[1] == "  f:2:5: remove child 1, <a>"
+  expect report_for("EMPTY", "<r></r>").is_empty()
+  expect report_for("EMPTY", "<r> </r>")
+    == ["f:2:1: <r> is declared EMPTY, so nothing may be in it, not even a space or a comment"]
+}
+
+test "an element has to be declared, and the root has to be the DOCTYPE's" {
+  expect report_for("ANY", "<r><x/></r>")[1..]
+    == ["  f:2:4: remove child 1, <x>", "f:2:4: <x> isn't declared"]
+  expect report_for("ANY", "<a/>") == ["f:2:1: the root is <a>, but the DOCTYPE says <r>"]
+}
+
+// Does as a reader would, from the words alone. Going backward keeps the numbers right.
+fn followed(children: [Text], suggestions: [Text]) -> List<Text> {
+  var edited = copy children
+  for _, line in reverse suggestions {
+    match line.words().list()[1..] {
+      ["remove", "child", number, _] => _ = edited.remove(child_index(number))
+      ["insert", tag, "before", "child", number, _] => edited.insert(child_index(number), tag[1..2])
+      ["insert", tag, "at", "the", "end"] => edited.insert(children.size, tag[1..2])
+      else => panic("not a suggestion")
+    }
+  }
+
+  edited
+}
+
+fn child_index(number: Str) -> Int {
+  (number.trim_suffix(",").to_int() else panic("not a number")) - 1
+}
+
+test "following the printed suggestions mends the children, and none is to spare" (
+  shape: Shape,
+  word: Word,
+) {
+  children = model.names(word)
+  lines = report_for(shape.group(), "<r>{children.map(name => "<{name}/>").join("")}</r>")
+  expect lines.is_empty() == shape.accepts(children)
+  if lines.is_empty() { return }
+
+  suggestions = lines[1..]
+  expect shape.accepts(followed(children, suggestions))
+  for skipped in 0..suggestions.size {
+    expect not shape.accepts(
+      followed(children, suggestions[..skipped] + suggestions[skipped + 1..])
+    )
+  }
+}
