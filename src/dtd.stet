@@ -1,4 +1,5 @@
 // Reads the declarations of a DTD.
+import ./attribute_rule { AttributeRule, Kind }
 import ./content_model { ContentModel }
 import ./entities { Entities, Entity, Value }
 import ./input { Input }
@@ -6,13 +7,22 @@ import ./messages { Refusal }
 import ./patterns { Names, Pattern }
 import ./syntax
 
+pub type AttributeRules = Map<Text, AttributeRule>
+
 pub type Dtd {
   pub readonly elements: Map<Text, ContentModel> = Map(),
   pub readonly entities: Entities = Entities(),
+  attributes: Map<Text, AttributeRules> = Map(),  // by element
   notations: Set<Text> = Set(),
 }
 
 pub fn Dtd.new() -> Dtd { Dtd {} }
+
+pub fn Dtd.attribute_rules(self, element: Str) -> read AttributeRules? {
+  from self
+
+  @attributes.get(element)
+}
 
 // What an element's children have to fit.
 pub fn Dtd.pattern_for(self, model: ContentModel) -> Pattern {
@@ -89,6 +99,8 @@ fn Dtd.close_with(self, edit input: Input, end: Str) {
 fn Dtd.read_declaration(edit self, edit input: Input) {
   if input.eat("<!ELEMENT") {
     @read_element(edit input)
+  } else if input.eat("<!ATTLIST") {
+    @read_attribute_list(edit input)
   } else if input.eat("<!ENTITY") {
     @read_entity(edit input)
   } else if input.eat("<!NOTATION") {
@@ -110,6 +122,17 @@ fn Dtd.read_element(edit self, edit input: Input) {
     input.report(at, "<{name}> is declared twice")
   } else {
     @elements[name] = model
+  }
+}
+
+// An element's lists are merged, and the first rule for each attribute wins.
+fn Dtd.read_attribute_list(edit self, edit input: Input) {
+  @entities.demand_gap(edit input)
+  element = input.name()
+  while @entities.skip_gap(edit input) and not input.is_at(">") {
+    rule = attribute_rule.parse(edit input, @entities)
+    edit rules = @attributes.get_or_insert(element, Map())
+    if not rules.has(rule.name) { rules[rule.name] = rule }
   }
 }
 
@@ -178,6 +201,31 @@ pub fn Dtd.finish(self, edit input: Input) {
   for reference, entity in @entities.by_reference {
     if entity.value is :unparsed(notation) and not @notations.has(notation) {
       input.report(entity.at, "the notation {notation} of {reference} isn't declared")
+    }
+  }
+
+  for element, rules in @attributes { @check_attribute_rules(edit input, element, rules) }
+}
+
+fn Dtd.check_attribute_rules(self, edit input: Input, element: Text, rules: AttributeRules) {
+  var seen = Set<Kind>()
+  for name, rule in rules {
+    if rule.kind is :id | :notation and not seen.add(rule.kind) {
+      input.report(
+        rule.at,
+        "<{element}> can have only one {rule.kind.keyword} attribute, and {name} is another",
+      )
+    }
+
+    if rule.kind is not :notation { continue }
+    if @elements.get(element)?.content is some(:empty) {
+      input.report(rule.at, "<{element}> is declared EMPTY, so it can't have a NOTATION attribute")
+    }
+
+    for notation in rule.options {
+      if not @notations.has(notation) {
+        input.report(rule.at, "the notation {notation} isn't declared")
+      }
     }
   }
 }
