@@ -1,4 +1,5 @@
 // Finds all of a document's problems, and writes them as a report.
+import ./attributes
 import ./contents
 import ./document { Document }
 import ./messages { Problem }
@@ -7,6 +8,7 @@ import ./messages { Problem }
 pub fn problems(document: Document) -> List<Problem> {
   var found = document.problems
   contents.check(document, edit found)
+  attributes.check(document, edit found)
   found.sort_by(problem => problem.at.order)
   found
 }
