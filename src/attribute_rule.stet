@@ -26,10 +26,11 @@ pub data AttributeRule {
   kind: Kind,
   options: Set<Text>,
   presence: Presence,
+  default_names: List<Text>,  // found once, since entities can make a default very long
 }
 
-pub fn AttributeRule.default_value(self) -> Str? {
-  match @presence {
+fn Presence.default_value(self) -> Str? {
+  match self {
     :required | :implied => none
     :fixed(value) | :default(value) => value
   }
@@ -41,6 +42,17 @@ pub fn Kind.normalize(self, value: Str) -> Text {
     value
   } else {
     value.split(' ').filter(part => not part.is_empty()).join(" ")
+  }
+}
+
+// The distinct identifiers or entities that a value names.
+pub fn Kind.names_in(self, value: Str) -> List<Str> {
+  from value
+
+  match self {
+    :id | :reference | :entity => [value.trim_chars(" ")]
+    :references | :entities => Set.of(value.split(' ').filter(part => not part.is_empty())).keys()
+    :text | :token | :tokens | :notation | :enumeration => []
   }
 }
 
@@ -59,8 +71,12 @@ fn AttributeRule.allows(self, value: Str) -> Bool {
   }
 }
 
-// Says what's wrong with the form of a normalized value, if anything is.
+// Says what's wrong with a normalized value, if anything is.
 pub fn AttributeRule.complaint(self, value: Str) -> Text? {
+  if @presence is :fixed(fixed) and value != fixed {
+    return "\"{messages.abridged(value)}\", but is fixed as \"{messages.abridged(fixed)}\""
+  }
+
   if @allows(value) { return none }
   options = if @options.is_empty() {
     ""
@@ -84,15 +100,10 @@ pub fn parse(edit input: Input, entities: Entities) -> AttributeRule {
   }
 
   entities.demand_gap(edit input)
-  rule = AttributeRule {
-    name,
-    at,
-    kind,
-    options,
-    presence: parse_presence(edit input, entities, kind),
-  }
-
-  if rule.default_value() is some(value) {
+  presence = parse_presence(edit input, entities, kind)
+  var rule = AttributeRule { name, at, kind, options, presence, default_names: [] }
+  if presence.default_value() is some(value) {
+    rule.default_names = kind.names_in(value).map(each => "{each}")
     if kind is :id {
       input.report(at, "the ID attribute {name} has to be #IMPLIED or #REQUIRED")
     }

@@ -1,86 +1,94 @@
-// Checks each element's attributes against their rules.
-import ./attribute_rule { AttributeRule }
-import ./document { Document, Element }
-import ./dtd { AttributeRules, Dtd }
-import ./messages { Location, Problem }
+// Checks each element's attributes against their rules, and finds the names that they mention.
+import ./attribute_rule { AttributeRule, Kind }
+import ./document { Attribute, Document, Element }
+import ./dtd { AttributeRules }
+import ./identifiers { Mention }
+import ./messages { Problem }
 
-// A declared attribute's normalized value, which is given in the tag or else is the default.
-data Use { rule: read AttributeRule, element: Str, value: Text, at: Location }
-
-fn Use.problem(self, complaint: Str) -> Problem {
-  Problem { at: @at, message: "the attribute {@rule.name} of <{@element}> is {complaint}" }
-}
+const no_rules: AttributeRules = Map()
 
 pub fn check(document: Document, edit problems: List<Problem>) {
-  no_rules: AttributeRules = Map()
   for element in document.elements {
     rules = document.dtd.attribute_rules(element.name) else no_rules
-    uses = given(element, rules, edit problems) + defaulted(element, rules, edit problems)
-    for use in uses { check_entities(document.dtd, use, edit problems) }
+    for attribute in element.attributes {
+      if complaint(element, attribute, rules) is some(message) {
+        problems.push(Problem { at: attribute.at, message })
+      }
+    }
+
+    for rule in omitted(element, rules, rule => rule.presence is :required) {
+      message = "<{element.name}> needs the attribute {rule.name}"
+      problems.push(Problem { at: element.at, message })
+    }
+  }
+
+  for mention in mentions(document, [:entity, :entities]) {
+    if document.dtd.entities.by_reference.get("&{mention.name};")?.value is not some(:unparsed(_)) {
+      problems.push(mention.problem("which isn't declared as an unparsed entity"))
+    }
   }
 }
 
-fn given(element: Element, rules: AttributeRules, edit problems: List<Problem>) -> List<Use> {
-  from element, rules
-
-  var uses = List<Use>()
-  for attribute in element.attributes {
-    rule = rules.get(attribute.name) else {
-      message = "the attribute {attribute.name} isn't declared for <{element.name}>"
-      problems.push(Problem { at: attribute.at, message })
-      continue
-    }
-
-    use = Use {
-      rule,
-      element: element.name,
-      value: rule.kind.normalize(attribute.value),
-      at: attribute.at,
-    }
-
-    if rule.presence is :fixed(fixed) and use.value != fixed {
-      problems.push(
-        use.problem(
-          "\"{messages.abridged(use.value)}\", but is fixed as \"{messages.abridged(fixed)}\""
-        )
-      )
-    } else if rule.complaint(use.value) is some(complaint) {
-      problems.push(use.problem(complaint))
-    }
-
-    uses.push(use)
-  }
-
-  uses
+fn complaint(element: Element, attribute: Attribute, rules: AttributeRules) -> Text? {
+  rule = rules.get(attribute.name)
+    else return "the attribute {attribute.name} isn't declared for <{element.name}>"
+  reason = try rule.complaint(rule.kind.normalize(attribute.value))
+  "the attribute {attribute.name} of <{element.name}> is {reason}"
 }
 
-// Leaves out CDATA, about which there's nothing more to check. The form of a default was checked
-// with its declaration.
-fn defaulted(element: Element, rules: AttributeRules, edit problems: List<Problem>) -> List<Use> {
-  from element, rules
+// The wanted rules whose attributes the element doesn't give.
+fn omitted(
+  element: Element,
+  rules: AttributeRules,
+  is_wanted: fn(AttributeRule) -> Bool,
+) -> List<read AttributeRule> {
+  from rules
 
-  var uses = List<Use>()
-  given_names = Set.of(element.attributes.map(attribute => attribute.name[..]))
+  var found = List<read AttributeRule>()
+  given = Set.of(element.attributes.map(attribute => attribute.name[..]))
   for name, rule in rules {
-    if rule.presence is :implied or given_names.has(name) { continue }
-    if rule.presence is :required {
-      problems.push(Problem {
-        at: element.at,
-        message: "<{element.name}> needs the attribute {name}",
-      })
-    } else if rule.kind is not :text and rule.default_value() is some(value) {
-      uses.push(Use { rule, element: element.name, value, at: element.at })
-    }
+    if is_wanted(rule) and not given.has(name) { found.push(rule) }
   }
 
-  uses
+  found
 }
 
-fn check_entities(dtd: Dtd, use: Use, edit problems: List<Problem>) {
-  if use.rule.kind is not :entity | :entities { return }
-  for name in use.value.words() {
-    if dtd.entities.by_reference.get("&{name};")?.value is not some(:unparsed(_)) {
-      problems.push(use.problem("\"{name}\", which isn't declared as an unparsed entity"))
+pub fn identifiers_in(document: Document) -> List<Mention> { mentions(document, [:id]) }
+
+pub fn references_in(document: Document) -> List<Mention> {
+  mentions(document, [:reference, :references])
+}
+
+// The names in all attributes of these kinds, whether they're given or are defaults.
+fn mentions(document: Document, kinds: [Kind]) -> List<Mention> {
+  from document
+
+  var found = List<Mention>()
+  for element in document.elements {
+    rules = document.dtd.attribute_rules(element.name) else continue
+    for attribute in element.attributes {
+      if rules.get(attribute.name) is some(rule) and kinds.has(rule.kind) {
+        for name in rule.kind.names_in(attribute.value) {
+          found.push(Mention {
+            name,
+            attribute: rule.name,
+            element: element.name,
+            at: attribute.at,
+          })
+        }
+      }
+    }
+
+    for rule in omitted(
+      element,
+      rules,
+      rule => rule.default_names.size > 0 and kinds.has(rule.kind),
+    ) {
+      for name in rule.default_names {
+        found.push(Mention { name, attribute: rule.name, element: element.name, at: element.at })
+      }
     }
   }
+
+  found
 }
