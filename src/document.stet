@@ -2,6 +2,7 @@
 import ./dtd { Dtd }
 import ./encoding
 import ./input { Input }
+import ./local_files { FileName, Unreadable }
 import ./messages { Location, Problem, Refusal }
 import ./syntax
 
@@ -37,15 +38,16 @@ pub fn read(source: Source, chosen_dtd: Source?, expansion_limit: Size) -> Docum
   syntax.skip_xml_declaration(edit input, :document)
   skip_asides(edit input)
   doctype = if input.is_at("<!DOCTYPE") { some(read_doctype(edit input, edit dtd)) } else { none }
+  if doctype is none and chosen_dtd is none {
+    fail input.refusal("there's no DOCTYPE to check against; name a DTD with --dtd")
+  }
 
   // This comes second, so that the document's own declarations win.
-  if chosen_dtd is some(chosen) {
-    input.enter_dtd(chosen.file, chosen.text)
+  if (chosen_dtd else doctype?.named_dtd()) is some(external) {
+    input.enter_dtd(external.file, external.text)
     syntax.skip_xml_declaration(edit input, :external)
     dtd.read_declarations(edit input)
     input.leave()
-  } else if doctype is none or doctype?.system_id is not none {
-    fail input.refusal("there's no DOCTYPE to check against; name a DTD with --dtd")
   }
 
   dtd.finish(edit input)
@@ -63,9 +65,23 @@ fn skip_asides(edit input: Input) {
   while input.skip_space() or syntax.skip_aside(edit input) {}
 }
 
-data Doctype { root_name: Text, system_id: Text? }
+data Doctype { root_name: Text, system_id: Text?, at: Location }
+
+fn Doctype.named_dtd(self) -> Source? {
+  name = FileName { system_id: try @system_id, declared_in: @at.file }
+  {
+    file = name.path()
+    Source.decode(file, local_files.read(file))
+  } catch Unreadable(unreadable) {
+    fail Refusal {
+      at: @at,
+      message: "can't read the DTD: {unreadable.reason}; name a copy with --dtd",
+    }
+  }
+}
 
 fn read_doctype(edit input: Input, edit dtd: Dtd) -> Doctype {
+  at = input.here()
   input.demand("<!DOCTYPE")
   if not input.skip_space() { fail input.refusal("expected a space") }
   root_name = input.name()
@@ -80,7 +96,7 @@ fn read_doctype(edit input: Input, edit dtd: Dtd) -> Doctype {
   }
 
   input.demand(">")
-  Doctype { root_name, system_id }
+  Doctype { root_name, system_id, at }
 }
 
 // An element whose end tag is yet to come. That has to be in the same entity, so at the same depth.
@@ -182,7 +198,7 @@ fn read_other_content(edit input: Input, dtd: Dtd, edit parent: Element) {
   } else if input.is_at("<") {
     fail input.refusal("expected a tag, a comment or a CDATA section")
   } else if input.is_at("&") {
-    if dtd.entities.expand_general(edit input) is none { return }
+    if dtd.entities.expand_general(edit input, :content) is none { return }
   } else {
     size = input.rest().bytes.find_in_or_end(text_ends)
     stray = input.rest().bytes[..size].find_bytes("]]>")

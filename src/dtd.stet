@@ -3,6 +3,7 @@ import ./attribute_rule { AttributeRule, Kind }
 import ./content_model { ContentModel }
 import ./entities { Entities, Entity, Value }
 import ./input { Input }
+import ./local_files { FileName }
 import ./messages { Refusal }
 import ./patterns { Names, Pattern }
 import ./syntax
@@ -137,6 +138,7 @@ fn Dtd.read_attribute_list(edit self, edit input: Input) {
 }
 
 fn Dtd.read_entity(edit self, edit input: Input) {
+  declared_in = input.here().file
   @entities.demand_gap(edit input)
   is_parameter = input.eat("%")
   if is_parameter { @entities.demand_gap(edit input) }
@@ -148,12 +150,12 @@ fn Dtd.read_entity(edit self, edit input: Input) {
   value: Value = if input.peek() is some('"' | '\'') {
     :internal(Frozen.of(@entities.replacement_text(edit input, reference)))
   } else {
-    _ = @read_system_id(edit input)
+    file = FileName { system_id: @read_system_id(edit input), declared_in }
     if not is_parameter and @entities.skip_gap(edit input) and input.eat("NDATA") {
       @entities.demand_gap(edit input)
       :unparsed(input.name())
     } else {
-      fail Refusal { at, message: "entities in other files aren't supported" }
+      :external(file)
     }
   }
 

@@ -2,10 +2,11 @@
 import ./characters
 import ./expansion { Expansion, Refused }
 import ./input { Input }
+import ./local_files { FileName, Unreadable }
 import ./messages { Location, Refusal }
 import ./syntax
 
-pub type Value = internal(Frozen<Text>) | unparsed(notation: Text)
+pub type Value = internal(Frozen<Text>) | external(FileName) | unparsed(notation: Text)
 
 pub data Entity { value: Value, at: Location }
 
@@ -30,14 +31,20 @@ table predefined(reference: Str) -> Char? {
   else     => none
 }
 
+pub type Context = content | attribute
+
 // Reads the reference that begins with the next `&`. If it stands for a character, this returns
 // that. Otherwise the input goes on in the entity's text.
-pub fn Entities.expand_general(self, edit input: Input) -> Char? {
+pub fn Entities.expand_general(self, edit input: Input, context: Context) -> Char? {
   if syntax.character_reference(edit input) is some(c) { return c }
   at = input.here()
   reference = syntax.entity_reference(edit input)
   if predefined(reference) is some(c) { return c }
   if @by_reference.get(reference) is some(entity) {
+    if context is :attribute and entity.value is :external(_) {
+      fail Refusal { at, message: "{reference} is in a file, so an attribute's value can't use it" }
+    }
+
     enter(edit input, reference, entity, at)
   } else {
     input.report(at, "the entity {reference} isn't declared")
@@ -90,6 +97,13 @@ pub fn Entities.demand_gap(self, edit input: Input) {
 fn enter(edit input: Input, reference: Text, entity: Entity, at: Location) {
   match entity.value {
     :internal(text) => input.enter(reference, text, at)
+    :external(name) => {
+      input.enter_file(reference, name.path(), at) catch Unreadable(unreadable) {
+        fail Refusal { at, message: "can't read {reference}: {unreadable.reason}" }
+      }
+
+      syntax.skip_xml_declaration(edit input, :external)
+    }
     :unparsed(_) => fail Refusal { at, message: "{reference} is an unparsed entity, not text" }
   }
 }
@@ -110,7 +124,7 @@ pub fn Entities.attribute_value(self, edit input: Input) -> Text {
       none if input.depth() > depth => input.leave()
       none => fail Refusal { at, message: "this value is never closed" }
       some('<') => fail input.refusal("an attribute's value can't have \"<\" in it")
-      some('&') => if @expand_general(edit input) is some(c) { value.push_char(c) }
+      some('&') => if @expand_general(edit input, :attribute) is some(c) { value.push_char(c) }
       some('"' | '\'') => value.add(input.take_bytes(1))
       some(_) => {
         input.advance(1)

@@ -43,10 +43,14 @@ pub fn Expansion.enter(edit self, reference: Text, size: Size) {
   }
 
   if @open.has(reference) { fail Refused.recursive(@chain + [reference]) }
-  if size > @room() { fail Refused.too_large(@chain + [reference], @limit) }
+  if size > @room() { fail @over_limit(reference) }
   @total += size
   @chain.push(reference)
   @open.add(reference)
+}
+
+pub fn Expansion.over_limit(self, reference: Text) -> Refused {
+  :too_large(@chain + [reference], @limit)
 }
 
 // Ends the innermost expansion.

@@ -2,7 +2,9 @@
 // Reading stops at the end of each of these until `leave` is called, so no token can span two of
 // them.
 import ./characters
+import ./encoding
 import ./expansion { Expansion, Refused }
+import ./local_files { Unreadable }
 import ./messages { Location, Problem, Refusal }
 
 // `is_external` is false for the document and for the internal entities that it refers to.
@@ -19,7 +21,8 @@ pub type Input {
   outer: List<Frame> = [],
   expansion: Expansion,
   bytes_read: Size = 0,
-  pub declaration_depth: Size = 0,  // where the DTD's current declaration began
+  file_texts: Map<Text, Frozen<Text>> = Map(),  // so that an entity's file is read only once
+  pub declaration_depth: Size = 0,              // where the DTD's current declaration began
   pub readonly problems: List<Problem> = [],
 }
 
@@ -118,15 +121,39 @@ pub fn Input.enter(edit self, reference: Text, take text: Frozen<Text>, at: Loca
   @push(Frame { text, location, is_external: @is_external(), is_entity: true })
 }
 
+// Like `enter`, for an entity whose text is in a file.
+pub fn Input.enter_file(edit self, reference: Text, file: Text, at: Location) {
+  text = @file_text(file) else fail expansion_refusal(@expansion.over_limit(reference), at)
+  @admit(reference, text.size, at)
+  @push(Frame { text, location: messages.start_of(file), is_external: true, is_entity: true })
+}
+
+// Returns none, without reading it all, if the file is sure to pass the limit. In UTF-16, the four
+// bytes of CR LF make one of text, and the byte order mark makes none.
+fn Input.file_text(edit self, file: Text) -> Frozen<Text>? {
+  if not @file_texts.has(file) {
+    max_bytes = 4 * (@expansion.room() + 1)
+    bytes = local_files.read(file, max_bytes) catch Unreadable { is_too_large: true, .. } {
+      return none
+    }
+
+    @file_texts[file] = Frozen.of(encoding.decode(file, bytes))
+  }
+
+  @file_texts[file]
+}
+
 // Goes on reading in the DTD's own file, which doesn't count as an expansion.
 pub fn Input.enter_dtd(edit self, file: Str, take text: Frozen<Text>) {
   @push(Frame { text, location: messages.start_of(file), is_external: true })
 }
 
 fn Input.admit(edit self, reference: Text, size: Size, at: Location) {
-  @expansion.enter(reference, size) catch Refused(refused) {
-    fail Refusal { at: Location { ..at, entity: none }, message: refused.message() }
-  }
+  @expansion.enter(reference, size) catch Refused(refused) { fail expansion_refusal(refused, at) }
+}
+
+fn expansion_refusal(refused: Refused, at: Location) -> Refusal {
+  Refusal { at: Location { ..at, entity: none }, message: refused.message() }
 }
 
 fn Input.push(edit self, take frame: Frame) { @outer.push(replace(edit @frame, frame)) }

@@ -57,3 +57,59 @@ test "the limit on expansion can be chosen" with scenarios {
       == refused("e.xml:1:73: entities expand beyond the limit of 13 bytes: &c; -> &b;")
   })
 }
+
+test "each file is found from the one that names it" with scenarios {
+  with_tool(() => {
+    write_file(
+      "dtd/all.dtd",
+      `<!ENTITY % list SYSTEM "../list.dtd">%list;<!ENTITY e SYSTEM "e.xml">`,
+    )
+    write_file("dtd/e.xml", "<?xml encoding='UTF-8'?><item/>\nstray")
+    write_file("text/a.xml", `<!DOCTYPE list SYSTEM "../dtd/all.dtd"><list>&e;</list>`)
+    expect run_command("check text/a.xml").stdout
+      == "text/../dtd/e.xml:2:1: text isn't allowed directly in <list>\ntext/a.xml: 1 problem\n"
+  })
+}
+
+test "a DTD isn't fetched, but a copy can be named" with scenarios {
+  with_tool(() => {
+    write_file("a.xml", `<!DOCTYPE list PUBLIC "L" "http://example.org/l"><list><item/></list>`)
+    expect run_command("check a.xml") == refused(
+      "a.xml:1:1: can't read the DTD: http://example.org/l isn't a local file, and nothing is fetched; name a copy with --dtd"
+    )
+    expect run_command("check --dtd list.dtd a.xml") == CommandResult { stdout: "a.xml: valid\n" }
+  })
+}
+
+// The body is on line 2, and `&e;` stands for the file e.xml.
+fn check_with_entity(body: Str) -> CommandResult {
+  entities = `<!ENTITY e SYSTEM "e.xml"><!ENTITY via "&e;"><!ENTITY folder SYSTEM ".">`
+  write_file("a.xml", "<!DOCTYPE a [<!ELEMENT a ANY>{entities}]>\n{body}")
+  run_command("check --max-expansion 10 a.xml")
+}
+
+test "an entity's file can't be recursive or pass the limit" with scenarios {
+  with_tool(() => {
+    write_file("e.xml", "&via;")
+    expect check_with_entity("<a>&e;</a>")
+      == refused("e.xml:1:1: an entity refers to itself: &e; -> &via; -> &e;")
+    write_file("e.xml", "x".repeat(7))
+    expect check_with_entity("<a>&via;</a>").exit_code == 0
+    for size in [8, 1000] {
+      write_file("e.xml", "x".repeat(size))
+      expect check_with_entity("<a>&via;</a>")
+        == refused("a.xml:2:4: entities expand beyond the limit of 10 bytes: &via; -> &e;")
+    }
+  })
+}
+
+test "an entity's file has to be an ordinary one, and is only for content" with scenarios {
+  with_tool(() => {
+    expect check_with_entity("<a>&e;</a>")
+      == refused("a.xml:2:4: can't read &e;: e.xml: no such file or folder")
+    expect check_with_entity("<a>&folder;</a>")
+      == refused("a.xml:2:4: can't read &folder;: .: not a regular file")
+    expect check_with_entity("<a b='&e;'/>")
+      == refused("a.xml:2:7: &e; is in a file, so an attribute's value can't use it")
+  })
+}
