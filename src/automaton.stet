@@ -1,5 +1,5 @@
 // A pattern compiled to states, each of which stands for what the remaining children have to fit.
-import ./patterns { Children, Move, Pattern, are_moves_of, fits }
+import ./patterns { Children, Move, Names, Pattern, are_moves_of, fits }
 
 part proofs/automaton
 
@@ -149,4 +149,59 @@ pub fn Automaton.accepts(self, children: [Text]) -> Bool {
 
   proof ends_here(self, active, children)
   @can_end(active)
+}
+
+// What may come after some children. `choices` are shared with the pattern, and may overlap.
+pub data Next { choices: List<Frozen<Names>>, can_end: Bool }
+
+pub spec fn Next.allows(self, name: Text) -> Bool {
+  any names in @choices { names.has(name) }
+}
+
+// Whether some children that fit the pattern begin with these.
+pub spec fn can_begin(pattern: Pattern, names: [Text]) -> Bool {
+  any rest: Children { fits(pattern, names + rest.names) }
+}
+
+pub spec fn is_next_after(pattern: Pattern, names: [Text], next: Next) -> Bool {
+  next.can_end == fits(pattern, names)
+    and every name: Text { next.allows(name) == can_begin(pattern, names + [name]) }
+}
+
+spec fn Automaton.can_take(self, active: [Size], name: Text) -> Bool {
+  any from in active {
+    from < @states.size and any move in @states[from].moves { move.names.has(name) }
+  }
+}
+
+fn Automaton.next(self, active: [Size]) -> Next {
+  proved require @has_states(active)
+  claim result.can_end == @any_fits(active, [])
+  claim every name: Text { result.allows(name) == @can_take(active, name) }
+
+  Next {
+    choices: active.flat_map(from => @states[from].moves.map(move => move.names)),
+    can_end: @can_end(active),
+  }
+}
+
+// What may come at each position, from before the first child to after the last.
+pub fn Automaton.next_at_each(self, children: [Text]) -> List<Next> {
+  claim result.size == children.size + 1
+  claim every at, next in result { is_next_after(@pattern(), children[..at], next) }
+
+  var active: List<Size> = [0], found = List<Next>()
+  loop {
+    invariant found.size <= children.size and @is_after(active, children[..found.size])
+    invariant every at, next in found { is_next_after(@pattern(), children[..at], next) }
+
+    at = found.size
+    next = @next(active)
+    proof comes_next(self, active, children[..at], next)
+    found.push(next)
+    if at == children.size { return found }
+    reached = @advance(active, children[at])
+    proof advanced(self, active, children[..at], children[at], reached)
+    active = reached
+  }
 }

@@ -15,3 +15,12 @@ test "an ambiguous pattern doesn't multiply the states" {
   expect automaton.states.size <= 33
   expect automaton.accepts(List.filled(31, "a")) and not automaton.accepts(List.filled(30, "a"))
 }
+
+test "what may come next looks through optional and ambiguous parts" {
+  // (a?, b) | (a, c)
+  shape = Shape.either(:then(:maybe(:letter(:a)), :letter(:b)), :then(:letter(:a), :letter(:c)))
+  found = Automaton(shape.pattern()).next_at_each(["a", "c", "c"])
+  expect found.map(next => next.choices.map(names => names.join("")).join(""))
+    == ["aba", "bc", "", ""]
+  expect found.map(next => next.can_end) == [false, false, true, false]
+}
