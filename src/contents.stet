@@ -76,16 +76,8 @@ fn insertion(document: Document, parent: Element, name: Text, position: Size) ->
     " (the DTD has to declare <{name}> too)"
   }
 
-  index = parent.children.get(position) else return Suggestion {
-    at: parent.end_tag else parent.at,
-    message: "insert <{name}> at the end{caution}",
-  }
-
-  next = document.elements[index]
-  Suggestion {
-    at: next.at,
-    message: "insert <{name}> before child {position + 1}, <{next.name}>{caution}",
-  }
+  gap = document.gap(parent, position)
+  Suggestion { at: gap.at, message: "insert <{name}> {gap.description}{caution}" }
 }
 
 fn text_problem(element: Element, model: ContentModel) -> Problem? {

@@ -26,6 +26,16 @@ pub fn Document.child_names(self, element: Element) -> List<Text> {
   element.children.map(child => @elements[child].name)
 }
 
+// A position among an element's children, as it's put to a reader.
+pub data Gap { at: Location, description: Text }
+
+pub fn Document.gap(self, parent: Element, position: Size) -> Gap {
+  index = parent.children.get(position)
+    else return Gap { at: parent.end_tag else parent.at, description: "at the end" }
+  next = @elements[index]
+  Gap { at: next.at, description: "before child {position + 1}, <{next.name}>" }
+}
+
 pub data Source { file: Text, text: Frozen<Text> }
 
 pub fn Source.decode(file: Str, bytes: [u8]) -> Source {

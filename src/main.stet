@@ -1,9 +1,11 @@
 // The command line, its output and its exit codes.
 import cli
 import io
+import ./allowed
 import ./document { Document, Source }
 import ./expansion
 import ./messages { Refusal }
+import ./selection { NoSuchPlace }
 import ./validation
 
 // Validates XML against a DTD, and suggests the fewest child elements to insert or remove.
@@ -14,7 +16,8 @@ data Options {
 }
 
 type Command =
-  | check(files: Files)  // validate documents, and suggest repairs
+  | check(files: Files)                   // validate documents, and suggest repairs
+  | allowed(file: cli.File, place: Text)  // list what may come in /book/chapter[2]
 
 type Files = List<cli.File> where it.size > 0
 type Limit = Int where 0 <= it <= 1 << 48
@@ -53,7 +56,7 @@ fn read_document(file: cli.File, options: Options) -> Document {
   }
 }
 
-fn print_lines(write: fn(fn(Str) fails io.Error) fails io.Error) {
+fn print_lines<E>(write: fn(fn(Str) fails io.Error) fails E) {
   io.with_stdout(add => write(line => add(messages.printable(line) + "\n")))
 }
 
@@ -63,6 +66,19 @@ fn check(file: cli.File, options: Options) -> Outcome {
   if problems.is_empty() { :done } else { :invalid }
 }
 
+fn list_allowed(file: cli.File, place: Str, options: Options) -> Outcome {
+  parsed = read_document(file, options) catch e { return e.report() }
+  chosen = selection.find(parsed, place) catch e {
+    return Stopped { message: "{file.text()}: {e.message}" }.report()
+  }
+
+  print_lines(print => allowed.report(parsed, chosen, print)) catch Refusal(refusal) {
+    return Stopped { message: "{refusal}" }.report()
+  }
+
+  :done
+}
+
 fn run(options: Options) -> u8 {
   match options.command {
     :check(files) => {
@@ -70,6 +86,7 @@ fn run(options: Options) -> u8 {
       for file in files { exit_code = max(exit_code, check(file, options).exit_code) }
       exit_code
     }
+    :allowed(file, place) => list_allowed(file, place, options).exit_code
   }
 }
 

@@ -113,3 +113,17 @@ test "an entity's file has to be an ordinary one, and is only for content" with 
       == refused("a.xml:2:7: &e; is in a file, so an attribute's value can't use it")
   })
 }
+
+test "the allowed command answers for an invalid document too" with scenarios {
+  with_tool(() => {
+    expect run_command("allowed --dtd list.dtd bad.xml /list") == CommandResult {
+      stdout: "bad.xml:1:1: <list> is (item+)\n  bad.xml:1:1: at the end: <item>\n",
+    }
+
+    expect run_command("allowed --dtd list.dtd bad.xml /list/item")
+      == refused("bad.xml: there's no /list/item")
+    write_file("a.xml", "<other/>")
+    expect run_command("allowed --dtd list.dtd a.xml /other")
+      == refused("a.xml:1:1: <other> isn't declared")
+  })
+}
