@@ -18,9 +18,13 @@ pub data Element {
   has_content: Bool = false,     // anything at all, even a space or a comment
 }
 
-// `elements` are in the order of their start tags, so the root is first. `root_name` is from the
-// DOCTYPE, and `problems` are those that were noticed while reading.
-pub data Document { dtd: Dtd, root_name: Text?, elements: List<Element>, problems: List<Problem> }
+pub data Document {
+  dtd: Dtd,
+  root_name: Text?,            // from the DOCTYPE
+  elements: List<Element>,     // in the order of their start tags, so the root is first
+  problems: List<Problem>,     // those that were noticed while reading
+  file_exits: List<Location>,  // each reference to an entity's file, and each end of one
+}
 
 pub fn Document.child_names(self, element: Element) -> List<Text> {
   element.children.map(child => @elements[child].name)
@@ -68,7 +72,13 @@ pub fn read(source: Source, chosen_dtd: Source?, expansion_limit: Size) -> Docum
     fail input.refusal("only comments may follow the root element")
   }
 
-  Document { dtd, root_name: doctype?.root_name, elements, problems: input.problems }
+  Document {
+    dtd,
+    root_name: doctype?.root_name,
+    elements,
+    problems: input.problems,
+    file_exits: input.file_exits,
+  }
 }
 
 fn skip_asides(edit input: Input) {

@@ -24,6 +24,7 @@ pub type Input {
   file_texts: Map<Text, Frozen<Text>> = Map(),  // so that an entity's file is read only once
   pub declaration_depth: Size = 0,              // where the DTD's current declaration began
   pub readonly problems: List<Problem> = [],
+  pub readonly file_exits: List<Location> = [],  // where reading left a file for another
 }
 
 pub fn Input.new(file: Str, take text: Frozen<Text>, expansion_limit: Size) -> Input {
@@ -125,6 +126,7 @@ pub fn Input.enter(edit self, reference: Text, take text: Frozen<Text>, at: Loca
 pub fn Input.enter_file(edit self, reference: Text, file: Text, at: Location) {
   text = @file_text(file) else fail expansion_refusal(@expansion.over_limit(reference), at)
   @admit(reference, text.size, at)
+  @file_exits.push(at)
   @push(Frame { text, location: messages.start_of(file), is_external: true, is_entity: true })
 }
 
@@ -160,6 +162,7 @@ fn Input.push(edit self, take frame: Frame) { @outer.push(replace(edit @frame, f
 
 // Goes back to the text after the innermost reference.
 pub fn Input.leave(edit self) {
+  if @frame.location.entity is none { @file_exits.push(@here()) }
   if @frame.is_entity { @expansion.leave() }
   @frame = @outer.pop() else panic("the document itself is never left")
 }

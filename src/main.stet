@@ -17,7 +17,7 @@ data Options {
 
 type Command =
   | check(files: Files)                   // validate documents, and suggest repairs
-  | allowed(file: cli.File, place: Text)  // list what may come in /book/chapter[2]
+  | allowed(file: cli.File, place: Text)  // list what may come at LINE:COLUMN, or in /book/part[2]
 
 type Files = List<cli.File> where it.size > 0
 type Limit = Int where 0 <= it <= 1 << 48

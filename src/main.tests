@@ -127,3 +127,22 @@ test "the allowed command answers for an invalid document too" with scenarios {
       == refused("a.xml:1:1: <other> isn't declared")
   })
 }
+
+test "a cursor may be in an entity's file, or on either side of its reference" with scenarios {
+  with_tool(() => {
+    write_file("e.xml", "<item/> ")
+    write_file(
+      "a.xml",
+      "<!DOCTYPE list SYSTEM 'list.dtd' [<!ENTITY e SYSTEM 'e.xml'>]>\n<list> &e; </list>",
+    )
+    for cursor in ["2:7", "e.xml:1:1"] {
+      expect run_command("allowed a.xml {cursor}").stdout.lines()[1]
+        == "  e.xml:1:1: before child 1, <item>: <item>"
+    }
+
+    for cursor in ["2:11", "e.xml:1:8"] {
+      expect run_command("allowed a.xml {cursor}").stdout.lines()[1]
+        == "  a.xml:2:12: at the end: <item>, </list>"
+    }
+  })
+}

@@ -19,3 +19,14 @@ test "a place that makes no sense is refused" {
   place = each("", "r", "/", "/r/", "/r[0]", "/r[1", "/r[99999999999999999999]")
   expect selected(place).starts_with("\"{place}\" isn't ")
 }
+
+test "a cursor selects one position, which is after any tag that it's in" {
+  expect selected("2:5") == "r at 1, 0 to 0"
+  expect selected("2:6") == "a at 5, 0 to 0"
+  expect selected("2:14") == "a at 5, 1 to 1"
+  expect selected("f:2:18") == "r at 1, 1 to 1"
+  expect selected("2:23") == "a at 19, 0 to 0"
+  expect selected("2:28") == "a at 19, 2 to 2"
+  outside = each("f:1:5", "f:2:1", "f:2:38", "f:9:1", "g:2:5")
+  expect selected(outside) == "{outside} isn't inside any element"
+}
