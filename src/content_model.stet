@@ -17,19 +17,27 @@ pub fn ContentModel.allows_text(self) -> Bool { @content is :anything | :mixed(_
 pub fn parse(edit input: Input, entities: Entities) -> ContentModel {
   if input.eat("EMPTY") { return ContentModel { content: :empty, text: "EMPTY" } }
   if input.eat("ANY") { return ContentModel { content: :anything, text: "ANY" } }
+  opening = input.text_number()
   if not input.eat("(") { fail input.refusal("expected EMPTY, ANY or \"(\"") }
   entities.skip_gap(edit input)
-  if input.eat("#PCDATA") { return parse_mixed(edit input, entities) }
+  if input.eat("#PCDATA") { return parse_mixed(edit input, entities, opening) }
 
   var text = ""
-  pattern = parse_group(edit input, entities, edit text) catch TooDeep(_) {
+  pattern = parse_group(edit input, entities, opening, edit text) catch TooDeep(_) {
     fail input.refusal("groups are nested more than {max_nesting} deep")
   }
 
   ContentModel { content: :elements(pattern), text }
 }
 
-fn parse_mixed(edit input: Input, entities: Entities) -> ContentModel {
+// `opening` is the number of the text that had the group's "(".
+fn check_nesting(edit input: Input, opening: Size) {
+  if input.text_number() != opening {
+    input.report(input.here(), "a group has to end in the entity that it begins in")
+  }
+}
+
+fn parse_mixed(edit input: Input, entities: Entities, opening: Size) -> ContentModel {
   var names = Set<Text>()
   entities.skip_gap(edit input)
   while input.eat("|") {
@@ -40,6 +48,7 @@ fn parse_mixed(edit input: Input, entities: Entities) -> ContentModel {
     entities.skip_gap(edit input)
   }
 
+  check_nesting(edit input, opening)
   if Names.of(names.keys()) is some(listed) {
     input.demand(")*")
     pattern = patterns.zero_or_more(patterns.one_of(listed))
@@ -55,7 +64,7 @@ fn parse_mixed(edit input: Input, entities: Entities) -> ContentModel {
 const max_nesting = 128
 
 // Reads what follows a "(", and adds the whole group to `text`.
-fn parse_group(edit input: Input, entities: Entities, edit text: Text) -> Pattern {
+fn parse_group(edit input: Input, entities: Entities, opening: Size, edit text: Text) -> Pattern {
   max_depth max_nesting
 
   var items = List<Pattern>(), separator: u8? = none
@@ -64,7 +73,7 @@ fn parse_group(edit input: Input, entities: Entities, edit text: Text) -> Patter
     entities.skip_gap(edit input)
     items.push(
       if input.eat("(") {
-        parse_group(edit input, entities, edit text)
+        parse_group(edit input, entities, input.text_number(), edit text)
       } else {
         parse_name(edit input, edit text)
       }
@@ -82,6 +91,7 @@ fn parse_group(edit input: Input, entities: Entities, edit text: Text) -> Patter
     text.add(if next == ',' { ", " } else { " | " })
   }
 
+  check_nesting(edit input, opening)
   text.add(")")
   group = if separator == '|' {
     balanced(with_names_merged(items), (a, b) => patterns.choice(a, b))

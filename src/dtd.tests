@@ -57,3 +57,10 @@ test "recursive and huge entities are refused with their chain" {
     `<!ENTITY % a "12345678901"><!ENTITY % b "%a;%a;%a;%a;%a;"><!ENTITY c "%b;%b;%b;">`
   ) == "f:1:77: entities expand beyond the limit of 200 bytes: %b;"
 }
+
+test "a group has to end in the entity that it begins in" {
+  halves = `<!ENTITY % open "("><!ENTITY % shut ")">`
+  item = each("b", "#PCDATA")
+  expect summary("{halves}<!ELEMENT a %open;{item}\n%shut;>")
+    == "a ({item}); f:2:1 (in %shut;): a group has to end in the entity that it begins in"
+}

@@ -10,6 +10,7 @@ import ./messages { Location, Problem, Refusal }
 // `is_external` is false for the document and for the internal entities that it refers to.
 type Frame {
   text: Frozen<Text>,
+  number: Size = 0,
   offset: Size = 0,
   location: Location,
   is_external: Bool = false,
@@ -21,6 +22,7 @@ pub type Input {
   outer: List<Frame> = [],
   expansion: Expansion,
   bytes_read: Size = 0,
+  texts_entered: Size = 0,
   file_texts: Map<Text, Frozen<Text>> = Map(),  // so that an entity's file is read only once
   pub declaration_depth: Size = 0,              // where the DTD's current declaration began
   pub readonly problems: List<Problem> = [],
@@ -43,6 +45,9 @@ pub fn Input.is_at(self, text: Str) -> Bool { @rest().starts_with(text) }
 pub fn Input.is_at_end(self) -> Bool { @frame.offset == @frame.text.size }
 
 pub fn Input.depth(self) -> Size { @outer.size }
+
+// Differs for each use of each entity.
+pub fn Input.text_number(self) -> Size { @frame.number }
 
 pub fn Input.is_external(self) -> Bool { @frame.is_external }
 
@@ -158,7 +163,11 @@ fn expansion_refusal(refused: Refused, at: Location) -> Refusal {
   Refusal { at: Location { ..at, entity: none }, message: refused.message() }
 }
 
-fn Input.push(edit self, take frame: Frame) { @outer.push(replace(edit @frame, frame)) }
+fn Input.push(edit self, take frame: Frame) {
+  @texts_entered += 1
+  frame.number = @texts_entered
+  @outer.push(replace(edit @frame, frame))
+}
 
 // Goes back to the text after the innermost reference.
 pub fn Input.leave(edit self) {
