@@ -26,6 +26,7 @@ pub data AttributeRule {
   kind: Kind,
   options: Set<Text>,
   presence: Presence,
+  is_declared_externally: Bool,
   default_names: List<Text>,  // found once, since entities can make a default very long
 }
 
@@ -101,7 +102,16 @@ pub fn parse(edit input: Input, entities: Entities) -> AttributeRule {
 
   entities.demand_gap(edit input)
   presence = parse_presence(edit input, entities, kind)
-  var rule = AttributeRule { name, at, kind, options, presence, default_names: [] }
+  var rule = AttributeRule {
+    name,
+    at,
+    kind,
+    options,
+    presence,
+    is_declared_externally: input.is_in_external_declaration(),
+    default_names: [],
+  }
+
   if presence.default_value() is some(value) {
     rule.default_names = kind.names_in(value).map(each => "{each}")
     if kind is :id {

@@ -15,11 +15,13 @@ pub data Element {
   attributes: List<Attribute> = [],
   children: List<Size> = [],     // positions in the document's `elements`
   first_text: Location? = none,  // not counting the white space between tags
+  has_space: Bool = false,       // white space between tags
   has_content: Bool = false,     // anything at all, even a space or a comment
 }
 
 pub data Document {
   dtd: Dtd,
+  is_standalone: Bool,
   root_name: Text?,            // from the DOCTYPE
   elements: List<Element>,     // in the order of their start tags, so the root is first
   problems: List<Problem>,     // those that were noticed while reading
@@ -74,6 +76,7 @@ pub fn read(source: Source, chosen_dtd: Source?, expansion_limit: Size) -> Docum
 
   Document {
     dtd,
+    is_standalone: input.is_standalone,
     root_name: doctype?.root_name,
     elements,
     problems: input.problems,
@@ -210,7 +213,11 @@ const text_ends = ascii_set("<&")
 // Reads one piece of content that isn't a tag.
 fn read_other_content(edit input: Input, dtd: Dtd, edit parent: Element) {
   parent.has_content = true
-  if input.skip_space() or syntax.skip_aside(edit input) { return }
+  if syntax.skip_aside(edit input) { return }
+  if input.skip_space() {
+    parent.has_space = true
+    return
+  }
 
   at = input.here()
   if input.eat("<![CDATA[") {

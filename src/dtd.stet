@@ -12,6 +12,7 @@ pub type AttributeRules = Map<Text, AttributeRule>
 
 pub type Dtd {
   pub readonly elements: Map<Text, ContentModel> = Map(),
+  pub readonly external_elements: Set<Text> = Set(),
   pub readonly entities: Entities = Entities(),
   attributes: Map<Text, AttributeRules> = Map(),  // by element
   notations: Set<Text> = Set(),
@@ -123,6 +124,7 @@ fn Dtd.read_element(edit self, edit input: Input) {
     input.report(at, "<{name}> is declared twice")
   } else {
     @elements[name] = model
+    if input.is_in_external_declaration() { @external_elements.add(name) }
   }
 }
 
@@ -159,7 +161,11 @@ fn Dtd.read_entity(edit self, edit input: Input) {
     }
   }
 
-  @entities.declare(reference, Entity { value, at })
+  @entities.declare(reference, Entity {
+    value,
+    at,
+    is_declared_externally: input.is_in_external_declaration(),
+  })
 }
 
 fn Dtd.read_notation(edit self, edit input: Input) {
@@ -199,6 +205,7 @@ fn Dtd.read_external_id(self, edit input: Input) -> Text? {
 
 // Checks what can't be checked until all the declarations have been read.
 pub fn Dtd.finish(self, edit input: Input) {
+  input.declaration_depth = 0
   @entities.refuse_recursion()
   for reference, entity in @entities.by_reference {
     if entity.value is :unparsed(notation) and not @notations.has(notation) {

@@ -8,7 +8,7 @@ import ./syntax
 
 pub type Value = internal(Frozen<Text>) | external(FileName) | unparsed(notation: Text)
 
-pub data Entity { value: Value, at: Location }
+pub data Entity { value: Value, at: Location, is_declared_externally: Bool = false }
 
 // The keys are references as they're written, so `&a;` and `%a;` are different entities.
 pub type Entities { pub readonly by_reference: Map<Text, Entity> = Map() }
@@ -43,6 +43,12 @@ pub fn Entities.expand_general(self, edit input: Input, context: Context) -> Cha
   if @by_reference.get(reference) is some(entity) {
     if context is :attribute and entity.value is :external(_) {
       fail Refusal { at, message: "{reference} is in a file, so an attribute's value can't use it" }
+    }
+
+    if input.is_standalone
+        and entity.is_declared_externally
+        and not input.is_in_external_declaration() {
+      input.report(at, messages.not_standalone("for {reference}"))
     }
 
     enter(edit input, reference, entity, at)

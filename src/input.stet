@@ -24,7 +24,8 @@ pub type Input {
   bytes_read: Size = 0,
   texts_entered: Size = 0,
   file_texts: Map<Text, Frozen<Text>> = Map(),  // so that an entity's file is read only once
-  pub declaration_depth: Size = 0,              // where the DTD's current declaration began
+  pub is_standalone: Bool = false,
+  pub declaration_depth: Size = 0,  // where the DTD's current declaration began
   pub readonly problems: List<Problem> = [],
   pub readonly file_exits: List<Location> = [],  // where reading left a file for another
 }
@@ -50,6 +51,9 @@ pub fn Input.depth(self) -> Size { @outer.size }
 pub fn Input.text_number(self) -> Size { @frame.number }
 
 pub fn Input.is_external(self) -> Bool { @frame.is_external }
+
+// As XML uses the word, that's any declaration but those directly in the DOCTYPE.
+pub fn Input.is_in_external_declaration(self) -> Bool { @declaration_depth > 0 }
 
 pub fn Input.here(self) -> Location { Location { ..@frame.location, order: @bytes_read } }
 

@@ -43,6 +43,10 @@ pub data Problem { at: Location, message: Text, suggestions: List<Suggestion> = 
 
 pub data Suggestion { at: Location, message: Text }
 
+pub fn not_standalone(purpose: Str) -> Text {
+  "the document says that it's standalone, but needs an external declaration {purpose}"
+}
+
 const max_shown_chars = 160
 
 // Shortens a pattern or a value, which may be very long, and may be shown in many messages.

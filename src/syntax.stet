@@ -91,6 +91,8 @@ pub fn skip_xml_declaration(edit input: Input, kind: FileKind) {
   if standalone is some(answer) and answer != "yes" and answer != "no" {
     fail Refusal { at, message: "standalone should be \"yes\" or \"no\"" }
   }
+
+  if standalone == "yes" { input.is_standalone = true }
 }
 
 fn setting(edit input: Input, key: Str) -> Text? {

@@ -4,6 +4,7 @@ import ./contents
 import ./document { Document }
 import ./identifiers { is_duplicate, is_missing, is_reported }
 import ./messages { Problem }
+import ./standalone
 
 // In the order in which their places were read.
 pub fn problems(document: Document) -> List<Problem> {
@@ -19,6 +20,7 @@ pub fn problems(document: Document) -> List<Problem> {
   var found = document.problems
   contents.check(document, edit found)
   attributes.check(document, edit found)
+  standalone.check(document, edit found)
   declared = attributes.identifiers_in(document)
   found.append(identifiers.duplicates(declared))
   found.append(identifiers.missing(attributes.references_in(document), declared))

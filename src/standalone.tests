@@ -1,0 +1,24 @@
+import ./document { Source }
+import ./validation
+
+const declarations = "<!ELEMENT r (r?)><!ATTLIST r a NMTOKEN 'x'><!ENTITY e 'y'>"
+
+fn messages_for(prolog: Str, body: Str, dtd: Str) -> List<Text> {
+  parsed = document.read(Source.decode("f", prolog + body), Source.decode("d", dtd), 100)
+  validation.problems(parsed).map(problem => problem.message)
+}
+
+test "only a standalone document is kept from relying on external declarations" {
+  (body, purpose) = each(
+    ("<r/>", "for the default of a"),
+    ("<r a=' x'/>", "to ignore the spaces in a"),
+    ("<r a='x'> </r>", "to ignore the spaces in <r>"),
+    ("<r a='&e;'/>", "for &e;"),
+  )
+  standalone = "<?xml version='1.0' standalone='yes'?>"
+  expect messages_for(standalone, body, declarations)
+    == ["the document says that it's standalone, but needs an external declaration {purpose}"]
+  expect messages_for("{standalone}<!DOCTYPE r [{declarations}]>", body, "").is_empty()
+  expect messages_for(standalone.replace("yes", "no"), body, declarations).is_empty()
+  expect messages_for(standalone, "<r a='x'/>", declarations).is_empty()
+}
