@@ -18,6 +18,10 @@ test "each suggestion has its place" {
     == "  f:2:1: insert <x> at the end (the DTD has to declare <x> too)"
 }
 
+test "of a choice of names, a declared one is suggested" {
+  expect report_for("(x | b | a)+", "<r/>")[1] == "  f:2:1: insert <b> at the end"
+}
+
 test "text is only allowed in mixed content and ANY" {
   expect report_for("(#PCDATA | a)*", "<r>x<a/>y</r>").is_empty()
   expect report_for("ANY", "<r>x<a/><r/></r>").is_empty()

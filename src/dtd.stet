@@ -30,11 +30,22 @@ pub fn Dtd.attribute_rules(self, element: Str) -> read AttributeRules? {
 pub fn Dtd.pattern_for(self, model: ContentModel) -> Pattern {
   match model.content {
     :empty => :empty
-    :mixed(pattern) | :elements(pattern) => pattern
+    :mixed(pattern) | :elements(pattern) => @with_declared_first(pattern)
     :anything => {
       declared = Names.of(@elements.keys()) else panic("the model's own element is declared")
       patterns.zero_or_more(patterns.one_of(declared))
     }
+  }
+}
+
+// A repair inserts the first name of a choice, which is of most use if it's declared.
+fn Dtd.with_declared_first(self, pattern: Pattern) -> Pattern {
+  match pattern {
+    :empty => :empty
+    :one_of(names) => patterns.one_of(names.sorted_by(name => not @elements.has(name)))
+    :sequence(a, b) => patterns.sequence(@with_declared_first(a), @with_declared_first(b))
+    :choice(a, b) => patterns.choice(@with_declared_first(a), @with_declared_first(b))
+    :one_or_more(item) => patterns.one_or_more(@with_declared_first(item))
   }
 }
 
