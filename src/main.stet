@@ -44,30 +44,34 @@ fn Stopped.report(self) -> Outcome {
 
 fn read_source(file: cli.File) -> Source {
   bytes = io.read(file.path()) catch e { fail Stopped { message: e.unquoted() } }
-  Source.decode(file.text(), bytes)
+  Source.decode(file.text(), bytes) catch e { fail Stopped { message: "{e}" } }
 }
 
-fn read_document(file: cli.File, options: Options) -> Document {
-  {
-    dtd = if options.dtd is some(chosen) { some(read_source(chosen)) } else { none }
-    document.read(read_source(file), dtd, options.max_expansion)
-  } catch Refusal(refusal) {
-    fail Stopped { message: "{refusal}" }
-  }
+// What all the documents are read with. The DTD is read just once, since it may be a pipe.
+type Reader { dtd: Source?, max_expansion: Limit }
+
+fn Reader.new(options: Options) -> Reader {
+  dtd = if options.dtd is some(chosen) { some(read_source(chosen)) } else { none }
+  Reader { dtd, max_expansion: options.max_expansion }
+}
+
+fn Reader.document(self, file: cli.File) -> Document {
+  source = read_source(file)
+  document.read(source, @dtd, @max_expansion) catch e { fail Stopped { message: "{e}" } }
 }
 
 fn print_lines<E>(write: fn(fn(Str) fails io.Error) fails E) {
   io.with_stdout(add => write(line => add(messages.printable(line) + "\n")))
 }
 
-fn check(file: cli.File, options: Options) -> Outcome {
-  problems = validation.problems(read_document(file, options)) catch e { return e.report() }
+fn check(file: cli.File, reader: Reader) -> Outcome {
+  problems = validation.problems(reader.document(file)) catch e { return e.report() }
   print_lines(print => validation.report(file.text(), problems, print))
   if problems.is_empty() { :done } else { :invalid }
 }
 
-fn list_allowed(file: cli.File, place: Str, options: Options) -> Outcome {
-  parsed = read_document(file, options) catch e { return e.report() }
+fn list_allowed(file: cli.File, place: Str, reader: Reader) -> Outcome {
+  parsed = reader.document(file) catch e { return e.report() }
   chosen = selection.find(parsed, place) catch e {
     return Stopped { message: "{file.text()}: {e.message}" }.report()
   }
@@ -80,13 +84,14 @@ fn list_allowed(file: cli.File, place: Str, options: Options) -> Outcome {
 }
 
 fn run(options: Options) -> u8 {
+  reader = Reader(options) catch e { return e.report().exit_code }
   match options.command {
     :check(files) => {
       var exit_code = Outcome.done.exit_code
-      for file in files { exit_code = max(exit_code, check(file, options).exit_code) }
+      for file in files { exit_code = max(exit_code, check(file, reader).exit_code) }
       exit_code
     }
-    :allowed(file, place) => list_allowed(file, place, options).exit_code
+    :allowed(file, place) => list_allowed(file, place, reader).exit_code
   }
 }
 

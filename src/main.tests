@@ -31,7 +31,7 @@ test "each outcome has its exit code" with scenarios {
       == CommandResult { exit_code: 1, stdout: bad_report }
     expect run_command("check good.xml")
       == refused("good.xml:1:1: there's no DOCTYPE to check against; name a DTD with --dtd")
-    expect run_command("check --dtd none.dtd good.xml")
+    expect run_command("check --dtd none.dtd good.xml bad.xml")
       == refused("none.dtd: no such file or folder")
     expect run_command("check").exit_code == 2
   })
