@@ -1,3 +1,5 @@
+import ./expansion { Refused }
+
 fn parsed(text: Str) -> Document { read(Source.decode("f", text), none, 100) }
 
 // Writes the tree as `name[attribute=value](children)`, with a # after an element that has text.
@@ -51,4 +53,47 @@ test "a document's own entities win over those of a chosen DTD" {
   dtd = Source.decode("d", `<?xml encoding="UTF-8"?><!ENTITY e "theirs"><!ENTITY f "theirs">`)
   source = Source.decode("f", `<!DOCTYPE a SYSTEM "x" [<!ENTITY e "mine">]><a v="&e; &f;"/>`)
   expect read(source, dtd, 100).outline(0) == "a[v=mine theirs]"
+}
+
+type Number = Int where 0 <= it < 4
+type Limit = Int where 0 <= it <= 60
+
+// Expands entities that hold only references, by plain recursion. Returns why it can't, or none.
+fn model_refusal(
+  links: [(Number, Number)],
+  chain: [Number],
+  limit: Limit,
+  edit used: Int,
+) -> Refused? {
+  entity = chain[chain.size - 1]
+  names = chain.map(number => "&e{number};")
+  inner = links.filter(link => link.0 == entity)
+  used += "&e0;".size * inner.size
+  if used > limit { return :too_large(names, limit) }
+  for (_, next) in inner {
+    if model_refusal(links, chain + [next], limit, edit used) is some(refused) { return refused }
+  }
+
+  none
+}
+
+test "an expansion is refused just where it passes the limit" (
+  pairs: List<(Number, Number)>,
+  limit: Limit,
+) {
+  links = pairs.filter(pair => pair.0 < pair.1)  // Recursion has a test of its own.
+  texts =
+    List.filled_by(4, n => links.filter(link => link.0 == n).map(link => "&e{link.1};").join(""))
+  entities = List.filled_by(4, n => "<!ENTITY e{n} '{texts[n]}'>").join("")
+  var used = 0
+  expected = model_refusal(links, [0], limit, edit used)
+  for body in ["<a>&e0;</a>", "<a b='&e0;'/>"] {
+    source = Source.decode("f", "<!DOCTYPE a [{entities}]>{body}")
+    if expected is some(refused) {
+      expect read(source, none, limit) fails Refusal { message, .. }
+        and message == refused.message()
+    } else {
+      expect read(source, none, limit) succeeds
+    }
+  }
 }
