@@ -22,8 +22,9 @@ pub fn check(document: Document, edit problems: List<Problem>) {
       continue
     }
 
-    automaton =
-      automata.get_or_insert_by(element.name, () => Automaton(document.dtd.pattern_for(model)))
+    // All that are declared ANY share one automaton, since it holds every name in the DTD.
+    key = if model.content is :anything { "#ANY" } else { element.name[..] }
+    automaton = automata.get_or_insert_by(key, () => Automaton(document.dtd.pattern_for(model)))
     if children_problem(document, element, model, automaton) is some(problem) {
       problems.push(problem)
     }
