@@ -2,13 +2,15 @@
 
 ## Open questions about the spec
 - **What is a "local" text entity?** It could mean one whose text is in its declaration, or one in a
-  file on this machine. Both are expanded. Nothing is ever fetched from a URL.
+  file on this machine. Both are expanded. Nothing is ever fetched from a URL. A document may name
+  any regular file that the user can read, and a message may quote from it.
 - **What is the size limit?** The spec gives no number. It's 10,000,000 bytes for each document, and
   `--max-expansion` changes it.
-- **Is a recursive entity refused if nothing uses it?** Yes for a general entity, although other XML
-  parsers let it pass, since the spec makes no exception.
+- **Is a recursive entity refused if nothing uses it?** Yes among general entities whose text is in
+  their declarations, although other XML parsers let it pass. Recursion through a file or a
+  parameter entity is refused when it's expanded.
 - **What is "allowed" after children that already break the pattern?** What could come next once the
-  suggested edits before that position are made.
+  suggested edits before that position are made. The children after a position don't narrow its list.
 
 ## Rules that must always hold
 1. If I make the suggested edits, the element's children fit its pattern.
@@ -18,3 +20,21 @@
 4. A recursive entity is refused, with its chain of names.
 5. Entities never expand beyond the size limit. One that would is refused, with its chain of names.
 6. What's listed as allowed at a position is just what the pattern lets come next.
+
+## Other rules
+- A document that isn't well-formed, or needs a file that can't be read, is refused at the first such
+  fault, and nothing else is reported for it.
+- The size limit counts an entity's text at each use, with the references in it. It covers parameter
+  entities and entities' files, but not the document or the DTD's own file.
+- A relative file name starts from the folder of the file that declares it. Catalogs aren't used.
+- An undeclared general entity is a problem, and checking goes on. A parameter entity that's used
+  before it's declared is refused.
+- Of equally short repairs, the one that keeps an earlier child wins, and then one that inserts
+  before it removes. From a choice of names it inserts the first that's declared, and it says so if
+  none is.
+- Text where none is allowed is a problem of its own, and doesn't count as an edit.
+- An ambiguous pattern, such as `((a, b) | (a, c))`, is accepted with no warning.
+- A pattern's groups may be nested 128 deep. Elements may be nested to any depth.
+- Files may be in UTF-8, UTF-16 with a byte order mark, or ISO-8859-1. Columns count characters.
+- Names are compared as they're written, with no handling of namespaces.
+- A line and column inside a tag stand for the position after that tag.

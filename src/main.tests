@@ -146,3 +146,28 @@ test "a cursor may be in an entity's file, or on either side of its reference" w
     }
   })
 }
+
+const example_dtd: [u8] = embed "../example/guide.dtd"
+const example_document: [u8] = embed "../example/guide.xml"
+
+test "the example in README.md" with scenarios {
+  with_tool(() => {
+    write_file("guide.dtd", example_dtd)
+    write_file("guide.xml", example_document)
+    expect run_command("check guide.xml").stdout == """
+      guide.xml:5:3: the children of <chapter> don't fit (title, (para | steps)+, note?); the shortest repair is 1 edit:
+        guide.xml:6:5: insert <title> before child 1, <para>
+      guide.xml:6:39: the attribute chapter of <see> is "valves", which no element has as its ID
+      guide.xml:8:3: the children of <chapter> don't fit (title, (para | steps)+, note?); the shortest repair is 1 edit:
+        guide.xml:11:5: remove child 3, <note>
+      guide.xml:8:12: the attribute id of <chapter> is "drain", which is already the ID of <chapter> at guide.xml:5:12
+      guide.xml: 4 problems
+
+      """
+    expect run_command("allowed guide.xml 11:5").stdout == """
+      guide.xml:8:3: <chapter> is (title, (para | steps)+, note?)
+        guide.xml:11:5: before child 3, <note>: <para>, <steps>, <note>, </chapter>
+
+      """
+  })
+}
