@@ -46,9 +46,6 @@ fn Numbering.state_for(edit self, take pattern: Pattern) -> State {
   var targets = List<Size>()
   for at, move in moves {
     invariant (old @known).is_prefix_of(@known) and targets.size == at
-    invariant every i, target in targets {
-      target < @known.size and @known[target] == moves[i].rest
-    }
 
     targets.push(@number(move.rest))
   }
@@ -62,16 +59,16 @@ pub fn Automaton.new(pattern: Pattern) -> Automaton {
   var numbering = Numbering {}, states = List<State>()
   _ = numbering.number(pattern)
   while states.size < numbering.known.size {
-    invariant states.size <= numbering.known.size and numbering.known.size > 0
-    invariant numbering.known[0] == pattern
+    // States are built in the order of their numbers, and building one may number more.
     invariant every at, state in states {
-      state.pattern == numbering.known[at] and is_sound(state, numbering.known)
+      at < numbering.known.size
+        and state.pattern == numbering.known[at]
+        and is_sound(state, numbering.known)
     }
 
     states.push(numbering.state_for(numbering.known[states.size]))
   }
 
-  prove states.map(each => each.pattern) == numbering.known
   Automaton { states }
 }
 
@@ -104,16 +101,10 @@ fn Automaton.advance(self, active: [Size], name: Text) -> List<Size> {
   }
 
   var reached = List<Size>()
-  for done, from in active {
-    invariant @has_states(reached)
-    invariant every target: Size {
-      reached.has(target) == any i in 0..done { @states[active[i]].leads_to(name, target) }
-    }
-
+  for from in active {
     state = @states[from]
     spec before = reached
     for at, move in state.moves {
-      invariant @has_states(reached)
       invariant every target: Size {
         reached.has(target)
           == (before.has(target) or any i in 0..at {
@@ -140,6 +131,7 @@ pub fn Automaton.accepts(self, children: [Text]) -> Bool {
 
   var active: List<Size> = [0]
   for at, name in children {
+    // The active states stand for all that may follow the children so far.
     invariant @is_after(active, children[..at])
 
     reached = @advance(active, name)
@@ -147,7 +139,6 @@ pub fn Automaton.accepts(self, children: [Text]) -> Bool {
     active = reached
   }
 
-  proof ends_here(self, active, children)
   @can_end(active)
 }
 
@@ -192,9 +183,6 @@ pub fn Automaton.next_at_each(self, children: [Text]) -> List<Next> {
 
   var active: List<Size> = [0], found = List<Next>()
   loop {
-    invariant found.size <= children.size and @is_after(active, children[..found.size])
-    invariant every at, next in found { is_next_after(@pattern(), children[..at], next) }
-
     at = found.size
     next = @next(active)
     proof comes_next(self, active, children[..at], next)

@@ -126,11 +126,7 @@ pub fn Pattern.moves(self) -> List<Move> {
 
   match self {
     :empty => []
-    :one_of(names) => {
-      moves: List<Move> = [Move { names, rest: :empty }]
-      proof moves_of_one(self, moves)
-      moves
-    }
+    :one_of(names) => [Move { names, rest: :empty }]
     :sequence(first, second) => {
       inner = first.moves()
       in_first = followed_by(inner, second)
@@ -141,7 +137,6 @@ pub fn Pattern.moves(self) -> List<Move> {
     :choice(left, right) => {
       in_left = left.moves()
       in_right = right.moves()
-      proof moves_of_choice(self, left, right, in_left, in_right)
       in_left + in_right
     }
     :one_or_more(item) => {

@@ -51,6 +51,8 @@ pub fn shortest(automaton: Automaton, children: [Text]) -> List<Step> {
   while at < children.size or not automaton.states[state].is_final {
     invariant at <= children.size and state < automaton.states.size
     invariant original(steps) == children[..at]
+
+    // Whatever fits this state completes the repair so far.
     invariant can_reach(automaton, repaired(steps), state)
     invariant edit_count(steps) + costs[at][state] <= costs[0][0]
     decreases (children.size - at, costs[at][state])
@@ -76,7 +78,6 @@ pub fn shortest(automaton: Automaton, children: [Text]) -> List<Step> {
     }
   }
 
-  proof reach_end(automaton, repaired(steps), state)
   prove every other: List<Step> {
     if original(other) == children and fits(automaton.pattern(), repaired(other)) {
       costs[0][0] <= edit_count(other)
@@ -109,11 +110,11 @@ fn cost_table(automaton: Automaton, children: [Text]) -> List<List<Size>> {
   costs[children.size] = last_row(automaton)
   for at in reverse 0..children.size {
     invariant costs.size == children.size + 1 and is_last_row(automaton, costs[children.size])
+
+    // Each finished row is right for the one after it.
     invariant every i in at..children.size {
       is_row(automaton, children[i], costs[i + 1], costs[i])
     }
-
-    invariant is_settled(automaton, costs[at])
 
     costs[at] = row_before(automaton, children[at], costs[at + 1])
   }
@@ -136,7 +137,6 @@ fn row_before(automaton: Automaton, child: Text, next: [Size]) -> List<Size> {
 
   var row = List<Size>()
   for at, state in automaton.states {
-    invariant row.size == at
     invariant every i in 0..at {
       is_cheapest_use(automaton.states[i], child, next, next[i] + 1, row[i])
     }
@@ -155,13 +155,6 @@ fn keep_or_remove(state: State, child: Text, next: [Size], removal_cost: Size) -
 
   var cost = removal_cost
   for at, move in state.moves {
-    invariant cost <= removal_cost
-    invariant every i in 0..at {
-      if state.moves[i].names.has(child) { cost <= next[state.targets[i]] }
-    }
-
-    invariant cost == removal_cost or can_keep(state, child, next, cost)
-
     after = next[state.targets[at]]
     if after < cost and move.names.has(child) { cost = after }
   }
@@ -182,15 +175,12 @@ fn allow_insertions(automaton: Automaton, edit row: List<Size>) {
     spec before = row
     var changed = false
     for from, state in reverse automaton.states {
-      invariant is_lowered(automaton, old row, row)
       invariant if changed { row.sum() < before.sum() } else { row == before }
       invariant changed
         or every i in from..row.size { not can_insert(automaton.states[i], row, row[i] - 1) }
 
       if state.targets.min_by(target => row[target]) is some(best) and row[best] + 1 < row[from] {
-        spec higher = row
         row[from] = row[best] + 1
-        proof lowered_one(automaton, old row, higher, row, from, best)
         changed = true
       }
     }

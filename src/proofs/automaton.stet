@@ -9,8 +9,6 @@ pub proof fn unfold_state(automaton: Automaton, from: Int, names: [Text]) {
       move.names.has(names[0])
         and fits(automaton.states[automaton.states[from].targets[at]].pattern, names[1..])
     }
-
-  patterns.use_moves(automaton.states[from].pattern, automaton.states[from].moves, names)
 }
 
 proof fn advanced(
@@ -32,7 +30,6 @@ proof fn advanced(
       == automaton.any_fits(reached, rest.names)
   } by {
     longer = Children { names: [name] + rest.names }
-    prove names + [name] + rest.names == names + longer.names
     prove longer.names[1..] == rest.names
     prove fits(automaton.pattern(), names + longer.names)
       == automaton.any_fits(active, longer.names)
@@ -42,38 +39,8 @@ proof fn advanced(
       }
     } by {
       unfold_state(automaton, from, longer.names)
-      state = automaton.states[from]
-      prove every at, move in state.moves {
-        if move.names.has(name) {
-          state.leads_to(name, state.targets[at]) and reached.has(state.targets[at])
-        }
-      }
-    }
-
-    prove every target in reached {
-      if fits(automaton.states[target].pattern, rest.names) {
-        automaton.any_fits(active, longer.names)
-      }
-    } by {
-      prove reached.has(target)
-      prove every from in active {
-        if automaton.states[from].leads_to(name, target) {
-          fits(automaton.states[from].pattern, longer.names)
-        }
-      } by {
-        unfold_state(automaton, from, longer.names)
-      }
     }
   }
-}
-
-proof fn ends_here(automaton: Automaton, active: [Size], names: [Text]) {
-  require automaton.is_after(active, names)
-  claim fits(automaton.pattern(), names) == automaton.any_fits(active, [])
-
-  nothing = Children { names: [] }
-  prove fits(automaton.pattern(), names + nothing.names)
-    == automaton.any_fits(active, nothing.names)
 }
 
 // A name that a move takes can always be followed up, since something fits every state.
@@ -82,7 +49,6 @@ proof fn comes_next(automaton: Automaton, active: [Size], names: [Text], next: N
   require every name: Text { next.allows(name) == automaton.can_take(active, name) }
   claim is_next_after(automaton.pattern(), names, next)
 
-  ends_here(automaton, active, names)
   prove every name: Text {
     automaton.can_take(active, name) == can_begin(automaton.pattern(), names + [name])
   } by {
@@ -120,12 +86,6 @@ proof fn beginning_is_taken(automaton: Automaton, active: [Size], names: [Text],
     if fits(automaton.pattern(), names + [name] + rest.names) { automaton.can_take(active, name) }
   } by {
     longer = Children { names: [name] + rest.names }
-    prove names + [name] + rest.names == names + longer.names
     prove automaton.any_fits(active, longer.names)
-    prove every from in active {
-      if fits(automaton.states[from].pattern, longer.names) { automaton.can_take(active, name) }
-    } by {
-      unfold_state(automaton, from, longer.names)
-    }
   }
 }

@@ -1,12 +1,9 @@
-// Why each case of `Pattern.moves` is right.
+// Why `Pattern.moves` and `shortest_fit` are right.
 part of patterns
 
 pub proof fn use_moves(pattern: Pattern, moves: [Move], names: [Text]) {
   require are_moves_of(pattern, moves), names.size > 0
   claim fits(pattern, names) == any_begins(moves, names)
-
-  children = Children { names }
-  prove fits(pattern, children.names) == any_begins(moves, children.names)
 }
 
 // `both` is what `sequence(first, second)` returns.
@@ -36,17 +33,12 @@ spec fn starts_in(first: Pattern, second: Pattern, names: [Text]) -> Bool {
 proof fn sequence_splits(both: Pattern, first: Pattern, second: Pattern, names: [Text]) {
   require is_sequence(both, first, second)
   claim fits(both, names) == any cut in 0..=names.size { splits_at(first, second, names, cut) }
-
-  prove if first is :empty { fits(second, names) == splits_at(first, second, names, 0) }
 }
 
 proof fn shift_cut(move: Move, next: Pattern, names: [Text], cut: Int) {
   require 1 <= cut <= names.size
   claim (move.names.has(names[0]) and splits_at(move.rest, next, names[1..], cut - 1))
     == (begins(move, names[..cut]) and fits(next, names[cut..]))
-
-  prove names[1..][..cut - 1] == names[..cut][1..]
-  prove names[1..][cut - 1..] == names[cut..]
 }
 
 proof fn followed_moves(
@@ -90,38 +82,6 @@ proof fn joined_moves(a: [Move], b: [Move], names: [Text]) {
   claim any_begins(a + b, names) == (any_begins(a, names) or any_begins(b, names))
 }
 
-proof fn moves_of_one(pattern: Pattern, moves: [Move]) {
-  require moves.size == 1, moves[0].rest is :empty
-  require pattern is :one_of(names) and moves[0].names == names
-  claim are_moves_of(pattern, moves)
-
-  prove every children: Children {
-    fits(pattern, children.names) == begins(moves[0], children.names)
-  }
-}
-
-proof fn moves_of_choice(
-  pattern: Pattern,
-  left: Pattern,
-  right: Pattern,
-  in_left: [Move],
-  in_right: [Move],
-) {
-  require pattern is :choice(a, b) and a.value == left and b.value == right
-  require are_moves_of(left, in_left), are_moves_of(right, in_right)
-  claim are_moves_of(pattern, in_left + in_right)
-
-  prove every children: Children {
-    if children.names.size > 0 {
-      fits(pattern, children.names) == any_begins(in_left + in_right, children.names)
-    }
-  } by {
-    use_moves(left, in_left, children.names)
-    use_moves(right, in_right, children.names)
-    joined_moves(in_left, in_right, children.names)
-  }
-}
-
 proof fn moves_of_sequence(
   pattern: Pattern,
   first: Pattern,
@@ -141,11 +101,7 @@ proof fn moves_of_sequence(
     }
   } by {
     followed_moves(first, second, inner, in_first, children.names)
-    if fits(first, []) { use_moves(second, in_second, children.names) }
     joined_moves(in_first, in_second, children.names)
-    prove splits_at(first, second, children.names, 0) == any_begins(in_second, children.names)
-    prove fits(pattern, children.names)
-      == (splits_at(first, second, children.names, 0) or starts_in(first, second, children.names))
   }
 }
 
@@ -169,10 +125,6 @@ proof fn moves_of_repeat(
     names = children.names
     followed_moves(item, again, inner, moves, names)
     prove splits_at(item, again, names, names.size) == fits(item, names)
-    prove every cut in 1..names.size {
-      splits_at(item, again, names, cut)
-        == (fits(item, names[..cut]) and fits(pattern, names[cut..]))
-    }
   }
 }
 
@@ -185,7 +137,6 @@ pub proof fn shortest_fits(pattern: Pattern) {
       shortest_fits(first)
       shortest_fits(second)
       cut = shortest_fit(first).size
-      prove shortest_fit(pattern)[..cut] == shortest_fit(first)
       prove shortest_fit(pattern)[cut..] == shortest_fit(second)
     }
     :choice(left, right) => {

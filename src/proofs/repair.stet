@@ -68,21 +68,6 @@ spec fn is_table(automaton: Automaton, children: [Text], costs: [List<Size>]) ->
     and every at, child in children { is_row(automaton, child, costs[at + 1], costs[at]) }
 }
 
-proof fn lowered_one(
-  automaton: Automaton,
-  first: [Size],
-  higher: [Size],
-  row: [Size],
-  from: Int,
-  best: Size,
-) {
-  require is_lowered(automaton, first, higher), 0 <= from < higher.size, best < higher.size
-  require automaton.states[from].targets.has(best), higher[best] + 1 < higher[from]
-  require row.size == higher.size, row[from] == higher[best] + 1
-  require every at in 0..row.size { at == from or row[at] == higher[at] }
-  claim is_lowered(automaton, first, row)
-}
-
 proof fn fewest_is_last_row(automaton: Automaton, row: [Size]) {
   require row.size == automaton.states.size
   require every at, state in automaton.states { row[at] == shortest_fit(state.pattern).size }
@@ -94,14 +79,7 @@ proof fn fewest_is_last_row(automaton: Automaton, row: [Size]) {
     names = shortest_fit(state.pattern)
     patterns.none_is_shorter(state.pattern, [])
     patterns.shortest_fits(state.pattern)
-    if names.size > 0 {
-      unfold_state(automaton, from, names)
-      prove every target in state.targets {
-        if fits(automaton.states[target].pattern, names[1..]) { row[target] < row[from] }
-      } by {
-        patterns.none_is_shorter(automaton.states[target].pattern, names[1..])
-      }
-    }
+    if names.size > 0 { unfold_state(automaton, from, names) }
   }
 
   prove every from, state in automaton.states {
@@ -109,10 +87,7 @@ proof fn fewest_is_last_row(automaton: Automaton, row: [Size]) {
   } by {
     rest = shortest_fit(automaton.states[target].pattern)
     names = [state.moves[at].names[0]] + rest
-    patterns.shortest_fits(automaton.states[target].pattern)
-    prove names[1..] == rest
     unfold_state(automaton, from, names)
-    patterns.none_is_shorter(state.pattern, names)
   }
 }
 
@@ -144,15 +119,6 @@ proof fn reach_further(automaton: Automaton, names: [Text], from: Int, move: Int
   }
 }
 
-proof fn reach_end(automaton: Automaton, names: [Text], state: Int) {
-  require can_reach(automaton, names, state), automaton.states[state].is_final
-  claim fits(automaton.pattern(), names)
-
-  nothing = Children { names: [] }
-  prove fits(automaton.states[state].pattern, nothing.names)
-  prove fits(automaton.pattern(), names + nothing.names)
-}
-
 proof fn first_step(steps: [Step]) {
   require steps.size > 0
   claim original(steps) == original(steps[..1]) + original(steps[1..])
@@ -161,8 +127,6 @@ proof fn first_step(steps: [Step]) {
   if steps.size > 1 {
     earlier = steps[..steps.size - 1]
     first_step(earlier)
-    prove earlier[..1] == steps[..1]
-    prove earlier[1..] == steps[1..][..steps.size - 2]
   }
 }
 
@@ -186,19 +150,9 @@ proof fn no_cheaper(
   state = automaton.states[from]
   later = steps[1..]
   first_step(steps)
-  prove edit_count(steps) == edit_count(steps[..1]) + edit_count(later)
   match steps[0] {
-    :remove(name) => {
-      prove original(steps) == [name] + original(later) and repaired(steps) == repaired(later)
-      prove original(later) == children[at + 1..]
-      no_cheaper(automaton, children, costs, later, at + 1, from)
-    }
+    :remove(_) => no_cheaper(automaton, children, costs, later, at + 1, from)
     :keep(name) => {
-      prove original(steps) == [name] + original(later)
-        and repaired(steps) == [name] + repaired(later)
-      prove original(later) == children[at + 1..] and children[at] == name
-      prove repaired(steps)[1..] == repaired(later)
-      unfold_state(automaton, from, repaired(steps))
       prove every target in state.targets {
         if fits(automaton.states[target].pattern, repaired(later)) {
           costs[at + 1][target] <= edit_count(later)
@@ -210,8 +164,6 @@ proof fn no_cheaper(
       prove can_keep(state, name, costs[at + 1], edit_count(later))
     }
     :insert(name) => {
-      prove original(steps) == original(later) and repaired(steps) == [name] + repaired(later)
-      prove repaired(steps)[1..] == repaired(later)
       unfold_state(automaton, from, repaired(steps))
       prove every target in state.targets {
         if fits(automaton.states[target].pattern, repaired(later)) {
@@ -220,8 +172,6 @@ proof fn no_cheaper(
       } by {
         no_cheaper(automaton, children, costs, later, at, target)
       }
-
-      prove can_insert(state, costs[at], edit_count(later) + 1)
     }
   }
 }
