@@ -45,6 +45,8 @@ pub fn character_reference(edit input: Input) -> Char? {
 
 // Reads the reference that begins at the `&` or `%` which comes next, and returns it as written.
 pub fn entity_reference(edit input: Input) -> Text {
+  require input.peek() is some('&' | '%')
+
   size = characters.name_size(input.rest()[1..])
   if size == 0 or input.rest().get(size + 1) != ';' {
     mark = input.rest()[..1]
