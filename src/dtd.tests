@@ -58,6 +58,13 @@ test "recursive and huge entities are refused with their chain" {
   ) == "f:1:77: entities expand beyond the limit of 200 bytes: %b;"
 }
 
+test "an entity that's used in its own declaration is refused with those in between" {
+  expect summary(`<!ENTITY % c "&#37;a;"><!ENTITY % b "&#37;c;"><!ENTITY % a "%b;">`)
+    == "f:1:61 (in %c;): an entity refers to itself: %a; -> %b; -> %c; -> %a;"
+  expect summary(`<!ENTITY % outer "<!ENTITY &#37; a '&#37;a;'>">%outer;`)
+    == "f:1:48 (in %outer;): an entity refers to itself: %a; -> %a;"
+}
+
 test "a group has to end in the entity that it begins in" {
   halves = `<!ENTITY % open "("><!ENTITY % shut ")">`
   item = each("b", "#PCDATA")

@@ -155,8 +155,10 @@ pub fn Entities.replacement_text(self, edit input: Input, declared: Text) -> Tex
     match input.peek() {
       none if input.depth() > depth => input.leave()
       none => fail Refusal { at, message: "this value is never closed" }
-      some('%') if input.is_at(declared) and not @by_reference.has(declared) =>
-        fail input.refusal(Refused.recursive([declared, declared]).message())
+      some('%') if input.is_at(declared) and not @by_reference.has(declared) => {
+        through = input.chain().last_items(input.depth() - depth)
+        fail input.refusal(Refused.recursive([declared] + through + [declared]).message())
+      }
       some('%') => @expand_in_declaration(edit input)
       some('&') => match syntax.character_reference(edit input) {
         some(c) => text.push_char(c)

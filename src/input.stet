@@ -47,6 +47,9 @@ pub fn Input.is_at_end(self) -> Bool { @frame.offset == @frame.text.size }
 
 pub fn Input.depth(self) -> Size { @outer.size }
 
+// The references that are being expanded, from the outermost.
+pub fn Input.chain(self) -> [Text] { @expansion.chain }
+
 // Differs for each use of each entity.
 pub fn Input.text_number(self) -> Size { @frame.number }
 
