@@ -1,5 +1,6 @@
 // Reads what an element's declaration says it may contain.
 import ./entities { Entities }
+import ./groups
 import ./input { Input }
 import ./patterns { Names, Pattern }
 
@@ -93,12 +94,7 @@ fn parse_group(edit input: Input, entities: Entities, opening: Size, edit text: 
 
   check_nesting(edit input, opening)
   text.add(")")
-  group = if separator == '|' {
-    balanced(with_names_merged(items), (a, b) => patterns.choice(a, b))
-  } else {
-    balanced(items, (a, b) => patterns.sequence(a, b))
-  }
-
+  group = groups.pattern(if separator == '|' { :choice } else { :sequence }, items)
   with_repetition(edit input, group, edit text)
 }
 
@@ -117,24 +113,4 @@ fn with_repetition(edit input: Input, take item: Pattern, edit text: Text) -> Pa
     "*" => patterns.zero_or_more(item)
     else => patterns.one_or_more(item)
   }
-}
-
-// Real DTDs choose among a hundred names or more. As one `one_of`, they make a single move.
-fn with_names_merged(take choices: List<Pattern>) -> List<Pattern> {
-  var names = List<Text>(), merged = List<Pattern>()
-  for choice in take choices {
-    if choice is :one_of(more) { names.extend(more) } else { merged.push(choice) }
-  }
-
-  if Names.of(names) is some(listed) { merged.insert(0, patterns.one_of(listed)) }
-  merged
-}
-
-// Joins the items into a tree that's shallow however many there are.
-fn balanced(items: [Pattern], join: fn(Pattern, Pattern) -> Pattern) -> Pattern {
-  require items.size > 0
-
-  if items.size == 1 { return items[0] }
-  half = items.size / 2
-  join(balanced(items[..half], join), balanced(items[half..], join))
 }

@@ -41,6 +41,12 @@ pub spec fn weight(pattern: Pattern) -> Int {
 pub fn one_of(take names: Names) -> Pattern { :one_of(Frozen.of(names)) }
 
 pub fn sequence(take first: Pattern, take second: Pattern) -> Pattern {
+  claim every children: Children {
+    fits(result, children.names) == any cut in 0..=children.names.size {
+      fits(old first, children.names[..cut]) and fits(old second, children.names[cut..])
+    }
+  }
+
   if first is :empty { return second }
   :sequence(Frozen.of(first), Frozen.of(second))
 }
