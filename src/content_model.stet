@@ -52,7 +52,7 @@ fn parse_mixed(edit input: Input, entities: Entities, opening: Size) -> ContentM
   check_nesting(edit input, opening)
   if Names.of(names.keys()) is some(listed) {
     input.demand(")*")
-    pattern = patterns.zero_or_more(patterns.one_of(listed))
+    pattern = patterns.any_number_of(listed)
     return ContentModel { content: :mixed(pattern), text: "(#PCDATA | {listed.join(" | ")})*" }
   }
 

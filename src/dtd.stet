@@ -5,7 +5,7 @@ import ./entities { Entities, Entity, Value }
 import ./input { Input }
 import ./local_files { FileName }
 import ./messages { Refusal }
-import ./patterns { Names, Pattern }
+import ./patterns { Children, Names, Pattern, are_equivalent, fits }
 import ./syntax
 
 pub type AttributeRules = Map<Text, AttributeRule>
@@ -26,26 +26,50 @@ pub fn Dtd.attribute_rules(self, element: Str) -> read AttributeRules? {
   @attributes.get(element)
 }
 
+// Whether a declaration allows children with these names.
+pub spec fn Dtd.allows(self, model: ContentModel, names: [Text]) -> Bool {
+  match model.content {
+    :empty => names.size == 0
+    :anything => every name in names { @elements.has(name) }
+    :mixed(pattern) | :elements(pattern) => fits(pattern, names)
+  }
+}
+
 // What an element's children have to fit.
 pub fn Dtd.pattern_for(self, model: ContentModel) -> Pattern {
+  claim every children: Children {
+    fits(result, children.names) == @allows(model, children.names)
+  }
+
   match model.content {
     :empty => :empty
     :mixed(pattern) | :elements(pattern) => @with_declared_first(pattern)
     :anything => {
       declared = Names.of(@elements.keys()) else panic("the model's own element is declared")
-      patterns.zero_or_more(patterns.one_of(declared))
+      patterns.any_number_of(declared)
     }
   }
 }
 
 // A repair inserts the first name of a choice, which is of most use if it's declared.
 fn Dtd.with_declared_first(self, pattern: Pattern) -> Pattern {
+  claim are_equivalent(result, pattern)
+
   match pattern {
     :empty => :empty
     :one_of(names) => patterns.one_of(names.sorted_by(name => not @elements.has(name)))
     :sequence(a, b) => patterns.sequence(@with_declared_first(a), @with_declared_first(b))
     :choice(a, b) => patterns.choice(@with_declared_first(a), @with_declared_first(b))
-    :one_or_more(item) => patterns.one_or_more(@with_declared_first(item))
+    :one_or_more(item) => {
+      repeated = patterns.one_or_more(@with_declared_first(item))
+      prove every children: Children {
+        fits(repeated, children.names) == fits(pattern, children.names)
+      } by {
+        patterns.same_repeats(repeated, pattern, children.names)
+      }
+
+      repeated
+    }
   }
 }
 

@@ -57,9 +57,32 @@ pub fn choice(take left: Pattern, take right: Pattern) -> Pattern {
 
 pub fn one_or_more(take item: Pattern) -> Pattern { :one_or_more(Frozen.of(item)) }
 
-pub fn optional(take item: Pattern) -> Pattern { choice(item, :empty) }
+pub fn optional(take item: Pattern) -> Pattern {
+  claim every children: Children {
+    fits(result, children.names) == (children.names.size == 0 or fits(old item, children.names))
+  }
+
+  choice(item, :empty)
+}
 
 pub fn zero_or_more(take item: Pattern) -> Pattern { optional(one_or_more(item)) }
+
+// The children of mixed content, and of ANY.
+pub fn any_number_of(take names: Names) -> Pattern {
+  claim every children: Children {
+    fits(result, children.names) == every name in children.names { (old names).has(name) }
+  }
+
+  repeated = one_or_more(one_of(names))
+  prove every children: Children {
+    fits(repeated, children.names)
+      == (children.names.size > 0 and every name in children.names { (old names).has(name) })
+  } by {
+    repeated_names(repeated, old names, children.names)
+  }
+
+  optional(repeated)
+}
 
 pub fn Pattern.allows_no_children(self) -> Bool {
   claim result == fits(self, [])
@@ -113,6 +136,11 @@ pub spec fn any_begins(moves: [Move], names: [Text]) -> Bool {
 
 // A sequence of any length, for claims about all of them.
 pub spec data Children { names: List<Text> }
+
+// The two patterns may differ, but the same children fit them.
+pub spec fn are_equivalent(a: Pattern, b: Pattern) -> Bool {
+  every children: Children { fits(a, children.names) == fits(b, children.names) }
+}
 
 // One or more children fit the pattern exactly when they begin with one of these moves.
 pub spec fn are_moves_of(pattern: Pattern, moves: [Move]) -> Bool {

@@ -1,4 +1,4 @@
-// Why `Pattern.moves` and `shortest_fit` are right.
+// Why `Pattern.moves` and `shortest_fit` are right, and what repeated patterns fit.
 part of patterns
 
 pub proof fn use_moves(pattern: Pattern, moves: [Move], names: [Text]) {
@@ -172,6 +172,41 @@ pub proof fn none_is_shorter(pattern: Pattern, names: [Text]) {
       }
 
       none_is_shorter(item, names)
+    }
+  }
+}
+
+proof fn repeated_names(pattern: Pattern, options: [Text], names: [Text]) {
+  require pattern is :one_or_more(item)
+    and item.value is :one_of(listed)
+    and listed.value == options
+  claim fits(pattern, names) == (names.size > 0 and every name in names { options.has(name) })
+  decreases names.size
+
+  if names.size > 1 { repeated_names(pattern, options, names[1..]) }
+}
+
+proof fn same_fit(a: Pattern, b: Pattern, names: [Text]) {
+  require are_equivalent(a, b)
+  claim fits(a, names) == fits(b, names)
+
+  children = Children { names }
+  prove fits(a, children.names) == fits(b, children.names)
+}
+
+pub proof fn same_repeats(a: Pattern, b: Pattern, names: [Text]) {
+  require a is :one_or_more(x) and b is :one_or_more(y) and are_equivalent(x, y)
+  claim fits(a, names) == fits(b, names)
+  decreases names.size
+
+  if a is :one_or_more(x) and b is :one_or_more(y) {
+    same_fit(x, y, names)
+    prove every cut in 1..names.size {
+      fits(x, names[..cut]) == fits(y, names[..cut])
+        and fits(a, names[cut..]) == fits(b, names[cut..])
+    } by {
+      same_fit(x, y, names[..cut])
+      same_repeats(a, b, names[cut..])
     }
   }
 }
