@@ -2,9 +2,37 @@
 import ./automaton { Automaton }
 import ./content_model { ContentModel }
 import ./document { Document, Element }
-import ./messages { Problem, Suggestion }
-import ./patterns
-import ./repair { Step }
+import ./dtd { Dtd }
+import ./messages { Problem }
+import ./patterns { Children, fits }
+import ./repair { Step, edit_count, original, repaired }
+import ./suggestions { describe_steps }
+
+// The steps make the children fit the declaration, and no others do that with fewer edits.
+spec fn is_shortest_repair(steps: [Step], dtd: Dtd, model: ContentModel, children: [Text]) -> Bool {
+  original(steps) == children and dtd.allows(model, repaired(steps)) and every other: List<Step> {
+    if original(other) == children and dtd.allows(model, repaired(other)) {
+      edit_count(steps) <= edit_count(other)
+    }
+  }
+}
+
+// The element is declared, and its children aren't ones that the declaration allows.
+pub spec fn needs_repair(document: Document, element: Element) -> Bool {
+  document.dtd.elements.get(element.name) is some(model)
+    and not document.dtd.allows(model, document.children_of(element))
+}
+
+// The problem is at the element, and its suggestions are the edits of a shortest repair.
+pub spec fn repairs(problem: Problem, document: Document, element: Element) -> Bool {
+  opaque
+
+  model = document.dtd.elements.get(element.name) else return false
+  problem.at == element.at and any steps: List<Step> {
+    is_shortest_repair(steps, document.dtd, model, document.children_of(element))
+      and describe_steps(problem.suggestions, document, element, steps)
+  }
+}
 
 pub fn check(document: Document, edit problems: List<Problem>) {
   root = document.elements[0]
@@ -15,15 +43,20 @@ pub fn check(document: Document, edit problems: List<Problem>) {
     })
   }
 
-  var automata = Map<Text, Automaton>()
+  var automata = Map<Str?, Automaton>()
   for element in document.elements {
+    invariant every key, automaton in automata {
+      every name, model in document.dtd.elements {
+        if automaton_key(name, model) == key { is_automaton_for(automaton, document.dtd, model) }
+      }
+    }
+
     model = document.dtd.elements.get(element.name) else {
       problems.push(Problem { at: element.at, message: "<{element.name}> isn't declared" })
       continue
     }
 
-    // All that are declared ANY share one automaton, since it holds every name in the DTD.
-    key = if model.content is :anything { "#ANY" } else { element.name[..] }
+    key = automaton_key(element.name, model)
     automaton = automata.get_or_insert_by(key, () => Automaton(document.dtd.pattern_for(model)))
     if children_problem(document, element, model, automaton) is some(problem) {
       problems.push(problem)
@@ -33,52 +66,56 @@ pub fn check(document: Document, edit problems: List<Problem>) {
   }
 }
 
+// All that are declared ANY share one automaton, since it holds every name in the DTD.
+fn automaton_key(name: Str, model: ContentModel) -> Str? {
+  from name
+
+  if model.content is :anything { none } else { name }
+}
+
+spec fn is_automaton_for(automaton: Automaton, dtd: Dtd, model: ContentModel) -> Bool {
+  every children: Children {
+    fits(automaton.pattern(), children.names) == dtd.allows(model, children.names)
+  }
+}
+
+proof fn same_verdict(automaton: Automaton, dtd: Dtd, model: ContentModel, names: [Text]) {
+  require is_automaton_for(automaton, dtd, model)
+  claim fits(automaton.pattern(), names) == dtd.allows(model, names)
+
+  children = Children { names }
+  prove fits(automaton.pattern(), children.names) == dtd.allows(model, children.names)
+}
+
 fn children_problem(
   document: Document,
   element: Element,
   model: ContentModel,
   automaton: Automaton,
 ) -> Problem? {
-  claim (result is none) == patterns.fits(automaton.pattern(), document.child_names(element))
+  proved require document.dtd.elements.get(element.name) == model
+  proved require is_automaton_for(automaton, document.dtd, model)
+  claim (result is not none) == needs_repair(document, element)
+  claim if result is some(problem) { repairs(problem, document, element) }
 
   children = document.child_names(element)
+  proof same_verdict(automaton, document.dtd, model, children)
   if automaton.accepts(children) { return none }
-  suggestions = describe(document, element, repair.shortest(automaton, children))
-  edits = suggestions.size.with_noun("edit", "edits")
+  steps = repair.shortest(automaton, children)
+  proof same_verdict(automaton, document.dtd, model, repaired(steps))
+  prove every other: List<Step> {
+    fits(automaton.pattern(), repaired(other)) == document.dtd.allows(model, repaired(other))
+  } by {
+    same_verdict(automaton, document.dtd, model, repaired(other))
+  }
+
+  prove is_shortest_repair(steps, document.dtd, model, document.children_of(element))
+  edits = suggestions.for_steps(document, element, steps)
   Problem {
     at: element.at,
-    message: "the children of <{element.name}> don't fit {messages.abridged(model.text)}; the shortest repair is {edits}:",
-    suggestions,
+    message: "the children of <{element.name}> don't fit {messages.abridged(model.text)}; the shortest repair is {edits.size.with_noun("edit", "edits")}:",
+    suggestions: edits,
   }
-}
-
-// Children are numbered from 1, as they are before any edit.
-fn describe(document: Document, parent: Element, steps: [Step]) -> List<Suggestion> {
-  var suggestions = List<Suggestion>(), passed: Size = 0
-  for step in steps {
-    match step {
-      :keep(_) => passed += 1
-      :remove(name) => {
-        at = document.elements[parent.children[passed]].at
-        passed += 1
-        suggestions.push(Suggestion { at, message: "remove child {passed}, <{name}>" })
-      }
-      :insert(name) => suggestions.push(insertion(document, parent, name, passed))
-    }
-  }
-
-  suggestions
-}
-
-fn insertion(document: Document, parent: Element, name: Text, position: Size) -> Suggestion {
-  caution = if document.dtd.elements.has(name) {
-    ""
-  } else {
-    " (the DTD has to declare <{name}> too)"
-  }
-
-  gap = document.gap(parent, position)
-  Suggestion { at: gap.at, message: "insert <{name}> {gap.description}{caution}" }
 }
 
 fn text_problem(element: Element, model: ContentModel) -> Problem? {

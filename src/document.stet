@@ -28,7 +28,13 @@ pub data Document {
   file_exits: List<Location>,  // each reference to an entity's file, and each end of one
 }
 
+pub spec fn Document.children_of(self, element: Element) -> [Text] {
+  element.children.map(child => @elements.get(child)?.name else "")
+}
+
 pub fn Document.child_names(self, element: Element) -> List<Text> {
+  claim result == @children_of(element)
+
   element.children.map(child => @elements[child].name)
 }
 
