@@ -7,7 +7,10 @@ import ./messages { Problem }
 
 const no_rules: AttributeRules = Map()
 
-pub fn check(document: Document, edit problems: List<Problem>) {
+pub fn check(document: Document) -> List<Problem> {
+  claim messages.suggest_nothing(result)
+
+  var problems = List<Problem>()
   for element in document.elements {
     rules = document.dtd.attribute_rules(element.name) else no_rules
     for attribute in element.attributes {
@@ -27,6 +30,8 @@ pub fn check(document: Document, edit problems: List<Problem>) {
       problems.push(mention.problem("which isn't declared as an unparsed entity"))
     }
   }
+
+  problems
 }
 
 fn complaint(element: Element, attribute: Attribute, rules: AttributeRules) -> Text? {

@@ -34,7 +34,29 @@ pub spec fn repairs(problem: Problem, document: Document, element: Element) -> B
   }
 }
 
-pub fn check(document: Document, edit problems: List<Problem>) {
+pub spec fn is_needed_repair(problem: Problem, document: Document) -> Bool {
+  any element in document.elements {
+    needs_repair(document, element) and repairs(problem, document, element)
+  }
+}
+
+pub fn check(document: Document) -> List<Problem> {
+  claim every element in document.elements {
+    if needs_repair(document, element) {
+      any problem in result { repairs(problem, document, element) }
+    }
+  }
+
+  claim every problem in result {
+    problem.suggestions.is_empty() or is_needed_repair(problem, document)
+  }
+
+  // An element with no declaration has no pattern to break, but it doesn't pass as valid.
+  claim if result.is_empty() {
+    every element in document.elements { document.dtd.elements.has(element.name) }
+  }
+
+  var problems = List<Problem>()
   root = document.elements[0]
   if document.root_name is some(name) and name != root.name {
     problems.push(Problem {
@@ -44,7 +66,21 @@ pub fn check(document: Document, edit problems: List<Problem>) {
   }
 
   var automata = Map<Str?, Automaton>()
-  for element in document.elements {
+  for done, element in document.elements {
+    invariant every i in 0..done {
+      if needs_repair(document, document.elements[i]) {
+        any problem in problems { repairs(problem, document, document.elements[i]) }
+      }
+    }
+
+    invariant every problem in problems {
+      problem.suggestions.is_empty() or is_needed_repair(problem, document)
+    }
+
+    invariant if problems.is_empty() {
+      every i in 0..done { document.dtd.elements.has(document.elements[i].name) }
+    }
+
     invariant every key, automaton in automata {
       every name, model in document.dtd.elements {
         if automaton_key(name, model) == key { is_automaton_for(automaton, document.dtd, model) }
@@ -64,6 +100,8 @@ pub fn check(document: Document, edit problems: List<Problem>) {
 
     if text_problem(element, model) is some(problem) { problems.push(problem) }
   }
+
+  problems
 }
 
 // All that are declared ANY share one automaton, since it holds every name in the DTD.

@@ -29,6 +29,7 @@ pub fn duplicates(identifiers: [Mention]) -> List<Problem> {
     if is_duplicate(identifiers, index) { is_reported(identifier, result) }
   }
 
+  claim messages.suggest_nothing(result)
   claim result.size
     == range_list(0, identifiers.size).count(index => is_duplicate(identifiers, index))
 
@@ -60,6 +61,7 @@ pub fn missing(references: [Mention], identifiers: [Mention]) -> List<Problem> {
     if is_missing(reference, identifiers) { is_reported(reference, result) }
   }
 
+  claim messages.suggest_nothing(result)
   claim result.size == references.count(reference => is_missing(reference, identifiers))
 
   known = Set.of(identifiers.map(identifier => identifier.name))

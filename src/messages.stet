@@ -43,6 +43,10 @@ pub data Problem { at: Location, message: Text, suggestions: List<Suggestion> = 
 
 pub data Suggestion { at: Location, message: Text }
 
+pub spec fn suggest_nothing(problems: [Problem]) -> Bool {
+  every problem in problems { problem.suggestions.is_empty() }
+}
+
 pub fn not_standalone(purpose: Str) -> Text {
   "the document says that it's standalone, but needs an external declaration {purpose}"
 }

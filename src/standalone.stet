@@ -4,8 +4,11 @@ import ./document { Document, Element }
 import ./messages { Location, Problem }
 
 // References to entities are checked as they're expanded.
-pub fn check(document: Document, edit problems: List<Problem>) {
-  if not document.is_standalone { return }
+pub fn check(document: Document) -> List<Problem> {
+  claim messages.suggest_nothing(result)
+
+  if not document.is_standalone { return [] }
+  var problems = List<Problem>()
   for element in document.elements {
     if element.has_space
         and document.dtd.external_elements.has(element.name)
@@ -15,6 +18,8 @@ pub fn check(document: Document, edit problems: List<Problem>) {
 
     check_attributes(document, element, edit problems)
   }
+
+  problems
 }
 
 fn check_attributes(document: Document, element: Element, edit problems: List<Problem>) {

@@ -1,6 +1,6 @@
 // Finds all of a document's problems, and writes them as a report.
 import ./attributes
-import ./contents
+import ./contents { is_needed_repair, needs_repair, repairs }
 import ./document { Document }
 import ./identifiers { is_duplicate, is_missing, is_reported }
 import ./messages { Problem }
@@ -8,6 +8,27 @@ import ./standalone
 
 // In the order in which their places were read.
 pub fn problems(document: Document) -> List<Problem> {
+  claim every element in document.elements {
+    if needs_repair(document, element) {
+      any problem in result { repairs(problem, document, element) }
+    }
+  }
+
+  // Nothing else is suggested, so children that fit are left alone.
+  claim if messages.suggest_nothing(document.problems) {
+    every problem in result {
+      problem.suggestions.is_empty() or is_needed_repair(problem, document)
+    }
+  }
+
+  // A document is never called valid with an element that's undeclared or doesn't fit.
+  claim if result.is_empty() {
+    every element in document.elements {
+      document.dtd.elements.get(element.name) is some(model)
+        and document.dtd.allows(model, document.children_of(element))
+    }
+  }
+
   // No other problem hides one with an identifier.
   claim every index, identifier in attributes.identifiers_in(document) {
     if is_duplicate(attributes.identifiers_in(document), index) { is_reported(identifier, result) }
@@ -18,9 +39,9 @@ pub fn problems(document: Document) -> List<Problem> {
   }
 
   var found = document.problems
-  contents.check(document, edit found)
-  attributes.check(document, edit found)
-  standalone.check(document, edit found)
+  found.append(contents.check(document))
+  found.append(attributes.check(document))
+  found.append(standalone.check(document))
   declared = attributes.identifiers_in(document)
   found.append(identifiers.duplicates(declared))
   found.append(identifiers.missing(attributes.references_in(document), declared))
