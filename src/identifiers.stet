@@ -4,15 +4,36 @@ import ./messages { Location, Problem }
 // A name in an attribute's value. An IDREFS attribute may have several.
 pub data Mention { name: Str, attribute: Str, element: Str, at: Location }
 
-pub fn Mention.problem(self, complaint: Str) -> Problem {
+pub fn Mention.problem(self, complaint: Str, detail: Str = "") -> Problem {
+  claim reports(result, self, complaint) and result.suggestions.is_empty()
+
+  shown = messages.abridged(@name)
   Problem {
     at: @at,
-    message: "the attribute {@attribute} of <{@element}> is \"{messages.abridged(@name)}\", {complaint}",
+    message: "the attribute {@attribute} of <{@element}> is \"{shown}\", {complaint}{detail}",
   }
 }
 
-pub spec fn is_reported(mention: Mention, problems: [Problem]) -> Bool {
-  any problem in problems { problem.at == mention.at }
+// The problem is at the mention, names its attribute and element, and quotes the name itself.
+pub spec fn reports(problem: Problem, mention: Mention, complaint: Str) -> Bool {
+  opaque
+
+  problem.at == mention.at and any shown: Text {
+    messages.is_abridgement(shown, mention.name)
+      and problem.message.starts_with(
+        "the attribute {mention.attribute} of <{mention.element}> is \"{shown}\", {complaint}"
+      )
+  }
+}
+
+pub spec fn is_reported_duplicate(identifier: Mention, problems: [Problem]) -> Bool {
+  any problem in problems { reports(problem, identifier, "which is already the ID of") }
+}
+
+pub spec fn is_reported_missing(reference: Mention, problems: [Problem]) -> Bool {
+  any problem in problems {
+    reports(problem, reference, "which no element has as its ID")
+  }
 }
 
 pub spec fn is_duplicate(identifiers: [Mention], index: Int) -> Bool {
@@ -26,7 +47,7 @@ pub spec fn is_missing(reference: Mention, identifiers: [Mention]) -> Bool {
 
 pub fn duplicates(identifiers: [Mention]) -> List<Problem> {
   claim every index, identifier in identifiers {
-    if is_duplicate(identifiers, index) { is_reported(identifier, result) }
+    if is_duplicate(identifiers, index) { is_reported_duplicate(identifier, result) }
   }
 
   claim messages.suggest_nothing(result)
@@ -38,7 +59,7 @@ pub fn duplicates(identifiers: [Mention]) -> List<Problem> {
     invariant every name, first in first_uses { first < index and identifiers[first].name == name }
     invariant every i in 0..index { first_uses.has(identifiers[i].name) }
     invariant every i in 0..index {
-      if is_duplicate(identifiers, i) { is_reported(identifiers[i], problems) }
+      if is_duplicate(identifiers, i) { is_reported_duplicate(identifiers[i], problems) }
     }
 
     invariant problems.size == range_list(0, index).count(i => is_duplicate(identifiers, i))
@@ -46,7 +67,7 @@ pub fn duplicates(identifiers: [Mention]) -> List<Problem> {
     if first_uses.get(identifier.name) is some(first) {
       owner = identifiers[first]
       problems.push(
-        identifier.problem("which is already the ID of <{owner.element}> at {owner.at}")
+        identifier.problem("which is already the ID of", " <{owner.element}> at {owner.at}")
       )
     } else {
       first_uses[identifier.name] = index
@@ -58,7 +79,7 @@ pub fn duplicates(identifiers: [Mention]) -> List<Problem> {
 
 pub fn missing(references: [Mention], identifiers: [Mention]) -> List<Problem> {
   claim every reference in references {
-    if is_missing(reference, identifiers) { is_reported(reference, result) }
+    if is_missing(reference, identifiers) { is_reported_missing(reference, result) }
   }
 
   claim messages.suggest_nothing(result)

@@ -23,6 +23,14 @@ test "each missing name in a list is reported once" {
   ]
 }
 
+test "a name is quoted whole up to 160 characters, and longer ones are each reported too" {
+  long = "é".repeat(160)
+  start = "f:2:7: the attribute all of <a> is \"{long}"
+  end = "\", which no element has as its ID"
+  expect report_for("<a all='{long} {long}x {long}y'/>")
+    == [start + end, "{start}...{end}", "{start}...{end}"]
+}
+
 test "a default is a reference too, at each element that takes it" {
   expect samples.report(
     "<!ATTLIST a to IDREF 'home'>{declarations}",

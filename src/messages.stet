@@ -53,8 +53,18 @@ pub fn not_standalone(purpose: Str) -> Text {
 
 const max_shown_chars = 160
 
+// All of a text of up to 160 characters, or else its first 160 and "...".
+pub spec fn is_abridgement(shown: Str, text: Str) -> Bool {
+  if text.char_count() <= 160 { return shown == text }
+  any start: Text {
+    text.starts_with(start) and start.char_count() == 160 and shown == "{start}..."
+  }
+}
+
 // Shortens a pattern or a value, which may be very long, and may be shown in many messages.
 pub fn abridged(text: Str) -> Text {
+  claim is_abridgement(result, text)
+
   start = text.first_chars(max_shown_chars)
   if start.size < text.size { "{start}..." } else { start }
 }

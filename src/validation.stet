@@ -2,7 +2,7 @@
 import ./attributes
 import ./contents { is_needed_repair, needs_repair, repairs }
 import ./document { Document }
-import ./identifiers { is_duplicate, is_missing, is_reported }
+import ./identifiers { is_duplicate, is_missing, is_reported_duplicate, is_reported_missing }
 import ./messages { Problem }
 import ./standalone
 
@@ -31,22 +31,40 @@ pub fn problems(document: Document) -> List<Problem> {
 
   // No other problem hides one with an identifier.
   claim every index, identifier in attributes.identifiers_in(document) {
-    if is_duplicate(attributes.identifiers_in(document), index) { is_reported(identifier, result) }
+    if is_duplicate(attributes.identifiers_in(document), index) {
+      is_reported_duplicate(identifier, result)
+    }
   }
 
   claim every reference in attributes.references_in(document) {
-    if is_missing(reference, attributes.identifiers_in(document)) { is_reported(reference, result) }
+    if is_missing(reference, attributes.identifiers_in(document)) {
+      is_reported_missing(reference, result)
+    }
+  }
+
+  // Long names that are shortened to the same text still get a problem each.
+  claim every problem in identifier_problems(document) {
+    result.count_of(problem) >= identifier_problems(document).count_of(problem)
   }
 
   var found = document.problems
   found.append(contents.check(document))
   found.append(attributes.check(document))
   found.append(standalone.check(document))
-  declared = attributes.identifiers_in(document)
-  found.append(identifiers.duplicates(declared))
-  found.append(identifiers.missing(attributes.references_in(document), declared))
+  found.append(identifier_problems(document))
   found.sort_by(problem => problem.at.order)
   found
+}
+
+fn identifier_problems(document: Document) -> List<Problem> {
+  spec found = attributes.identifiers_in(document)
+  claim result.size
+    == range_list(0, found.size).count(index => is_duplicate(found, index))
+      + attributes.references_in(document).count(reference => is_missing(reference, found))
+
+  declared = attributes.identifiers_in(document)
+  identifiers.duplicates(declared)
+    + identifiers.missing(attributes.references_in(document), declared)
 }
 
 // Passes `print` one line at a time.
