@@ -20,14 +20,31 @@ pub table Kind | keyword: Str | expected: Str {
 
 pub type Presence = required | implied | fixed(Text) | default(Text)
 
-pub data AttributeRule {
-  name: Text,
-  at: Location,
-  kind: Kind,
-  options: Set<Text>,
-  presence: Presence,
-  is_declared_externally: Bool,
-  default_names: List<Text>,  // found once, since entities can make a default very long
+pub type AttributeRule {
+  pub readonly name: Text,
+  pub readonly at: Location,
+  pub readonly kind: Kind,
+  pub readonly options: Set<Text>,
+  pub readonly presence: Presence,
+  pub readonly is_declared_externally: Bool,
+  // found once, since entities can make a default very long
+  pub readonly default_names: List<Text>,
+}
+  claim every name: Text {
+    @default_names.has(name) == is_in_default(name, @kind, @presence)
+  }
+
+pub spec fn is_in_default(name: Str, kind: Kind, presence: Presence) -> Bool {
+  presence is :fixed(value) | :default(value) and is_in_value(name, kind, value)
+}
+
+// Whether a value of this kind names the identifier or the entity.
+pub spec fn is_in_value(name: Str, kind: Kind, value: Str) -> Bool {
+  if kind is :references | :entities {
+    name != "" and any part in value.split(' ') { part == name }
+  } else {
+    kind is :id | :reference | :entity and name == value.trim_chars(" ")
+  }
 }
 
 fn Presence.default_value(self) -> Str? {
@@ -49,6 +66,7 @@ pub fn Kind.normalize(self, value: Str) -> Text {
 // The distinct identifiers or entities that a value names.
 pub fn Kind.names_in(self, value: Str) -> List<Str> {
   from value
+  claim every name: Text { result.has(name) == is_in_value(name, self, value) }
 
   match self {
     :id | :reference | :entity => [value.trim_chars(" ")]
@@ -102,18 +120,23 @@ pub fn parse(edit input: Input, entities: Entities) -> AttributeRule {
 
   entities.demand_gap(edit input)
   presence = parse_presence(edit input, entities, kind)
-  var rule = AttributeRule {
+  default_names = if presence.default_value() is some(value) {
+    kind.names_in(value).map(each => "{each}")
+  } else {
+    []
+  }
+
+  rule = AttributeRule {
     name,
     at,
     kind,
     options,
     presence,
     is_declared_externally: input.is_in_external_declaration(),
-    default_names: [],
+    default_names,
   }
 
   if presence.default_value() is some(value) {
-    rule.default_names = kind.names_in(value).map(each => "{each}")
     if kind is :id {
       input.report(at, "the ID attribute {name} has to be #IMPLIED or #REQUIRED")
     }

@@ -1,5 +1,5 @@
 // Checks each element's attributes against their rules, and finds the names that they mention.
-import ./attribute_rule { AttributeRule, Kind }
+import ./attribute_rule { AttributeRule, Kind, is_in_default, is_in_value }
 import ./document { Attribute, Document, Element }
 import ./dtd { AttributeRules }
 import ./identifiers { Mention }
@@ -41,6 +41,10 @@ fn complaint(element: Element, attribute: Attribute, rules: AttributeRules) -> T
   "the attribute {attribute.name} of <{element.name}> is {reason}"
 }
 
+spec fn is_omitted(element: Element, name: Str) -> Bool {
+  every attribute in element.attributes { attribute.name != name }
+}
+
 // The wanted rules whose attributes the element doesn't give.
 fn omitted(
   element: Element,
@@ -48,6 +52,16 @@ fn omitted(
   is_wanted: fn(AttributeRule) -> Bool,
 ) -> List<read AttributeRule> {
   from rules
+  claim every rule in result {
+    is_wanted(rule)
+      and any name, declared in rules { identical(declared, rule) and is_omitted(element, name) }
+  }
+
+  claim every name, declared in rules {
+    if is_wanted(declared) and is_omitted(element, name) {
+      any rule in result { identical(declared, rule) }
+    }
+  }
 
   var found = List<read AttributeRule>()
   given = Set.of(element.attributes.map(attribute => attribute.name[..]))
@@ -58,42 +72,136 @@ fn omitted(
   found
 }
 
-pub fn identifiers_in(document: Document) -> List<Mention> { mentions(document, [:id]) }
+// The element has the name in an attribute of one of these kinds.
+pub spec fn has_mention(
+  document: Document,
+  element: Element,
+  kinds: [Kind],
+  mention: Mention,
+) -> Bool {
+  opaque
 
-pub fn references_in(document: Document) -> List<Mention> {
-  mentions(document, [:reference, :references])
+  document.dtd.attribute_rules(element.name) is some(rules)
+    and rules.get(mention.attribute) is some(rule)
+    and kinds.has(rule.kind)
+    and (is_defaulted(mention, element, rule)
+      or any attribute in element.attributes { is_given(mention, element, attribute, rule.kind) })
 }
 
-// The names in all attributes of these kinds, whether they're given or are defaults.
-fn mentions(document: Document, kinds: [Kind]) -> List<Mention> {
+spec fn is_given(mention: Mention, element: Element, attribute: Attribute, kind: Kind) -> Bool {
+  mention.element == element.name
+    and mention.attribute == attribute.name
+    and mention.at == attribute.at
+    and is_in_value(mention.name, kind, attribute.value)
+}
+
+// An attribute that's left out has its default, at the element's own place.
+spec fn is_defaulted(mention: Mention, element: Element, rule: AttributeRule) -> Bool {
+  mention.element == element.name
+    and mention.attribute == rule.name
+    and mention.at == element.at
+    and is_in_default(mention.name, rule.kind, rule.presence)
+    and is_omitted(element, rule.name)
+}
+
+// The names in all attributes of these kinds, element by element.
+pub fn mentions(document: Document, kinds: [Kind]) -> List<Mention> {
   from document
+  claim every mention: Mention {
+    result.has(mention)
+      == any element in document.elements { has_mention(document, element, kinds, mention) }
+  }
 
   var found = List<Mention>()
-  for element in document.elements {
-    rules = document.dtd.attribute_rules(element.name) else continue
-    for attribute in element.attributes {
-      if rules.get(attribute.name) is some(rule) and kinds.has(rule.kind) {
-        for name in rule.kind.names_in(attribute.value) {
-          found.push(Mention {
-            name,
-            attribute: rule.name,
-            element: element.name,
-            at: attribute.at,
-          })
-        }
-      }
+  for done, element in document.elements {
+    invariant every mention: Mention {
+      found.has(mention)
+        == any i in 0..done { has_mention(document, document.elements[i], kinds, mention) }
     }
 
-    for rule in omitted(
-      element,
-      rules,
-      rule => rule.default_names.size > 0 and kinds.has(rule.kind),
-    ) {
-      for name in rule.default_names {
-        found.push(Mention { name, attribute: rule.name, element: element.name, at: element.at })
-      }
+    found.append(mentions_in(document, element, kinds))
+  }
+
+  found
+}
+
+fn mentions_in(document: Document, element: Element, kinds: [Kind]) -> List<Mention> {
+  from document, element
+  claim every mention: Mention {
+    result.has(mention) == has_mention(document, element, kinds, mention)
+  }
+
+  rules = document.dtd.attribute_rules(element.name) else return []
+  var found = given_mentions(element, rules, kinds)
+  found.append(default_mentions(element, rules, kinds))
+  found
+}
+
+fn given_mentions(element: Element, rules: AttributeRules, kinds: [Kind]) -> List<Mention> {
+  from element
+  claim every mention: Mention {
+    result.has(mention)
+      == (rules.get(mention.attribute) is some(rule)
+        and kinds.has(rule.kind)
+        and any attribute in element.attributes {
+          is_given(mention, element, attribute, rule.kind)
+        })
+  }
+
+  var found = List<Mention>()
+  for done, attribute in element.attributes {
+    invariant every mention: Mention {
+      found.has(mention)
+        == (rules.get(mention.attribute) is some(rule)
+          and kinds.has(rule.kind)
+          and any i in 0..done { is_given(mention, element, element.attributes[i], rule.kind) })
+    }
+
+    if rules.get(attribute.name) is some(rule) and kinds.has(rule.kind) {
+      found.append(rule.kind.names_in(attribute.value).map(name => Mention {
+        name,
+        attribute: attribute.name,
+        element: element.name,
+        at: attribute.at,
+      }))
     }
   }
 
   found
+}
+
+fn default_mentions(element: Element, rules: AttributeRules, kinds: [Kind]) -> List<Mention> {
+  from element, rules
+  proved require every name, rule in rules { rule.name == name }
+  claim every mention: Mention {
+    result.has(mention) == any _, rule in rules {
+      kinds.has(rule.kind) and is_defaulted(mention, element, rule)
+    }
+  }
+
+  wanted = omitted(element, rules, rule => rule.default_names.size > 0 and kinds.has(rule.kind))
+  var found = List<Mention>()
+  for done, rule in wanted {
+    invariant every mention: Mention {
+      found.has(mention) == any i in 0..done { is_defaulted(mention, element, wanted[i]) }
+    }
+
+    more = rule.default_names.map(name => Mention {
+      name,
+      attribute: rule.name,
+      element: element.name,
+      at: element.at,
+    })
+
+    prove every mention: Mention { more.has(mention) == is_defaulted(mention, element, rule) }
+    found.append(more)
+  }
+
+  found
+}
+
+pub fn identifiers_in(document: Document) -> List<Mention> { mentions(document, [:id]) }
+
+pub fn references_in(document: Document) -> List<Mention> {
+  mentions(document, [:reference, :references])
 }

@@ -17,6 +17,9 @@ pub type Dtd {
   attributes: Map<Text, AttributeRules> = Map(),  // by element
   notations: Set<Text> = Set(),
 }
+  claim every _, rules in @attributes {
+    every name, rule in rules { rule.name == name }
+  }
 
 pub fn Dtd.new() -> Dtd { Dtd {} }
 
