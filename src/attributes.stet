@@ -5,6 +5,8 @@ import ./dtd { AttributeRules }
 import ./identifiers { Mention }
 import ./messages { Problem }
 
+part proofs/attributes
+
 const no_rules: AttributeRules = Map()
 
 pub fn check(document: Document) -> List<Problem> {
@@ -104,6 +106,39 @@ spec fn is_defaulted(mention: Mention, element: Element, rule: AttributeRule) ->
     and is_omitted(element, rule.name)
 }
 
+pub spec fn comes_before(first: Mention, second: Mention, found: [Mention]) -> Bool {
+  any j in 0..found.size {
+    found[j] == second and any i in 0..j { found[i] == first }
+  }
+}
+
+// Of the first `count` elements, an earlier one's mentions come before a later one's.
+pub spec fn is_in_order(found: [Mention], document: Document, count: Int, kinds: [Kind]) -> Bool {
+  opaque
+
+  count <= document.elements.size and every later in 0..count {
+    every earlier in 0..later {
+      every first: Mention {
+        every second: Mention {
+          if has_mention(document, document.elements[earlier], kinds, first)
+              and has_mention(document, document.elements[later], kinds, second) {
+            comes_before(first, second, found)
+          }
+        }
+      }
+    }
+  }
+}
+
+// One of these elements has the name as its ID.
+pub spec fn is_identifier(name: Str, document: Document, elements: [Element]) -> Bool {
+  any element in elements {
+    any identifier: Mention {
+      identifier.name == name and has_mention(document, element, [:id], identifier)
+    }
+  }
+}
+
 // The names in all attributes of these kinds, element by element.
 pub fn mentions(document: Document, kinds: [Kind]) -> List<Mention> {
   from document
@@ -112,14 +147,19 @@ pub fn mentions(document: Document, kinds: [Kind]) -> List<Mention> {
       == any element in document.elements { has_mention(document, element, kinds, mention) }
   }
 
+  claim is_in_order(result, document, document.elements.size, kinds)
+
   var found = List<Mention>()
   for done, element in document.elements {
+    invariant is_in_order(found, document, done, kinds)
     invariant every mention: Mention {
       found.has(mention)
         == any i in 0..done { has_mention(document, document.elements[i], kinds, mention) }
     }
 
-    found.append(mentions_in(document, element, kinds))
+    more = mentions_in(document, element, kinds)
+    proof stays_in_order(found, more, document, done, kinds)
+    found.append(more)
   }
 
   found

@@ -1,10 +1,36 @@
 // Finds all of a document's problems, and writes them as a report.
-import ./attributes
+import ./attributes { has_mention, is_identifier }
 import ./contents { is_needed_repair, needs_repair, repairs }
 import ./document { Document }
-import ./identifiers { is_duplicate, is_missing, is_reported_duplicate, is_reported_missing }
+import ./identifiers {
+  Mention, is_duplicate, is_missing, is_reported_duplicate, is_reported_missing,
+}
 import ./messages { Problem }
 import ./standalone
+
+// Each ID that an earlier element has too is reported, by its name.
+spec fn reports_duplicates(found: [Problem], document: Document) -> Bool {
+  every index, element in document.elements {
+    every identifier: Mention {
+      if has_mention(document, element, [:id], identifier)
+          and is_identifier(identifier.name, document, document.elements[..index]) {
+        is_reported_duplicate(identifier, found)
+      }
+    }
+  }
+}
+
+// Each name in an IDREF or IDREFS attribute that no element has as its ID is reported, by its name.
+spec fn reports_missing(found: [Problem], document: Document) -> Bool {
+  every element in document.elements {
+    every reference: Mention {
+      if has_mention(document, element, [:reference, :references], reference)
+          and not is_identifier(reference.name, document, document.elements) {
+        is_reported_missing(reference, found)
+      }
+    }
+  }
+}
 
 // In the order in which their places were read.
 pub fn problems(document: Document) -> List<Problem> {
@@ -28,6 +54,8 @@ pub fn problems(document: Document) -> List<Problem> {
         and document.dtd.allows(model, document.children_of(element))
     }
   }
+
+  claim reports_duplicates(result, document) and reports_missing(result, document)
 
   // No other problem hides one with an identifier.
   claim every index, identifier in attributes.identifiers_in(document) {
@@ -61,6 +89,7 @@ fn identifier_problems(document: Document) -> List<Problem> {
   claim result.size
     == range_list(0, found.size).count(index => is_duplicate(found, index))
       + attributes.references_in(document).count(reference => is_missing(reference, found))
+  claim reports_duplicates(result, document) and reports_missing(result, document)
 
   declared = attributes.identifiers_in(document)
   identifiers.duplicates(declared)
