@@ -1,4 +1,4 @@
-import ./model { Letter }
+import ./model { Letter, Word }
 import ./samples
 
 const declarations = "<!ELEMENT r (a*)><!ELEMENT a EMPTY><!ATTLIST a id ID #IMPLIED to IDREF #IMPLIED all IDREFS #IMPLIED>"
@@ -67,4 +67,50 @@ test "just the lines with a duplicate or a missing identifier are reported" (tag
 
   reported = report_for(body).filter(line => line.contains(" ID"))
   expect reported.map(line => "{line.cut(' ').0}") == expected
+}
+
+// An element on a line of its own. Without `to`, it has that attribute's default, which is "a".
+data Link { id: Letter?, to: Letter?, all: Word, is_misplaced: Bool }
+
+// Uses an entity for one name, and a character reference for another.
+table spelled(name: Letter) -> Str {
+  :a => "a"
+  :b => "&b;"
+  :c => "&#99;"
+}
+
+fn Link.tag(self) -> Text {
+  var tag = "<a"
+  if @id is some(name) { tag.add(" id=' {spelled(name)}'") }
+  if @to is some(name) { tag.add(" to='{spelled(name)} '") }
+  if @all.size > 0 {
+    tag.add(" all='{@all.map(name => "{spelled(name)}").join("\t ")}'")
+  }
+
+  if @is_misplaced { "<stray>{tag}/></stray>" } else { "{tag}/>" }
+}
+
+type Links = List<Link> where it.size <= 6
+
+test "each wrong name is reported once, and no other, in lists and defaults too" (links: Links) {
+  var expected = List<Text>()
+  for index, link in links {
+    if link.id is some(name) and links[..index].any(other => other.id == name) {
+      expected.push("{index + 3} id \"{name}\", already")
+    }
+
+    for name in Letter.all.filter(name => not links.any(other => other.id == name)) {
+      if (link.to else :a) == name { expected.push("{index + 3} to \"{name}\", element") }
+      if link.all.has(name) { expected.push("{index + 3} all \"{name}\", element") }
+    }
+  }
+
+  body = links.map(link => "\n{link.tag()}").join("")
+  lines = samples.report("<!ENTITY b 'b'><!ATTLIST a to IDREF 'a'>{declarations}", "<r>{body}</r>")
+  reported = lines.filter(line => line.contains(" ID")).map(line => {
+    words = line.words().list()
+    "{words[0].split(':').list()[1]} {words[3]} {words[7]} {words[10]}"
+  })
+
+  expect reported.sorted() == expected.sorted()
 }
