@@ -63,7 +63,21 @@ pub fn Expansion.leave(edit self) {
   _ = @open.swap_remove(reference)
 }
 
+pub spec fn tells_of_recursion(message: Str, chain: [Text]) -> Bool {
+  message.bytes == "an entity refers to itself: ".bytes + chain.join(" -> ")
+}
+
+pub spec fn tells_of_excess(message: Str, chain: [Text]) -> Bool {
+  message.starts_with("entities expand beyond the limit")
+    and message.bytes.ends_with(": ".bytes + chain.join(" -> "))
+}
+
 pub fn Refused.message(self) -> Text {
+  claim match self {
+    :recursive(chain) => tells_of_recursion(result, chain)
+    :too_large(chain, _) => tells_of_excess(result, chain)
+  }
+
   match self {
     :recursive(chain) => "an entity refers to itself: {chain.join(" -> ")}"
     :too_large(chain, limit) =>

@@ -3,7 +3,7 @@
 // them.
 import ./characters
 import ./encoding
-import ./expansion { Expansion, Refused }
+import ./expansion { Expansion, Refused, tells_of_excess, tells_of_recursion }
 import ./local_files { Unreadable }
 import ./messages { Location, Problem, Refusal }
 
@@ -14,14 +14,23 @@ type Frame {
   offset: Size = 0,
   location: Location,
   is_external: Bool = false,
-  is_entity: Bool = false,
+  reference: Frozen<Text>? = none,  // none for the document and the DTD's own file
+} where offset <= text.size
+
+spec fn Frame.unread(self) -> Int { @text.size - @offset }
+
+spec fn Frame.references(self) -> [Text] {
+  if @reference is some(reference) { [reference.value] } else { [] }
 }
+
+spec data Total { bytes: Int }
 
 pub type Input {
   frame: Frame,
   outer: List<Frame> = [],
   expansion: Expansion,
   bytes_read: Size = 0,
+  own_size: ProofOnly<Total>,  // of the document and the DTD's own file
   texts_entered: Size = 0,
   file_texts: Map<Text, Frozen<Text>> = Map(),  // so that an entity's file is read only once
   pub is_standalone: Bool = false,
@@ -29,9 +38,23 @@ pub type Input {
   pub readonly problems: List<Problem> = [],
   pub readonly file_exits: List<Location> = [],  // where reading left a file for another
 }
+  // The chain has just the entities whose texts are open, so none is ever open twice.
+  claim @expansion.chain == @outer.flat_map(frame => frame.references()) + @frame.references()
+
+  // Each byte of an entity is counted once for each use, so what's read never passes the limit.
+  claim @bytes_read + @frame.unread() + @outer.sum(frame => frame.unread())
+    == @own_size.bytes + @expansion.total
+  claim @bytes_read <= @own_size.bytes + @expansion.limit
+  claim every method { @expansion.limit == old @expansion.limit }
+  claim every method except [enter_dtd, push] { @own_size.bytes == old @own_size.bytes }
+
+  claim messages.suggest_nothing(@problems)
 
 pub fn Input.new(file: Str, take text: Frozen<Text>, expansion_limit: Size) -> Input {
+  claim result.expansion.limit == expansion_limit and result.own_size.bytes == (old text).size
+
   Input {
+    own_size: proof_only(Total { bytes: text.size }),
     frame: Frame { text, location: messages.start_of(file) },
     expansion: Expansion(expansion_limit),
   }
@@ -129,17 +152,26 @@ pub fn Input.quoted(edit self) -> Text {
 
 // Goes on reading in an entity's replacement text. `at` is where the reference to it began.
 pub fn Input.enter(edit self, reference: Text, take text: Frozen<Text>, at: Location) {
-  @admit(reference, text.size, at)
-  location = Location { ..at, entity: Frozen.of(reference) }
-  @push(Frame { text, location, is_external: @is_external(), is_entity: true })
+  spec chain = old @expansion.chain + [reference]
+  claim if (old @expansion.chain).has(reference) {
+    fails Refusal { message, .. } and tells_of_recursion(message, chain)
+  } else if (old text).size > (old @expansion).room() {
+    fails Refusal { message, .. } and tells_of_excess(message, chain)
+  } else {
+    succeeds and @expansion.chain == chain and @frame.text == old text and @frame.offset == 0
+  }
+
+  shared = Frozen.of(reference)
+  location = Location { ..at, entity: shared }
+  @push(Frame { text, location, is_external: @is_external(), reference: shared }, at)
 }
 
 // Like `enter`, for an entity whose text is in a file.
 pub fn Input.enter_file(edit self, reference: Text, file: Text, at: Location) {
   text = @file_text(file) else fail expansion_refusal(@expansion.over_limit(reference), at)
-  @admit(reference, text.size, at)
+  location = messages.start_of(file)
+  @push(Frame { text, location, is_external: true, reference: Frozen.of(reference) }, at)
   @file_exits.push(at)
-  @push(Frame { text, location: messages.start_of(file), is_external: true, is_entity: true })
 }
 
 // Returns none, without reading it all, if the file is sure to pass the limit. In UTF-16, the four
@@ -159,26 +191,40 @@ fn Input.file_text(edit self, file: Text) -> Frozen<Text>? {
 
 // Goes on reading in the DTD's own file, which doesn't count as an expansion.
 pub fn Input.enter_dtd(edit self, file: Str, take text: Frozen<Text>) {
-  @push(Frame { text, location: messages.start_of(file), is_external: true })
+  claim @own_size.bytes == old @own_size.bytes + (old text).size
+
+  location = messages.start_of(file)
+  @push(Frame { text, location, is_external: true }, location)
 }
 
-fn Input.admit(edit self, reference: Text, size: Size, at: Location) {
-  @expansion.enter(reference, size) catch Refused(refused) { fail expansion_refusal(refused, at) }
+// The only way for a text to be opened. An entity's is counted, or else is refused at `at`.
+fn Input.push(edit self, take frame: Frame, at: Location) {
+  proved require frame.offset == 0
+  claim @own_size.bytes
+    == old @own_size.bytes + if (old frame).reference is none { (old frame).text.size } else { 0 }
+
+  if frame.reference is some(reference) {
+    @expansion.enter(reference, frame.text.size) catch Refused(refused) {
+      fail expansion_refusal(refused, at)
+    }
+  } else {
+    @own_size = proof_only(Total { bytes: @own_size.bytes + frame.text.size })
+  }
+
+  @texts_entered += 1
+  frame.number = @texts_entered
+  @outer.push(replace(edit @frame, frame))
 }
 
 fn expansion_refusal(refused: Refused, at: Location) -> Refusal {
   Refusal { at: Location { ..at, entity: none }, message: refused.message() }
 }
 
-fn Input.push(edit self, take frame: Frame) {
-  @texts_entered += 1
-  frame.number = @texts_entered
-  @outer.push(replace(edit @frame, frame))
-}
-
 // Goes back to the text after the innermost reference.
 pub fn Input.leave(edit self) {
+  require @is_at_end()
+
   if @frame.location.entity is none { @file_exits.push(@here()) }
-  if @frame.is_entity { @expansion.leave() }
+  if @frame.reference is not none { @expansion.leave() }
   @frame = @outer.pop() else panic("the document itself is never left")
 }
