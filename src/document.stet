@@ -56,6 +56,12 @@ pub fn Source.decode(file: Str, bytes: [u8]) -> Source {
 
 // `chosen_dtd` takes the place of any file that the DOCTYPE names.
 pub fn read(source: Source, chosen_dtd: Source?, expansion_limit: Size) -> Document {
+  // There's one count for the whole document, and only the DTD's file is let in without it.
+  claim Input.new.calls.size <= 1 and Input.enter_dtd.calls.size <= 1
+  claim before Input.new(_, _, limit) { limit == expansion_limit }
+
+  claim if succeeds { messages.suggest_nothing(result.problems) }
+
   var input = Input(source.file, source.text, expansion_limit), dtd = Dtd()
   syntax.skip_xml_declaration(edit input, :document)
   skip_asides(edit input)

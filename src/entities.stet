@@ -101,6 +101,18 @@ pub fn Entities.demand_gap(self, edit input: Input) {
 }
 
 fn enter(edit input: Input, reference: Text, entity: Entity, at: Location) {
+  // Reading doesn't carry on past an entity that was refused.
+  claim if succeeds {
+    Input.enter never failed _ and Input.enter_file never failed _
+  }
+
+  // Each is opened under the name that it was referred to by.
+  claim before Input.enter(_, name, text, _) {
+    name == reference and entity.value == :internal(text)
+  }
+
+  claim before Input.enter_file(_, name, _, _) { name == reference }
+
   match entity.value {
     :internal(text) => input.enter(reference, text, at)
     :external(name) => {
