@@ -2,10 +2,18 @@
 import ./characters
 import ./messages { Refusal }
 
+part proofs/encoding
+
 const utf8_mark: [u8] = [0xEF, 0xBB, 0xBF]
 const quotes = ascii_set("\"'")
 
+// No file with this much text is larger. In UTF-16, the four bytes of CR LF make one of text, and a
+// byte order mark makes none.
+pub fn max_file_size(text_size: Size) -> Int { 4 * (text_size + 1) }
+
 pub fn decode(file: Str, bytes: [u8]) -> Text {
+  claim if succeeds { bytes.size <= max_file_size(result.size) }
+
   text = with_line_feeds(to_text(file, bytes))
   var offset = 0
   for c in text.chars {
@@ -24,6 +32,9 @@ pub fn decode(file: Str, bytes: [u8]) -> Text {
 }
 
 fn with_line_feeds(take text: Text) -> Text {
+  claim (old text).size <= 2 * result.size
+
+  proof halved_at_most(text)
   if text.has('\r') { text.replace("\r\n", "\n").replace("\r", "\n") } else { text }
 }
 
@@ -35,6 +46,8 @@ fn refusal(file: Str, before: Str, message: Str) -> Refusal {
 
 // A byte order mark outranks the declaration, which editors often leave as it was.
 fn to_text(file: Str, bytes: [u8]) -> Text {
+  claim if succeeds { bytes.size <= 2 * result.size + 3 }
+
   if bytes.strip_prefix(utf8_mark) is some(rest) { return from_utf8(file, rest) }
   if bytes.be16(0) is some(0xFEFF | 0xFFFE) { return from_utf16(file, bytes) }
 
@@ -71,6 +84,7 @@ fn from_utf16(file: Str, bytes: [u8]) -> Text {
   })
 
   text = Text.from_utf16(units)
+  proof a_byte_for_each_unit(units)
 
   // Half of a surrogate pair is decoded as U+FFFD, so it doesn't come back the same.
   valid = units.common_prefix(text.to_utf16())

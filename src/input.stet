@@ -168,17 +168,55 @@ pub fn Input.enter(edit self, reference: Text, take text: Frozen<Text>, at: Loca
 
 // Like `enter`, for an entity whose text is in a file.
 pub fn Input.enter_file(edit self, reference: Text, file: Text, at: Location) {
+  spec chain = old @expansion.chain + [reference]
+  claim every Input.file_text(_, _) returned found {
+    if found is not none and (old @expansion.chain).has(reference) {
+      fails Refusal { message, .. } and tells_of_recursion(message, chain)
+    } else if found is some(text) and text.size <= (old @expansion).room() {
+      succeeds and @expansion.chain == chain and @frame.text == text and @frame.offset == 0
+    } else {
+      fails Refusal { message, .. } and tells_of_excess(message, chain)
+    }
+  }
+
+  claim if succeeds { Input.file_text(file: file) returned _ }
+
   text = @file_text(file) else fail expansion_refusal(@expansion.over_limit(reference), at)
   location = messages.start_of(file)
   @push(Frame { text, location, is_external: true, reference: Frozen.of(reference) }, at)
   @file_exits.push(at)
 }
 
-// Returns none, without reading it all, if the file is sure to pass the limit. In UTF-16, the four
-// bytes of CR LF make one of text, and the byte order mark makes none.
+// Returns none, without reading it all, if the file is sure to pass the limit.
 fn Input.file_text(edit self, file: Text) -> Frozen<Text>? {
+  claim identical(@expansion, old @expansion)
+
+  // Whatever is in a file that's too large to be read, there's no room for its text.
+  claim if succeeds and result is none {
+    local_files.read failed Unreadable { is_too_large: true, .. }
+  }
+
+  claim before local_files.read(name, max_bytes) {
+    name == file and every bytes: List<u8> {
+      if bytes.size > max_bytes and encoding.decode(file, bytes) returns text {
+        text.size > (old @expansion).room()
+      }
+    }
+  }
+
+  // The text is the whole of this file's, whether it's read now or was before.
+  claim if succeeds and result is some(text) {
+    @file_texts.get(file) == text
+      and ((old @file_texts).get(file) == text
+        or any local_files.read(_, _) returned bytes { encoding.decode(file, bytes) == text.value })
+  }
+
+  claim every other: Text {
+    other == file or @file_texts.get(other) == (old @file_texts).get(other)
+  }
+
   if not @file_texts.has(file) {
-    max_bytes = 4 * (@expansion.room() + 1)
+    max_bytes = encoding.max_file_size(@expansion.room())
     bytes = local_files.read(file, max_bytes) catch Unreadable { is_too_large: true, .. } {
       return none
     }

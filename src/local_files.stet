@@ -34,6 +34,12 @@ fn without_scheme(uri: Str) -> Str? {
 
 // A pipe or a device is refused, since reading one might never end.
 pub fn read(file: Str, max_bytes: Int = system.no_limit) -> List<u8> {
+  claim before io.read(_, most) { most == max_bytes }
+  claim if fails Unreadable { is_too_large: true, .. } {
+    io.read failed io.Error { reason: :too_large, .. }
+      or io.stat failed io.Error { reason: :too_large, .. }
+  }
+
   path = system.any_path(file)
   {
     if io.stat(path) is some(stat) and stat.kind is not :file {

@@ -103,6 +103,23 @@ test "an entity's file can't be recursive or pass the limit" with scenarios {
   })
 }
 
+test "a file whose text just fits is let in, however many bytes its encoding takes" with scenarios {
+  with_tool(() => {
+    line_end: List<u8> = ['\r', 0, '\n', 0]
+    write_file("e.xml", [0xFF, 0xFE] + List.filled(10, line_end).join([]))
+    expect check_with_entity("<a>&e;</a>").exit_code == 0
+    write_file("e.xml", [0xFF, 0xFE] + List.filled(11, line_end).join([]))
+    expect check_with_entity("<a>&e;</a>")
+      == refused("a.xml:2:4: entities expand beyond the limit of 10 bytes: &e;")
+
+    // A file that was read before is counted again.
+    write_file("e.xml", "é".repeat(2))
+    expect check_with_entity("<a>&e;&e;</a>").exit_code == 0
+    expect check_with_entity("<a>&e;&e;&e;</a>")
+      == refused("a.xml:2:10: entities expand beyond the limit of 10 bytes: &e;")
+  })
+}
+
 test "an entity's file has to be an ordinary one, and is only for content" with scenarios {
   with_tool(() => {
     expect check_with_entity("<a>&e;</a>")

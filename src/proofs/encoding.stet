@@ -1,0 +1,11 @@
+// Why decoding can shrink a file only so far.
+part of encoding
+
+proof fn halved_at_most(text: [u8]) {
+  claim text.size <= 2 * text.replace("\r\n", "\n").size
+  decreases text.size
+
+  if text.find_bytes("\r\n") is some(at) { halved_at_most(text[at + 2..]) }
+}
+
+proof fn a_byte_for_each_unit(units: [u16]) { claim units.size <= utf8_of_utf16(units).size }
