@@ -1,10 +1,12 @@
 // The declared entities, and how references to them are expanded in each kind of place.
 import ./characters
-import ./expansion { Expansion, Refused }
+import ./expansion { Expansion, Refused, tells_of_recursion }
 import ./input { Input }
 import ./local_files { FileName, Unreadable }
 import ./messages { Location, Refusal }
 import ./syntax
+
+part proofs/entities
 
 pub type Value = internal(Frozen<Text>) | external(FileName) | unparsed(notation: Text)
 
@@ -184,10 +186,50 @@ pub fn Entities.replacement_text(self, edit input: Input, declared: Text) -> Tex
 // An entity that's being searched for recursion, and its references that are yet to be followed.
 type Visit { reference: Text, unvisited: List<Text> }
 
+// `to` is one of the references in the text that `from` is declared with.
+spec fn Entities.refers(self, from: Text, to: Text) -> Bool {
+  @by_reference.get(from)?.value is some(:internal(text))
+    and references_in(text) returns _
+    and references_in(text).has(to)
+}
+
+spec fn Entities.is_chain(self, chain: [Text]) -> Bool {
+  every i in 1..chain.size { @refers(chain[i - 1], chain[i]) }
+}
+
+spec fn Entities.leads_to_itself(self, reference: Text) -> Bool {
+  any chain: List<Text> {
+    chain.size > 1
+      and @is_chain(chain)
+      and chain[0] == reference
+      and chain[chain.size - 1] == reference
+  }
+}
+
+// Each refers to the next, and the last has come before.
+spec fn Entities.is_recursion(self, chain: [Text]) -> Bool {
+  chain.size > 1 and @is_chain(chain) and chain[..chain.size - 1].has(chain[chain.size - 1])
+}
+
 // Refuses an internal general entity that leads back to itself, even if no document uses it.
 pub fn Entities.refuse_recursion(self) {
+  claim if succeeds {
+    every reference, _ in @by_reference {
+      not (reference.starts_with("&") and @leads_to_itself(reference))
+    }
+  }
+
+  claim if fails Refusal { message, .. } {
+    any chain: List<Text> { @is_recursion(chain) and tells_of_recursion(message, chain) }
+  }
+
   var cleared = Set<Text>()
   for reference, entity in @by_reference {
+    invariant @is_clear(cleared)
+    invariant every done, _ in @by_reference {
+      _rest.has(done) or not done.starts_with("&") or @is_settled(done, cleared)
+    }
+
     if not reference.starts_with("&") { continue }
     @search_from(reference, edit cleared) catch Refused(refused) {
       fail Refusal { at: entity.at, message: refused.message() }
@@ -196,8 +238,42 @@ pub fn Entities.refuse_recursion(self) {
 }
 
 fn Entities.search_from(self, first: Text, edit cleared: Set<Text>) {
+  proved require @is_clear(cleared)
+  claim if succeeds {
+    @is_clear(cleared)
+      and @is_settled(first, cleared)
+      and every reference in old cleared { cleared.has(reference) }
+  } else {
+    fails Refused.recursive(chain) and @is_recursion(chain)
+  }
+
   var path = Expansion(0), visits = List<Visit>(), next: Text? = first
   loop {
+    invariant @is_clear(cleared) and every reference in old cleared { cleared.has(reference) }
+    invariant path.total == 0 and path.chain.size == visits.size and @is_chain(path.chain)
+    invariant every i, visit in visits { visit.reference == path.chain[i] }
+    invariant every visit in visits {
+      every to in visit.unvisited { @refers(visit.reference, to) }
+    }
+
+    invariant if visits.is_empty() { next == first } else { path.chain[0] == first }
+    invariant if next is some(to) and visits.size > 0 { @refers(path.chain[visits.size - 1], to) }
+
+    // Each reference of an open entity has been followed, is being followed or is still to come.
+    invariant every i, visit in visits {
+      every to: Text {
+        if @refers(visit.reference, to) {
+          @is_settled(to, cleared)
+            or visit.unvisited.has(to)
+            or if i + 1 < visits.size { path.chain[i + 1] == to } else { next == to }
+        }
+      }
+    }
+
+    invariant if next is none {
+      visits.size > 0 and visits[visits.size - 1].unvisited.is_empty()
+    }
+
     if next is some(reference) {
       if not cleared.has(reference)
           and @by_reference.get(reference)?.value is some(:internal(text)) {
@@ -206,6 +282,7 @@ fn Entities.search_from(self, first: Text, edit cleared: Set<Text>) {
       }
     } else {
       finished = visits.pop() else panic("a visit ran out of references")
+      proof no_way_back(self, finished.reference, cleared)
       cleared.add(finished.reference)
       path.leave()
     }
