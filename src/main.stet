@@ -65,6 +65,17 @@ fn print_lines<E>(write: fn(fn(Str) fails io.Error) fails E) {
 }
 
 fn check(file: cli.File, reader: Reader) -> Outcome {
+  // The report is of all the problems, and the exit code is 0 only if there are none.
+  claim before validation.report(_, reported, _) {
+    any validation.problems(_) returned found { found == reported }
+  }
+
+  claim if succeeds and result is not :refused {
+    validation.report returned _ and any validation.problems(_) returned found {
+      result == if found.is_empty() { :done } else { :invalid }
+    }
+  }
+
   problems = validation.problems(reader.document(file)) catch e { return e.report() }
   print_lines(print => validation.report(file.text(), problems, print))
   if problems.is_empty() { :done } else { :invalid }

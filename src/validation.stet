@@ -5,7 +5,7 @@ import ./document { Document }
 import ./identifiers {
   Mention, is_duplicate, is_missing, is_reported_duplicate, is_reported_missing,
 }
-import ./messages { Problem }
+import ./messages { Location, Problem }
 import ./standalone
 
 // Each ID that an earlier element has too is reported, by its name.
@@ -98,11 +98,37 @@ fn identifier_problems(document: Document) -> List<Problem> {
 
 // Passes `print` one line at a time.
 pub fn report<E>(file: Str, found: [Problem], print: fn(Str) fails E) {
-  for problem in found {
-    print("{problem.at}: {problem.message}")
-    for suggestion in problem.suggestions { print("  {suggestion.at}: {suggestion.message}") }
+  // Each problem is printed once and in order, with its suggestions below it.
+  claim before print_message(_, at, message, _) {
+    messages_of(found).get(print_message.calls.size) == (at, message)
+  }
+
+  claim if succeeds { print_message.calls.size == messages_of(found).size }
+
+  for done, problem in found {
+    invariant print_message.calls.size == messages_of(found[..done]).size
+
+    prove messages_of(found)
+      == messages_of(found[..done]) + messages_of([problem]) + messages_of(found[done + 1..])
+    print_message("", problem.at, problem.message, print)
+    for count, suggestion in problem.suggestions {
+      invariant print_message.calls.size == messages_of(found[..done]).size + 1 + count
+
+      print_message("  ", suggestion.at, suggestion.message, print)
+    }
   }
 
   verdict = if found.is_empty() { "valid" } else { found.size.with_noun("problem", "problems") }
   print("{file}: {verdict}")
+}
+
+spec fn messages_of(found: [Problem]) -> [(Location, Text)] {
+  found.flat_map(
+    problem => [(problem.at, problem.message)]
+      + problem.suggestions.map(each => (each.at, each.message))
+  )
+}
+
+fn print_message<E>(indent: Str, at: Location, message: Text, print: fn(Str) fails E) {
+  print("{indent}{at}: {message}")
 }
