@@ -1,14 +1,23 @@
 // Lists what an element's pattern allows at positions among its children.
 import ./automaton { Automaton, Next, can_begin, is_next_after }
 import ./content_model { ContentModel }
+import ./contents
 import ./document { Document, Element }
 import ./messages { Refusal }
 import ./patterns { Pattern, fits }
-import ./repair
+import ./repair { Step, original, repaired }
 import ./selection { Selection }
 
 // Passes `print` one line at a time.
 pub fn report<E>(document: Document, selection: Selection, print: fn(Str) fails E) {
+  // The answers are for this element's own declaration and children.
+  claim before at_each(automaton, children) {
+    document.elements.get(selection.element) is some(chosen)
+      and document.dtd.elements.get(chosen.name) is some(declared)
+      and contents.is_automaton_for(automaton, document.dtd, declared)
+      and children == document.children_of(chosen)
+  }
+
   element = document.elements[selection.element]
   model = document.dtd.elements.get(element.name)
     else fail Refusal { at: element.at, message: "<{element.name}> isn't declared" }
@@ -37,6 +46,17 @@ fn at_each(automaton: Automaton, children: [Text]) -> List<Answer> {
     }
   }
 
+  claim every at, answer in result {
+    if answer.needs_repair {
+      is_next_once_repaired(
+        automaton.pattern(),
+        repair.shortest(automaton, children),
+        at,
+        answer.next,
+      )
+    }
+  }
+
   as_written = automaton.next_at_each(children)
   if not as_written.any(is_nothing) {
     return as_written.map(next => Answer { next, needs_repair: false })
@@ -55,10 +75,37 @@ spec fn is_dead_end(pattern: Pattern, names: [Text]) -> Bool {
 
 fn is_nothing(next: Next) -> Bool { next.choices.is_empty() and not next.can_end }
 
-// Positions are those among the original children. Insertions at a position itself aren't made.
+// What may come once the steps are taken as far as the child before this position, which is one
+// among the original children. Insertions at the position itself aren't made.
+spec fn is_next_once_repaired(pattern: Pattern, steps: [Step], position: Int, next: Next) -> Bool {
+  any taken in 0..=steps.size {
+    has_reached(steps, taken, position) and is_next_after(pattern, repaired(steps[..taken]), next)
+  }
+}
+
+spec fn has_reached(steps: [Step], taken: Int, position: Int) -> Bool {
+  0 <= taken <= steps.size
+    and original(steps[..taken]).size == position
+    and (taken == 0 or steps[taken - 1] is not :insert(_))
+}
+
 fn next_once_repaired(automaton: Automaton, children: [Text]) -> List<Next> {
+  claim result.size == children.size + 1
+  claim every at, next in result {
+    is_next_once_repaired(automaton.pattern(), repair.shortest(automaton, children), at, next)
+  }
+
+  steps = repair.shortest(automaton, children)
   var mended = List<Text>(), positions: List<Size> = [0]
-  for step in repair.shortest(automaton, children) {
+  for done, step in steps {
+    invariant mended == repaired(steps[..done])
+      and positions.size == original(steps[..done]).size + 1
+    invariant every at, position in positions {
+      position <= mended.size and any taken in 0..=done {
+        has_reached(steps, taken, at) and repaired(steps[..taken]) == mended[..position]
+      }
+    }
+
     if step is :keep(name) | :insert(name) { mended.push(name) }
     if step is :keep(_) | :remove(_) { positions.push(mended.size) }
   }
@@ -68,9 +115,32 @@ fn next_once_repaired(automaton: Automaton, children: [Text]) -> List<Next> {
 }
 
 fn describe(element: Element, model: ContentModel, next: Next) -> Text {
+  options_for(element, model, next).keys().join(", ")
+}
+
+fn options_for(element: Element, model: ContentModel, next: Next) -> Set<Text> {
+  claim every option: Text {
+    result.has(option)
+      == ((model.allows_text() and option == "text")
+        or (next.can_end and option == "</{element.name}>")
+        or any names in next.choices {
+          any name in names.value { option == "<{name}>" }
+        })
+  }
+
   var options = Set<Text>()
   if model.allows_text() { options.add("text") }
-  for names in next.choices { options.extend(names.map(name => "<{name}>")) }
+  for done, names in next.choices {
+    invariant every option: Text {
+      options.has(option)
+        == ((model.allows_text() and option == "text") or any i in 0..done {
+          any name in next.choices[i].value { option == "<{name}>" }
+        })
+    }
+
+    options.extend(names.map(name => "<{name}>"))
+  }
+
   if next.can_end { options.add("</{element.name}>") }
-  options.keys().join(", ")
+  options
 }

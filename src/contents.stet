@@ -111,7 +111,7 @@ fn automaton_key(name: Str, model: ContentModel) -> Str? {
   if model.content is :anything { none } else { name }
 }
 
-spec fn is_automaton_for(automaton: Automaton, dtd: Dtd, model: ContentModel) -> Bool {
+pub spec fn is_automaton_for(automaton: Automaton, dtd: Dtd, model: ContentModel) -> Bool {
   every children: Children {
     fits(automaton.pattern(), children.names) == dtd.allows(model, children.names)
   }
