@@ -1,4 +1,4 @@
-import ./model { Shape, Word }
+import ./model { Letter, Shape, Word }
 import ./samples { letters }
 
 fn report_for(pattern: Str, body: Str) -> List<Text> {
@@ -73,5 +73,54 @@ test "following the printed suggestions mends the children, and none is to spare
     expect not shape.accepts(
       followed(children, suggestions[..skipped] + suggestions[skipped + 1..])
     )
+  }
+}
+
+// One line of a document, whose elements may all hold each other.
+type Line = start(Letter) | end | empty(Letter) | from_entity(Letter)
+
+type Lines = List<Line> where it.size <= 12
+
+data Node { letter: Letter, line_number: Int, children: List<Text> = [] }
+
+// The body of <r>, from line 3 on, and the elements in it.
+fn written(lines: Lines) -> (Text, List<Node>) {
+  var body = "", nodes = List<Node>(), open = List<Size>()
+  for index, line in lines {
+    body.add("\n")
+    if line is :start(letter) | :empty(letter) | :from_entity(letter) {
+      if open.last() is some(parent) { nodes[parent].children.push("{letter}") }
+      nodes.push(Node { letter, line_number: index + 3 })
+    }
+
+    match line {
+      :start(letter) => {
+        open.push(nodes.size - 1)
+        body.add("<{letter}>")
+      }
+      :end => if open.pop() is some(closed) { body.add("</{nodes[closed].letter}>") }
+      :empty(letter) => body.add("<{letter}/>")
+      :from_entity(letter) => body.add("&{letter};")
+    }
+  }
+
+  for _, closed in reverse open { body.add("</{nodes[closed].letter}>") }
+  (body, nodes)
+}
+
+test "in a nested document, just the elements that break their own patterns get repairs" (
+  shapes: [Shape; 3],
+  lines: Lines,
+) {
+  declarations = Letter.all.map(
+    name => "<!ELEMENT {name} {shapes[Int(name)].group()}><!ENTITY {name} '<{name}/>'>"
+  )
+  (body, nodes) = written(lines)
+  found = check(samples.parsed("<!ELEMENT r ANY>{declarations.join("")}", "<r>{body}</r>"))
+  broken = nodes.filter(node => not shapes[Int(node.letter)].accepts(node.children))
+  expect found.map(problem => Int(problem.at.line)) == broken.map(node => node.line_number)
+  for index, node in broken {
+    suggested = found[index].suggestions.map(suggestion => "place: {suggestion.message}")
+    expect shapes[Int(node.letter)].accepts(followed(node.children, suggested))
   }
 }

@@ -120,6 +120,58 @@ test "a file whose text just fits is let in, however many bytes its encoding tak
   })
 }
 
+type Number = Int where 0 <= it < 3
+type Links = List<(Number, Number)> where it.size <= 6
+type SmallLimit = Int where 0 <= it <= 50
+
+// Expands parameter entities that hold only references, by plain recursion. Returns the refusal.
+fn model_refusal(links: Links, chain: [Number], limit: SmallLimit, edit used: Int) -> Text? {
+  entity = chain[chain.size - 1]
+  names = chain.map(number => "%e{number};").join(" -> ")
+  if chain.count(each => each == entity) > 1 { return "an entity refers to itself: {names}" }
+  inner = links.filter(link => link.0 == entity)
+  used += "%e0;".size * inner.size
+  if used > limit {
+    return "entities expand beyond the limit of {limit.with_noun("byte", "bytes")}: {names}"
+  }
+
+  for (_, next) in inner {
+    if model_refusal(links, chain + [next], limit, edit used) is some(message) { return message }
+  }
+
+  none
+}
+
+test "parameter entities are refused as the model says, whether or not they're in files" (
+  links: Links,
+  is_file: [Bool; 3],
+  limit: SmallLimit,
+) with scenarios {
+  with_tool(() => {
+    var declarations = ""
+    for number in 0..3 {
+      text = links.filter(link => link.0 == number).map(link => "%e{link.1};").join("")
+      write_file("e{number}.ent", text)
+      value = if is_file[number] {
+        "SYSTEM 'e{number}.ent'"
+      } else {
+        "'{text.replace("%", "&#37;")}'"
+      }
+
+      declarations.add("<!ENTITY % e{number} {value}>")
+    }
+
+    write_file("a.xml", "<!DOCTYPE a [<!ELEMENT a ANY>{declarations}%e0;]><a/>")
+    outcome = run_command("check --max-expansion {limit} a.xml")
+    var used = 0
+    if model_refusal(links, [0], limit, edit used) is some(message) {
+      expect outcome.exit_code == 2 and outcome.stderr.ends_with(": {message}\n")
+    } else {
+      expect outcome == CommandResult { stdout: "a.xml: valid\n" }
+    }
+  })
+}
+
 test "an entity's file has to be an ordinary one, and is only for content" with scenarios {
   with_tool(() => {
     expect check_with_entity("<a>&e;</a>")
