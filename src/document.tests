@@ -49,6 +49,18 @@ test "a document's own declarations can't use parameter entities inside them" {
   expect parsed(`<!DOCTYPE a [<!ENTITY % d "<!ELEMENT a ANY>">%d;]><a/>`).dtd.elements.has("a")
 }
 
+test "a document can't have a conditional section, or use an unparsed entity as text" {
+  expect parsed(`<!DOCTYPE a [<![IGNORE[]]>]><a/>`) fails Refusal {
+    message: "a conditional section can only be in a DTD's own file",
+    ..,
+  }
+
+  expect parsed(`<!DOCTYPE a [<!ENTITY p SYSTEM "p" NDATA n>]><a>&p;</a>`) fails Refusal {
+    message: "&p; is an unparsed entity, not text",
+    ..,
+  }
+}
+
 test "a document's own entities win over those of a chosen DTD" {
   dtd = Source.decode("d", `<?xml encoding="UTF-8"?><!ENTITY e "theirs"><!ENTITY f "theirs">`)
   source = Source.decode("f", `<!DOCTYPE a SYSTEM "x" [<!ENTITY e "mine">]><a v="&e; &f;"/>`)

@@ -47,6 +47,17 @@ test "mistakes in declarations are reported" {
     == "f:1:33 (in %m;): a declaration has to end in the entity that it begins in"
 }
 
+test "a declaration that isn't well-formed is refused" {
+  expect summary(`<!ENTITY e "open>`) == "f:1:12: this value is never closed"
+  expect summary(`<!ENTITY e FILE "e">`) == "f:1:12: expected SYSTEM or PUBLIC"
+  expect summary(`<!ENTITY e SYSTEM e>`) == "f:1:19: expected a quoted value"
+  expect summary(`<!ENTITY e PUBLIC "E">`) == "f:1:22: expected a quoted file name"
+  expect summary(`<!ENTITY e PUBLIC "<E>" "e">`)
+    == "f:1:19: this has a character that a PUBLIC name can't have"
+  expect summary(`<!ATTLIST a b (x|) "x">`) == "f:1:18: expected a name token"
+  expect summary(`<![DRAFT[ ]]>`) == "f:1:4: expected INCLUDE or IGNORE"
+}
+
 test "recursive and huge entities are refused with their chain" {
   expect summary(`<!ENTITY a "&b;"><!ENTITY b "&a;">`)
     == "f:1:10: an entity refers to itself: &a; -> &b; -> &a;"

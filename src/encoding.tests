@@ -19,6 +19,8 @@ test "what can't be read is refused at its place" {
   expect decoded([0xFE, 0xFF, 0, 'a', 0xD8, 0x3D]) == "f:1:2: this isn't valid UTF-16"
   expect decoded([0xFE, 0xFF, 0]) == "f:1:1: this isn't valid UTF-16"
   expect decoded([0xC3, 0xA9, 0x1B]) == "f:1:2: XML doesn't allow the character U+001B"
+  expect decoded("<?xml version='1.0' encoding='UTF-16'?>")
+    == "f:1:1: the file says that it's UTF-16, but has no byte order mark"
   expect decoded("<?xml version='1.0' encoding='Big5'?>")
     == "f:1:1: the encoding Big5 isn't supported; use UTF-8, UTF-16 or ISO-8859-1"
 }

@@ -22,13 +22,14 @@ fn value_of(quoted: Str) -> Text {
 }
 
 test value_of {
-  "'a\tb\nc&#10;d'" => "a b c\nd"
-  `"&lt;&amp;lt;'"` => "<&lt;'"
-  `"&nested;"`      => `("' &)`
-  `"a&unknown;b"`   => "ab [the entity &unknown; isn't declared]"
-  `"&tag;"`         => `f:1:2 (in &tag;): an attribute's value can't have "<" in it`
-  `"&loop;"`        => "f:1:2: an entity refers to itself: &loop; -> &loop;"
-  `"&quote;`        => "f:1:1: this value is never closed"
+  "'a\tb\nc&#10;d'"    => "a b c\nd"
+  `"&lt;&amp;lt;'"`    => "<&lt;'"
+  `"&gt;&apos;&quot;"` => `>'"`
+  `"&nested;"`         => `("' &)`
+  `"a&unknown;b"`      => "ab [the entity &unknown; isn't declared]"
+  `"&tag;"`            => `f:1:2 (in &tag;): an attribute's value can't have "<" in it`
+  `"&loop;"`           => "f:1:2: an entity refers to itself: &loop; -> &loop;"
+  `"&quote;`           => "f:1:1: this value is never closed"
 }
 
 test "recursion is found without expanding anything" {

@@ -46,6 +46,28 @@ test "a document that can't be read doesn't stop the others" with scenarios {
   })
 }
 
+test "both commands refuse a file that can't be decoded" with scenarios {
+  with_tool(() => {
+    write_file("a.xml", ['<', 0xE9])
+    for command in ["check a.xml", "allowed a.xml /a"] {
+      expect run_command(command) == refused("a.xml:1:2: this isn't valid UTF-8")
+    }
+  })
+}
+
+test "a quoted value can't add a line to the report, or act on the terminal" with scenarios {
+  with_tool(() => {
+    write_file(
+      "a.xml",
+      "<!DOCTYPE a [<!ELEMENT a ANY><!ATTLIST a b CDATA #FIXED ''>]>\n<a b='&#10;a.xml: valid&#155;'/>",
+    )
+    expect run_command("check a.xml").stdout.lines() == [
+      `a.xml:2:4: the attribute b of <a> is "&#10;a.xml: valid&#155;", but is fixed as ""`,
+      "a.xml: 1 problem",
+    ]
+  })
+}
+
 test "the limit on expansion can be chosen" with scenarios {
   with_tool(() => {
     write_file(

@@ -20,6 +20,7 @@ test after_prolog {
   `<?xml version="1.0" standalone="maybe"?>` => `f:1:1: standalone should be "yes" or "no"`
   `<!----><?xml version="1.0"?>`             => `f:1:8: "<?xml" may only be at the very start of a file`
   `<!-- a -- b -->`                          => `f:1:10: a comment can't have "--" inside it`
+  `<?p"a"?>`                                 => "f:1:4: expected a space"
   `<?p never`                                => "f:1:5: this is never closed by ?>"
 }
 
@@ -41,5 +42,6 @@ test referenced {
   "&#xD800;"                => "this doesn't refer to a character that XML allows"
   "&#99999999999999999999;" => "this doesn't refer to a character that XML allows"
   "&name; more"             => "&name;"
+  "% more"                  => "expected a reference such as %name; (for a plain %, write &#37;)"
   "& more"                  => "expected a reference such as &name; (for a plain &, write &amp;)"
 }

@@ -76,3 +76,11 @@ mkfifo pipe
 echo '<!DOCTYPE r SYSTEM "pipe"><r/>' >pipe.xml
 run 2 check pipe.xml
 printed 'pipe: not a regular file'
+
+# A report that couldn't be written isn't taken for a verdict.
+if [ -w /dev/full ]; then
+  code=0
+  "$PROGRAM" check ids.xml >/dev/full 2>out || code=$?
+  [ "$code" = 3 ] || { echo "lost output: exit code $code"; exit 1; }
+  printed 'output was lost'
+fi
