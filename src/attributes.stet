@@ -5,8 +5,6 @@ import ./dtd { AttributeRules }
 import ./identifiers { Mention }
 import ./messages { Problem }
 
-part proofs/attributes
-
 const no_rules: AttributeRules = Map()
 
 pub fn check(document: Document) -> List<Problem> {
@@ -150,17 +148,7 @@ pub fn mentions(document: Document, kinds: [Kind]) -> List<Mention> {
   claim is_in_order(result, document, document.elements.size, kinds)
 
   var found = List<Mention>()
-  for done, element in document.elements {
-    invariant is_in_order(found, document, done, kinds)
-    invariant every mention: Mention {
-      found.has(mention)
-        == any i in 0..done { has_mention(document, document.elements[i], kinds, mention) }
-    }
-
-    more = mentions_in(document, element, kinds)
-    proof stays_in_order(found, more, document, done, kinds)
-    found.append(more)
-  }
+  for element in document.elements { found.append(mentions_in(document, element, kinds)) }
 
   found
 }

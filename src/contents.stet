@@ -117,14 +117,6 @@ pub spec fn is_automaton_for(automaton: Automaton, dtd: Dtd, model: ContentModel
   }
 }
 
-proof fn same_verdict(automaton: Automaton, dtd: Dtd, model: ContentModel, names: [Text]) {
-  require is_automaton_for(automaton, dtd, model)
-  claim fits(automaton.pattern(), names) == dtd.allows(model, names)
-
-  children = Children { names }
-  prove fits(automaton.pattern(), children.names) == dtd.allows(model, children.names)
-}
-
 fn children_problem(
   document: Document,
   element: Element,
@@ -137,17 +129,8 @@ fn children_problem(
   claim if result is some(problem) { repairs(problem, document, element) }
 
   children = document.child_names(element)
-  proof same_verdict(automaton, document.dtd, model, children)
   if automaton.accepts(children) { return none }
   steps = repair.shortest(automaton, children)
-  proof same_verdict(automaton, document.dtd, model, repaired(steps))
-  prove every other: List<Step> {
-    fits(automaton.pattern(), repaired(other)) == document.dtd.allows(model, repaired(other))
-  } by {
-    same_verdict(automaton, document.dtd, model, repaired(other))
-  }
-
-  prove is_shortest_repair(steps, document.dtd, model, document.children_of(element))
   edits = suggestions.for_steps(document, element, steps)
   Problem {
     at: element.at,

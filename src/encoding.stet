@@ -84,7 +84,6 @@ fn from_utf16(file: Str, bytes: [u8]) -> Text {
   })
 
   text = Text.from_utf16(units)
-  proof a_byte_for_each_unit(units)
 
   // Half of a surrogate pair is decoded as U+FFFD, so it doesn't come back the same.
   valid = units.common_prefix(text.to_utf16())

@@ -225,7 +225,6 @@ pub fn Entities.refuse_recursion(self) {
 
   var cleared = Set<Text>()
   for reference, entity in @by_reference {
-    invariant @is_clear(cleared)
     invariant every done, _ in @by_reference {
       _rest.has(done) or not done.starts_with("&") or @is_settled(done, cleared)
     }

@@ -58,10 +58,6 @@ pub fn duplicates(identifiers: [Mention]) -> List<Problem> {
   for index, identifier in identifiers {
     invariant every name, first in first_uses { first < index and identifiers[first].name == name }
     invariant every i in 0..index { first_uses.has(identifiers[i].name) }
-    invariant every i in 0..index {
-      if is_duplicate(identifiers, i) { is_reported_duplicate(identifiers[i], problems) }
-    }
-
     invariant problems.size == range_list(0, index).count(i => is_duplicate(identifiers, i))
 
     if first_uses.get(identifier.name) is some(first) {

@@ -177,6 +177,8 @@ pub fn Pattern.moves(self) -> List<Move> {
       inner = item.moves()
       again = optional(self)
       moves = followed_by(inner, again)
+
+      // A repetition begins as its item does, and then may go round again.
       proof moves_of_repeat(self, item, again, inner, moves)
       moves
     }

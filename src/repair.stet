@@ -109,8 +109,6 @@ fn cost_table(automaton: Automaton, children: [Text]) -> List<List<Size>> {
   var costs = List.filled(children.size + 1, List<Size>())
   costs[children.size] = last_row(automaton)
   for at in reverse 0..children.size {
-    invariant costs.size == children.size + 1 and is_last_row(automaton, costs[children.size])
-
     // Each finished row is right for the one after it.
     invariant every i in at..children.size {
       is_row(automaton, children[i], costs[i + 1], costs[i])
@@ -169,6 +167,7 @@ fn allow_insertions(automaton: Automaton, edit row: List<Size>) {
   claim is_settled(automaton, row) and is_lowered(automaton, old row, row)
 
   loop {
+    // A cost only falls to one that an insertion can meet.
     invariant is_lowered(automaton, old row, row)
     decreases row.sum()
 

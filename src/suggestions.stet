@@ -53,8 +53,9 @@ pub fn for_steps(document: Document, parent: Element, steps: [Step]) -> List<Sug
   var suggestions = List<Suggestion>(), passed: Size = 0
   for done, step in steps {
     invariant passed == original(steps[..done]).size
+
+    // The suggestions so far are those of the steps so far.
     invariant describe_steps(suggestions, document, parent, steps[..done])
-    invariant suggestions.size == edit_count(steps[..done])
 
     match step {
       :keep(_) => passed += 1

@@ -7,5 +7,3 @@ proof fn halved_at_most(text: [u8]) {
 
   if text.find_bytes("\r\n") is some(at) { halved_at_most(text[at + 2..]) }
 }
-
-proof fn a_byte_for_each_unit(units: [u16]) { claim units.size <= utf8_of_utf16(units).size }

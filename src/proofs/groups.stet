@@ -20,10 +20,6 @@ proof fn join_halves(items: [Pattern], half: Int, names: [Text], cut: Int) {
       fits_in_order(items, names)
     }
   } by {
-    prove items[..half][1..] == items[1..][..half - 1] and items[half..] == items[1..][half - 1..]
-    prove names[..cut][first..] == names[first..][..cut - first]
-      and names[cut..] == names[first..][cut - first..]
-    prove names[..cut][..first] == names[..first]
     join_halves(items[1..], half - 1, names[first..], cut - first)
   }
 }
@@ -33,10 +29,7 @@ proof fn split_halves(items: [Pattern], half: Int, names: [Text]) {
   claim any cut in 0..=names.size { splits_at(items, half, names, cut) }
   decreases half
 
-  if half == 0 {
-    prove splits_at(items, half, names, 0)
-    return
-  }
+  if half == 0 { return }
 
   prove every first in 0..=names.size {
     if fits(items[0], names[..first]) and fits_in_order(items[1..], names[first..]) {
@@ -48,12 +41,6 @@ proof fn split_halves(items: [Pattern], half: Int, names: [Text]) {
       if splits_at(items[1..], half - 1, names[first..], later) {
         splits_at(items, half, names, first + later)
       }
-    } by {
-      cut = first + later
-      prove items[..half][1..] == items[1..][..half - 1] and items[half..] == items[1..][half - 1..]
-      prove names[..cut][first..] == names[first..][..later]
-        and names[cut..] == names[first..][later..]
-      prove names[..cut][..first] == names[..first]
     }
   }
 }
@@ -76,15 +63,6 @@ proof fn halves_in_order(
 
   claim fits_in_order(items, names)
     == any cut in 0..=names.size { fits(left, names[..cut]) and fits(right, names[cut..]) }
-
-  prove every cut in 0..=names.size {
-    splits_at(items, half, names, cut) == (fits(left, names[..cut]) and fits(right, names[cut..]))
-  } by {
-    before = Children { names: names[..cut] }
-    after = Children { names: names[cut..] }
-    prove fits(left, before.names) == fits_in_order(items[..half], before.names)
-    prove fits(right, after.names) == fits_in_order(items[half..], after.names)
-  }
 
   prove every cut in 0..=names.size {
     if splits_at(items, half, names, cut) { fits_in_order(items, names) }

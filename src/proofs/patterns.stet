@@ -78,10 +78,6 @@ proof fn followed_moves(
   }
 }
 
-proof fn joined_moves(a: [Move], b: [Move], names: [Text]) {
-  claim any_begins(a + b, names) == (any_begins(a, names) or any_begins(b, names))
-}
-
 proof fn moves_of_sequence(
   pattern: Pattern,
   first: Pattern,
@@ -101,7 +97,6 @@ proof fn moves_of_sequence(
     }
   } by {
     followed_moves(first, second, inner, in_first, children.names)
-    joined_moves(in_first, in_second, children.names)
   }
 }
 
@@ -186,26 +181,16 @@ proof fn repeated_names(pattern: Pattern, options: [Text], names: [Text]) {
   if names.size > 1 { repeated_names(pattern, options, names[1..]) }
 }
 
-proof fn same_fit(a: Pattern, b: Pattern, names: [Text]) {
-  require are_equivalent(a, b)
-  claim fits(a, names) == fits(b, names)
-
-  children = Children { names }
-  prove fits(a, children.names) == fits(b, children.names)
-}
-
 pub proof fn same_repeats(a: Pattern, b: Pattern, names: [Text]) {
   require a is :one_or_more(x) and b is :one_or_more(y) and are_equivalent(x, y)
   claim fits(a, names) == fits(b, names)
   decreases names.size
 
   if a is :one_or_more(x) and b is :one_or_more(y) {
-    same_fit(x, y, names)
     prove every cut in 1..names.size {
       fits(x, names[..cut]) == fits(y, names[..cut])
         and fits(a, names[cut..]) == fits(b, names[cut..])
     } by {
-      same_fit(x, y, names[..cut])
       same_repeats(a, b, names[cut..])
     }
   }
