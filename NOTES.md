@@ -25,7 +25,13 @@
 - A document that isn't well-formed, or needs a file that can't be read, is refused at the first such
   fault, and nothing else is reported for it.
 - The size limit counts an entity's text at each use, with the references in it. It covers parameter
-  entities and entities' files, but not the document or the DTD's own file.
+  entities and entities' files, but not the document or the DTD's own file. A file counts as UTF-8
+  with LF line ends, including any `<?xml …?>`. An attribute's default counts once, where it's declared.
+- A parameter entity that's used in its own declaration is refused as recursive. That chain begins
+  and ends with it, and has any entities in between.
+- An ID or IDREF that isn't a name is a problem of its own. It's still compared with the others, as
+  it's written but for the spaces at its ends.
+- A message shows the first 160 characters of a value or a pattern, and then `...`.
 - A relative file name starts from the folder of the file that declares it. Catalogs aren't used.
 - An undeclared general entity is a problem, and checking goes on. A parameter entity that's used
   before it's declared is refused.
