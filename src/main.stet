@@ -72,7 +72,7 @@ fn check(file: cli.File, reader: Reader) -> Outcome {
 
   claim if succeeds and result is not :refused {
     validation.report returned _ and any validation.problems(_) returned found {
-      result == if found.is_empty() { :done } else { :invalid }
+      result.exit_code == if found.is_empty() { 0 } else { 1 }
     }
   }
 
