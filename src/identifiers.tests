@@ -50,6 +50,12 @@ test "identifiers are checked in misplaced elements, and when they aren't names"
   expect report.has(`f:2:31: the attribute to of <a> is "2", which no element has as its ID`)
 }
 
+test "a run of spaces inside an identifier counts as one" {
+  report = report_for("\n<a id='x  y'/>\n<a id='x y' to='x   y'/>")
+  expect report.filter(line => line.contains(" ID"))
+    == [`f:4:4: the attribute id of <a> is "x y", which is already the ID of <a> at f:3:4`]
+}
+
 type Tag = identifier(Letter) | reference(Letter) | stray
 
 test "just the lines with a duplicate or a missing identifier are reported" (tags: List<Tag>) {
