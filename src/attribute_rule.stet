@@ -43,7 +43,8 @@ pub spec fn is_in_value(name: Str, kind: Kind, value: Str) -> Bool {
   if kind is :references | :entities {
     name != "" and any part in value.split(' ') { part == name }
   } else {
-    kind is :id | :reference | :entity and name == value.trim_chars(" ")
+    kind is :id | :reference | :entity
+      and name.bytes == value.split(' ').filter(part => not part.is_empty()).join(" ")
   }
 }
 

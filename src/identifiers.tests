@@ -120,3 +120,23 @@ test "each wrong name is reported once, and no other, in lists and defaults too"
 
   expect reported.sorted() == expected.sorted()
 }
+
+type Space = plain | run | tab | line_end | reference
+
+table written(space: Space) -> Str {
+  :plain     => " "
+  :run       => "   "
+  :tab       => "\t"
+  :line_end  => " \r\n"
+  :reference => "&#32;"
+}
+
+test "however a value is spaced, it's the same identifier" (word: Word, spaces: [Space; 4]) {
+  values = spaces.map(space => model.names(word).join(written(space)) + written(space))
+  lines = samples.report(
+    "<!ATTLIST a to IDREF '{values[0]}'>{declarations}",
+    "<r><a id='{values[1]}'/><a id='{values[2]}' to='{values[3]}'/></r>",
+  )
+  expect lines.count(line => line.contains("already the ID")) == 1
+  expect not lines.any(line => line.contains("no element has"))
+}
