@@ -29,8 +29,8 @@
   with LF line ends, including any `<?xml …?>`. An attribute's default counts once, where it's declared.
 - A parameter entity that's used in its own declaration is refused as recursive. That chain begins
   and ends with it, and has any entities in between.
-- An ID or IDREF that isn't a name is a problem of its own. It's still compared with the others, as
-  it's written but for the spaces at its ends.
+- An ID or IDREF that isn't a name is a problem of its own. It's still compared with the others,
+  without the spaces at its ends, and with each run of spaces as one.
 - A message shows the first 160 characters of a value or a pattern, and then `...`.
 - A relative file name starts from the folder of the file that declares it. Catalogs aren't used.
 - An undeclared general entity is a problem, and checking goes on. A parameter entity that's used

@@ -27,10 +27,10 @@ pub type AttributeRule {
   pub readonly options: Set<Text>,
   pub readonly presence: Presence,
   pub readonly is_declared_externally: Bool,
-  // found once, since entities can make a default very long
-  pub readonly default_names: List<Text>,
+  // found once and shared, since entities can make a default very long
+  pub readonly default_names: List<Frozen<Text>>,
 }
-  claim every name: Text {
+  claim every name: Frozen<Text> {
     @default_names.has(name) == is_in_default(name, @kind, @presence)
   }
 
@@ -65,13 +65,15 @@ pub fn Kind.normalize(self, value: Str) -> Text {
 }
 
 // The distinct identifiers or entities that a value names.
-pub fn Kind.names_in(self, value: Str) -> List<Str> {
-  from value
-  claim every name: Text { result.has(name) == is_in_value(name, self, value) }
+pub fn Kind.names_in(self, value: Str) -> List<Frozen<Text>> {
+  claim every name: Frozen<Text> { result.has(name) == is_in_value(name, self, value) }
 
   match self {
-    :id | :reference | :entity => [value.trim_chars(" ")]
-    :references | :entities => Set.of(value.split(' ').filter(part => not part.is_empty())).keys()
+    :id | :reference | :entity => [Frozen.of(@normalize(value))]
+    :references | :entities => {
+      parts = Set.of(value.split(' ').filter(part => not part.is_empty()))
+      parts.keys().map(part => Frozen.of("{part}"))
+    }
     :text | :token | :tokens | :notation | :enumeration => []
   }
 }
@@ -121,11 +123,7 @@ pub fn parse(edit input: Input, entities: Entities) -> AttributeRule {
 
   entities.demand_gap(edit input)
   presence = parse_presence(edit input, entities, kind)
-  default_names = if presence.default_value() is some(value) {
-    kind.names_in(value).map(each => "{each}")
-  } else {
-    []
-  }
+  default_names = if presence.default_value() is some(value) { kind.names_in(value) } else { [] }
 
   rule = AttributeRule {
     name,

@@ -26,7 +26,8 @@ pub fn check(document: Document) -> List<Problem> {
   }
 
   for mention in mentions(document, [:entity, :entities]) {
-    if document.dtd.entities.by_reference.get("&{mention.name};")?.value is not some(:unparsed(_)) {
+    if document.dtd.entities.by_reference.get("&{mention.name.value};")?.value
+        is not some(:unparsed(_)) {
       problems.push(mention.problem("which isn't declared as an unparsed entity"))
     }
   }

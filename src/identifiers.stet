@@ -2,7 +2,7 @@
 import ./messages { Location, Problem }
 
 // A name in an attribute's value. An IDREFS attribute may have several.
-pub data Mention { name: Str, attribute: Str, element: Str, at: Location }
+pub data Mention { name: Frozen<Text>, attribute: Str, element: Str, at: Location }
 
 pub fn Mention.problem(self, complaint: Str, detail: Str = "") -> Problem {
   claim reports(result, self, complaint) and result.suggestions.is_empty()
