@@ -24,3 +24,11 @@ test "what can't be read is refused at its place" {
   expect decoded("<?xml version='1.0' encoding='Big5'?>")
     == "f:1:1: the encoding Big5 isn't supported; use UTF-8, UTF-16 or ISO-8859-1"
 }
+
+test "a file has to be in the encoding that it declares" {
+  expect decoded("<?xml encoding='US-ASCII'?>\né") == "f:2:1: this isn't valid US-ASCII"
+  expect decoded(concat([utf8_mark, "<?xml encoding='UTF-16'?>"]))
+    == "f:1:1: the file says that it's UTF-16, but has the byte order mark of UTF-8"
+  expect decoded(`<?xml encoding='UTF-8">'?>`)
+    == `f:1:1: the encoding UTF-8"> isn't supported; use UTF-8, UTF-16 or ISO-8859-1`
+}
