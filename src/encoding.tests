@@ -32,3 +32,40 @@ test "a file has to be in the encoding that it declares" {
   expect decoded(`<?xml encoding='UTF-8">'?>`)
     == `f:1:1: the encoding UTF-8"> isn't supported; use UTF-8, UTF-16 or ISO-8859-1`
 }
+
+// The ways to save a file, and what each may declare. "" stands for no declaration.
+table Saved     | names: List<Text> {
+  utf8          | ["", "UTF-8", "utf8"]
+  marked_utf8   | ["", "UTF-8", "utf8"]
+  big_endian    | ["", "utf-16", "UTF-16BE", "ISO-10646-UCS-2"]
+  little_endian | ["", "utf-16", "UTF-16LE", "ISO-10646-UCS-2"]
+  latin1        | ["ISO-8859-1", "latin1"]
+}
+
+fn Saved.encode(self, text: Str) -> List<u8> {
+  codes = text.chars.map(c => u8(Int(c)))
+  match self {
+    :utf8 => copy text.bytes
+    :marked_utf8 => concat([[0xEF, 0xBB, 0xBF], text])
+    :big_endian => [0xFE, 0xFF] + codes.flat_map(code => [0, code])
+    :little_endian => [0xFF, 0xFE] + codes.flat_map(code => [code, 0])
+    :latin1 => codes
+  }
+}
+
+test "a file reads back as it was written just when it declares how it was saved" {
+  names = Saved.all.flat_map(saved => saved.names) + ["US-ASCII", "Big5", "UTF-8'", "UTF-8>", " "]
+  for saved in Saved.all {
+    for name in names {
+      text = if name == "" { "é" } else { "<?xml encoding=\"{name}\"?>é" }
+      if saved.names.has(name) {
+        expect decode("f", saved.encode(text)) == text
+      } else if saved is :utf8 and Saved.latin1.names.has(name) {
+        // Any bytes are Latin-1, so no reader could tell.
+        expect decode("f", saved.encode(text)) == text.replace("é", "Ã©")
+      } else {
+        expect decode("f", saved.encode(text)) fails Refusal { .. }
+      }
+    }
+  }
+}
