@@ -41,6 +41,7 @@
 - Text where none is allowed is a problem of its own, and doesn't count as an edit.
 - An ambiguous pattern, such as `((a, b) | (a, c))`, is accepted with no warning.
 - A pattern's groups may be nested 128 deep. Elements may be nested to any depth.
-- Files may be in UTF-8, UTF-16 with a byte order mark, or ISO-8859-1. Columns count characters.
+- Files may be in UTF-8, UTF-16 with a byte order mark, ISO-8859-1 or US-ASCII. One whose mark or
+  bytes contradict the encoding that it declares is refused. Columns count characters.
 - Names are compared as they're written, with no handling of namespaces.
 - A line and column inside a tag stand for the position after that tag.

@@ -44,16 +44,26 @@ fn refusal(file: Str, before: Str, message: Str) -> Refusal {
   Refusal { at, message }
 }
 
-// A byte order mark outranks the declaration, which editors often leave as it was.
 fn to_text(file: Str, bytes: [u8]) -> Text {
   claim if succeeds { bytes.size <= 2 * result.size + 3 }
 
-  if bytes.strip_prefix(utf8_mark) is some(rest) { return from_utf8(file, rest) }
-  if bytes.be16(0) is some(0xFEFF | 0xFFFE) { return from_utf16(file, bytes) }
+  if bytes.strip_prefix(utf8_mark) is some(rest) {
+    text = from_utf8(file, rest)
+    check_mark(file, text, ["UTF-8", "UTF8"])
+    return text
+  }
+
+  if bytes.be16(0) is some(0xFEFF | 0xFFFE) {
+    marked = if bytes[0] == 0xFE { "UTF-16BE" } else { "UTF-16LE" }
+    text = from_utf16(file, bytes)
+    check_mark(file, text, [marked, "UTF-16", "ISO-10646-UCS-2"])
+    return text
+  }
 
   name = declared_encoding(bytes) else "UTF-8"
   match name.lower_ascii() {
-    "utf-8" | "utf8" | "us-ascii" | "ascii" => from_utf8(file, bytes)
+    "utf-8" | "utf8" => from_utf8(file, bytes)
+    "us-ascii" | "ascii" => from_ascii(file, bytes)
     "iso-8859-1" | "latin1" => Text.from_latin1(bytes)
     "utf-16" => fail refusal(file, "", "the file says that it's UTF-16, but has no byte order mark")
     else =>
@@ -61,12 +71,33 @@ fn to_text(file: Str, bytes: [u8]) -> Text {
   }
 }
 
-// This only looks for the name. The declaration's syntax is checked once the file is text.
-fn declared_encoding(bytes: [u8]) -> Str? {
+// `names` are those of the encoding that the file's byte order mark stands for.
+fn check_mark(file: Str, text: Str, names: [Str]) {
+  if declared_encoding(text) is some(name) and not names.has(name.upper_ascii()) {
+    fail refusal(
+      file,
+      "",
+      "the file says that it's {name}, but has the byte order mark of {names[0]}",
+    )
+  }
+}
+
+// This only looks for the name, and abridges one that a missing quote has let run on. The rest of
+// the declaration is checked once the file is text.
+fn declared_encoding(bytes: [u8]) -> Text? {
   rest = try bytes.strip_prefix("<?xml")
   if not characters.spaces.has(try rest.first()) { return none }
-  after_key = try rest.cut('>').0.cut_bytes("encoding").1
-  (try after_key.cut_in(quotes).1).cut_in(quotes).0.utf8()
+  setting = rest[(try rest.cut('>').0.find_bytes("encoding"))..]
+  opening = try setting.find_in(quotes)
+  messages.abridged(setting[opening + 1..].cut(setting[opening]).0.utf8_lossy())
+}
+
+fn from_ascii(file: Str, bytes: [u8]) -> Text {
+  if bytes.find_where(byte => byte > 0x7F) is some(offset) {
+    fail refusal(file, bytes[..offset].utf8_lossy(), "this isn't valid US-ASCII")
+  }
+
+  from_utf8(file, bytes)
 }
 
 fn from_utf8(file: Str, bytes: [u8]) -> Text {
