@@ -44,6 +44,29 @@ test "a document that isn't well-formed is refused" {
     == "f:2:59: entities expand beyond the limit of 100 bytes: &two;"
 }
 
+test "wherever XML asks for a name, a token that isn't one is refused" {
+  (declarations, content) = each(
+    ("<!ELEMENT @ ANY>", ""),
+    ("<!ELEMENT a (b, @)>", ""),
+    ("<!ELEMENT a (#PCDATA | @)*>", ""),
+    ("<!ATTLIST @>", ""),
+    ("<!ATTLIST a @ CDATA ''>", ""),
+    ("<!ATTLIST a b NOTATION (n | @) #IMPLIED>", ""),
+    ("<!ENTITY @ ''>", ""),
+    ("<!ENTITY % @ ''>", ""),
+    ("<!ENTITY e '&@;'>", ""),
+    ("<!ENTITY e SYSTEM 'e' NDATA @>", ""),
+    ("<!NOTATION @ SYSTEM 'n'>", ""),
+    ("", "<@/>"),
+    ("", "<b @=''/>"),
+    ("", "&@;"),
+    ("", "<?@?>"),
+  )
+  text = "<!DOCTYPE a [{declarations}]><a>{content}</a>"
+  for name in ["x1", "_.", "é-"] { expect parsed(text.replace("@", name)) succeeds }
+  for token in ["1x", "._", "-é"] { expect parsed(text.replace("@", token)) fails Refusal { .. } }
+}
+
 test "a document's own declarations can't use parameter entities inside them" {
   expect parsed(`<!DOCTYPE a [<!ENTITY % m "ANY"><!ELEMENT a %m;>]><a/>`) fails Refusal { .. }
   expect parsed(`<!DOCTYPE a [<!ENTITY % d "<!ELEMENT a ANY>">%d;]><a/>`).dtd.elements.has("a")
