@@ -116,7 +116,7 @@ pub fn parse(edit input: Input, entities: Entities) -> AttributeRule {
   kind = parse_kind(edit input)
   if kind is :notation { entities.demand_gap(edit input) }
   options = if kind is :notation | :enumeration {
-    parse_options(edit input, entities)
+    parse_options(edit input, entities, kind)
   } else {
     Set<Text>()
   }
@@ -156,13 +156,13 @@ fn parse_kind(edit input: Input) -> Kind {
     else fail Refusal { at, message: "{keyword} isn't a type of attribute" }
 }
 
-fn parse_options(edit input: Input, entities: Entities) -> Set<Text> {
+fn parse_options(edit input: Input, entities: Entities, kind: Kind) -> Set<Text> {
   var options = Set<Text>()
   input.demand("(")
   loop {
     entities.skip_gap(edit input)
     at = input.here()
-    option = input.token()
+    option = if kind is :notation { input.name() } else { input.token() }
     if not options.add(option) { input.report(at, "{option} is listed twice") }
     entities.skip_gap(edit input)
     if not input.eat("|") { break }
