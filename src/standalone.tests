@@ -22,3 +22,9 @@ test "only a standalone document is kept from relying on external declarations" 
   expect messages_for(standalone.replace("yes", "no"), body, declarations).is_empty()
   expect messages_for(standalone, "<r a='x'/>", declarations).is_empty()
 }
+
+test "a standalone document can't use a parameter entity that's declared externally" {
+  doctype = `<!DOCTYPE r [<!ELEMENT r ANY><!ENTITY % p "<!ENTITY &#37; q ''>">%p;%q;]>`
+  expect messages_for("<?xml version='1.0' standalone='yes'?>{doctype}", "<r/>", "")
+    == ["the document says that it's standalone, but needs an external declaration for %q;"]
+}
