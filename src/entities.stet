@@ -47,12 +47,6 @@ pub fn Entities.expand_general(self, edit input: Input, context: Context) -> Cha
       fail Refusal { at, message: "{reference} is in a file, so an attribute's value can't use it" }
     }
 
-    if input.is_standalone
-        and entity.is_declared_externally
-        and not input.is_in_external_declaration() {
-      input.report(at, messages.not_standalone("for {reference}"))
-    }
-
     enter(edit input, reference, entity, at)
   } else {
     input.report(at, "the entity {reference} isn't declared")
@@ -114,6 +108,12 @@ fn enter(edit input: Input, reference: Text, entity: Entity, at: Location) {
   }
 
   claim before Input.enter_file(_, name, _, _) { name == reference }
+
+  if input.is_standalone
+      and entity.is_declared_externally
+      and not input.is_in_external_declaration() {
+    input.report(at, messages.not_standalone("for {reference}"))
+  }
 
   match entity.value {
     :internal(text) => input.enter(reference, text, at)
