@@ -1,7 +1,7 @@
 #!/bin/sh
 # Runs the built program on documents that would take minutes if the work for one declaration were
 # done again at each use. Each takes about a second or less, and is stopped after 15 s of CPU time.
-failed=0
+set -e
 
 repeat() { yes "$2" | head -n "$1" | tr -d '\n'; }
 
@@ -18,11 +18,41 @@ begin() {
   echo "<!ENTITY part '$(repeat 2000 x)'><!ENTITY long '$(repeat 2000 '&part;')'>"
 }
 
-{
-  begin
-  echo '<!ATTLIST a id ID #IMPLIED to IDREF "&long;">]><r><a id="&long;"/>'
-  repeat 200000 '<a/>'
-  echo '</r>'
-} | check 'a long IDREF default' valid || failed=1
+# Writes $2 for each number up to $1, with the number in place of its &.
+numbered() { seq "$1" | sed "s,.*,$2,"; }
 
-exit $failed
+# Gives <a> the attribute rules $1. The root has the children $2, and then 200,000 of $3.
+many_uses() {
+  begin
+  echo "<!ATTLIST r id ID #IMPLIED><!ENTITY % rules \"<!ATTLIST a $1>\">%rules;]><r>$2"
+  repeat 200000 "$3"
+  echo '</r>'
+}
+
+while read -r kind expected; do
+  for presence in '' '#FIXED'; do
+    many_uses "b $kind $presence '&long;'" '<r id="&long;"/>' '<a/>' |
+      check "a long $kind $presence default" "$expected"
+  done
+done <<END
+CDATA valid
+NMTOKENS valid
+IDREF valid
+IDREFS valid
+ID 200,001 problems
+ENTITY 200,000 problems
+END
+
+many_uses "b IDREFS '$(numbered 20000 'n&')'" "$(numbered 20000 '<r id="n&"/>')" '<a/>' |
+  check 'a default with many names' valid
+
+many_uses "b ($(numbered 50000 'n&|') last) #IMPLIED" '' '<a b="wrong"/>' |
+  check 'many options' '200,000 problems'
+
+many_uses "$(numbered 50000 "b& IDREF 'n'")" '<r id="n"/>' '<a/>' |
+  check 'many defaults' valid
+
+{
+  echo '<?xml version="1.0" standalone="yes"?>'
+  many_uses "$(numbered 200000 'b& CDATA #IMPLIED')" "<a $(numbered 200000 'b&=""')/>" '<a/>'
+} | check 'many rules in a standalone document' valid
