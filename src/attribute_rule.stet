@@ -29,6 +29,7 @@ pub type AttributeRule {
   pub readonly is_declared_externally: Bool,
   // found once and shared, since entities can make a default very long
   pub readonly default_names: List<Frozen<Text>>,
+  shown_options: Text,
 }
   claim every name: Frozen<Text> {
     @default_names.has(name) == is_in_default(name, @kind, @presence)
@@ -100,12 +101,7 @@ pub fn AttributeRule.complaint(self, value: Str) -> Text? {
   }
 
   if @allows(value) { return none }
-  options = if @options.is_empty() {
-    ""
-  } else {
-    " ({messages.abridged(@options.keys().join(" | "))})"
-  }
-
+  options = if @options.is_empty() { "" } else { " ({@shown_options})" }
   "\"{messages.abridged(value)}\", but should be {@kind.expected}{options}"
 }
 
@@ -133,6 +129,7 @@ pub fn parse(edit input: Input, entities: Entities) -> AttributeRule {
     presence,
     is_declared_externally: input.is_in_external_declaration(),
     default_names,
+    shown_options: messages.abridged(options.keys().join(" | ")),
   }
 
   if presence.default_value() is some(value) {

@@ -1,8 +1,8 @@
 // Checks each element's attributes against their rules, and finds the names that they mention.
 import ./attribute_rule { AttributeRule, Kind, is_in_default, is_in_value }
 import ./document { Attribute, Document, Element }
-import ./dtd { AttributeRules }
-import ./identifiers { Mention }
+import ./dtd { AttributeRules, Dtd }
+import ./identifiers { Mention, is_missing }
 import ./messages { Problem }
 
 const no_rules: AttributeRules = Map()
@@ -10,6 +10,7 @@ const no_rules: AttributeRules = Map()
 pub fn check(document: Document) -> List<Problem> {
   claim messages.suggest_nothing(result)
 
+  required = document.dtd.attributes_where(rule => rule.presence is :required)
   var problems = List<Problem>()
   for element in document.elements {
     rules = document.dtd.attribute_rules(element.name) else no_rules
@@ -19,17 +20,14 @@ pub fn check(document: Document) -> List<Problem> {
       }
     }
 
-    for rule in omitted(element, rules, rule => rule.presence is :required) {
-      message = "<{element.name}> needs the attribute {rule.name}"
+    for name in element.omitted(required) {
+      message = "<{element.name}> needs the attribute {name}"
       problems.push(Problem { at: element.at, message })
     }
   }
 
-  for mention in mentions(document, [:entity, :entities]) {
-    if document.dtd.entities.by_reference.get("&{mention.name.value};")?.value
-        is not some(:unparsed(_)) {
-      problems.push(mention.problem("which isn't declared as an unparsed entity"))
-    }
+  for mention in mentions(document, [:entity, :entities], document.dtd.entities.unparsed_names()) {
+    problems.push(mention.problem("which isn't declared as an unparsed entity"))
   }
 
   problems
@@ -40,37 +38,6 @@ fn complaint(element: Element, attribute: Attribute, rules: AttributeRules) -> T
     else return "the attribute {attribute.name} isn't declared for <{element.name}>"
   reason = try rule.complaint(rule.kind.normalize(attribute.value))
   "the attribute {attribute.name} of <{element.name}> is {reason}"
-}
-
-spec fn is_omitted(element: Element, name: Str) -> Bool {
-  every attribute in element.attributes { attribute.name != name }
-}
-
-// The wanted rules whose attributes the element doesn't give.
-fn omitted(
-  element: Element,
-  rules: AttributeRules,
-  is_wanted: fn(AttributeRule) -> Bool,
-) -> List<read AttributeRule> {
-  from rules
-  claim every rule in result {
-    is_wanted(rule)
-      and any name, declared in rules { identical(declared, rule) and is_omitted(element, name) }
-  }
-
-  claim every name, declared in rules {
-    if is_wanted(declared) and is_omitted(element, name) {
-      any rule in result { identical(declared, rule) }
-    }
-  }
-
-  var found = List<read AttributeRule>()
-  given = Set.of(element.attributes.map(attribute => attribute.name[..]))
-  for name, rule in rules {
-    if is_wanted(rule) and not given.has(name) { found.push(rule) }
-  }
-
-  found
 }
 
 // The element has the name in an attribute of one of these kinds.
@@ -93,16 +60,22 @@ spec fn is_given(mention: Mention, element: Element, attribute: Attribute, kind:
   mention.element == element.name
     and mention.attribute == attribute.name
     and mention.at == attribute.at
+    and not mention.is_default
     and is_in_value(mention.name, kind, attribute.value)
 }
 
-// An attribute that's left out has its default, at the element's own place.
 spec fn is_defaulted(mention: Mention, element: Element, rule: AttributeRule) -> Bool {
-  mention.element == element.name
+  is_for_omitted(mention, element)
     and mention.attribute == rule.name
-    and mention.at == element.at
     and is_in_default(mention.name, rule.kind, rule.presence)
-    and is_omitted(element, rule.name)
+}
+
+// An attribute that's left out has its default, at the element's own place.
+spec fn is_for_omitted(mention: Mention, element: Element) -> Bool {
+  mention.element == element.name
+    and mention.at == element.at
+    and mention.is_default
+    and every attribute in element.attributes { attribute.name != mention.attribute }
 }
 
 pub spec fn comes_before(first: Mention, second: Mention, found: [Mention]) -> Bool {
@@ -138,31 +111,103 @@ pub spec fn is_identifier(name: Str, document: Document, elements: [Element]) ->
   }
 }
 
-// The names in all attributes of these kinds, element by element.
-pub fn mentions(document: Document, kinds: [Kind]) -> List<Mention> {
+// The names in all attributes of these kinds, element by element, but for those that are `known`.
+// Each default is compared with those just once, however many elements take it.
+pub fn mentions(document: Document, kinds: [Kind], known: Set<Frozen<Text>>) -> List<Mention> {
   from document
   claim every mention: Mention {
     result.has(mention)
-      == any element in document.elements { has_mention(document, element, kinds, mention) }
+      == (not known.has(mention.name)
+        and any element in document.elements { has_mention(document, element, kinds, mention) })
   }
 
-  claim is_in_order(result, document, document.elements.size, kinds)
+  claim if known.is_empty() { is_in_order(result, document, document.elements.size, kinds) }
 
-  var found = List<Mention>()
-  for element in document.elements { found.append(mentions_in(document, element, kinds)) }
+  var found = List<Mention>(), by_element = Map<Str, Defaults>()
+  for element in document.elements {
+    invariant every name, defaults in by_element {
+      are_unknown_defaults(defaults, document.dtd, name, kinds, known)
+    }
+
+    if not by_element.has(element.name) {
+      by_element[element.name] = unknown_defaults(document.dtd, element.name, kinds, known)
+    }
+
+    found.append(mentions_in(document, element, kinds, known, by_element[element.name]))
+  }
 
   found
 }
 
-fn mentions_in(document: Document, element: Element, kinds: [Kind]) -> List<Mention> {
+// Names from the defaults of one kind of element, by attribute.
+type Defaults = Map<Str, List<Frozen<Text>>>
+
+spec fn are_unknown_defaults(
+  defaults: Defaults,
+  dtd: Dtd,
+  element: Str,
+  kinds: [Kind],
+  known: Set<Frozen<Text>>,
+) -> Bool {
+  opaque
+
+  every mention: Mention {
+    (defaults.get(mention.attribute) is some(names) and names.has(mention.name))
+      == (dtd.attribute_rules(element) is some(rules)
+        and is_unknown_default(mention, rules, kinds, known))
+  }
+}
+
+spec fn is_unknown_default(
+  mention: Mention,
+  rules: AttributeRules,
+  kinds: [Kind],
+  known: Set<Frozen<Text>>,
+) -> Bool {
+  rules.get(mention.attribute) is some(rule)
+    and kinds.has(rule.kind)
+    and rule.default_names.has(mention.name)
+    and not known.has(mention.name)
+}
+
+fn unknown_defaults(dtd: Dtd, element: Str, kinds: [Kind], known: Set<Frozen<Text>>) -> Defaults {
+  from dtd
+  claim are_unknown_defaults(result, dtd, element, kinds, known)
+
+  var defaults: Defaults = Map()
+  rules = dtd.attribute_rules(element) else return defaults
+  for attribute, rule in rules {
+    invariant every mention: Mention {
+      (defaults.get(mention.attribute) is some(found) and found.has(mention.name))
+        == (not _rest.has(mention.attribute) and is_unknown_default(mention, rules, kinds, known))
+    }
+
+    if not kinds.has(rule.kind) { continue }
+    names = rule.default_names.filter(name => not known.has(name))
+    if names.size > 0 { defaults[attribute] = names }
+  }
+
+  defaults
+}
+
+fn mentions_in(
+  document: Document,
+  element: Element,
+  kinds: [Kind],
+  known: Set<Frozen<Text>>,
+  defaults: Defaults,
+) -> List<Mention> {
   from document, element
+  proved require are_unknown_defaults(defaults, document.dtd, element.name, kinds, known)
   claim every mention: Mention {
-    result.has(mention) == has_mention(document, element, kinds, mention)
+    result.has(mention)
+      == (not known.has(mention.name) and has_mention(document, element, kinds, mention))
   }
 
   rules = document.dtd.attribute_rules(element.name) else return []
   var found = given_mentions(element, rules, kinds)
-  found.append(default_mentions(element, rules, kinds))
+  found.retain(mention => not known.has(mention.name))
+  found.append(default_mentions(element, rules, defaults))
   found
 }
 
@@ -199,38 +244,76 @@ fn given_mentions(element: Element, rules: AttributeRules, kinds: [Kind]) -> Lis
   found
 }
 
-fn default_mentions(element: Element, rules: AttributeRules, kinds: [Kind]) -> List<Mention> {
+fn default_mentions(element: Element, rules: AttributeRules, defaults: Defaults) -> List<Mention> {
   from element, rules
   proved require every name, rule in rules { rule.name == name }
   claim every mention: Mention {
-    result.has(mention) == any _, rule in rules {
-      kinds.has(rule.kind) and is_defaulted(mention, element, rule)
-    }
+    result.has(mention)
+      == (is_for_omitted(mention, element)
+        and defaults.get(mention.attribute) is some(names)
+        and names.has(mention.name))
   }
 
-  wanted = omitted(element, rules, rule => rule.default_names.size > 0 and kinds.has(rule.kind))
+  if defaults.is_empty() { return [] }
+  given = element.attribute_names()
   var found = List<Mention>()
-  for done, rule in wanted {
+  for attribute, names in defaults {
     invariant every mention: Mention {
-      found.has(mention) == any i in 0..done { is_defaulted(mention, element, wanted[i]) }
+      found.has(mention)
+        == (is_for_omitted(mention, element)
+          and not _rest.has(mention.attribute)
+          and defaults.get(mention.attribute) is some(listed)
+          and listed.has(mention.name))
     }
 
-    more = rule.default_names.map(name => Mention {
-      name,
-      attribute: rule.name,
-      element: element.name,
-      at: element.at,
-    })
+    if given.has(attribute) { continue }
+    spec before = found
+    rule = rules[attribute]
+    for done, name in names {
+      invariant every mention: Mention {
+        found.has(mention)
+          == (before.has(mention)
+            or (is_for_omitted(mention, element)
+              and mention.attribute == attribute
+              and names[..done].has(mention.name)))
+      }
 
-    prove every mention: Mention { more.has(mention) == is_defaulted(mention, element, rule) }
-    found.append(more)
+      found.push(Mention {
+        name,
+        attribute: rule.name,
+        element: element.name,
+        at: element.at,
+        is_default: true,
+      })
+    }
   }
 
   found
 }
 
-pub fn identifiers_in(document: Document) -> List<Mention> { mentions(document, [:id]) }
+pub fn identifiers_in(document: Document) -> List<Mention> {
+  claim identifiers.have_one_default_each(result)
+  claim every index, element in document.elements {
+    every identifier: Mention {
+      if has_mention(document, element, [:id], identifier)
+          and is_identifier(identifier.name, document, document.elements[..index]) {
+        any at, found in result { found == identifier and identifiers.is_duplicate(result, at) }
+      }
+    }
+  }
 
-pub fn references_in(document: Document) -> List<Mention> {
-  mentions(document, [:reference, :references])
+  mentions(document, [:id], Set())
+}
+
+pub fn missing_references(document: Document, declared: [Mention]) -> List<Mention> {
+  from document
+  proved require identifiers.have_one_default_each(declared)
+  claim every reference: Mention {
+    result.has(reference)
+      == (is_missing(reference, declared) and any element in document.elements {
+        has_mention(document, element, [:reference, :references], reference)
+      })
+  }
+
+  mentions(document, [:reference, :references], identifiers.distinct_names(declared))
 }

@@ -19,6 +19,17 @@ pub data Element {
   has_content: Bool = false,     // anything at all, even a space or a comment
 }
 
+pub fn Element.attribute_names(self) -> Set<Str> {
+  Set.of(@attributes.map(attribute => attribute.name[..]))
+}
+
+// Of the attributes that are listed for this kind of element, those that it doesn't give.
+pub fn Element.omitted(self, by_element: Map<Text, List<Text>>) -> List<Text> {
+  listed = by_element.get(@name) else return []
+  given = @attribute_names()
+  listed.filter(name => not given.has(name))
+}
+
 pub data Document {
   dtd: Dtd,
   is_standalone: Bool,

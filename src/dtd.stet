@@ -29,6 +29,18 @@ pub fn Dtd.attribute_rules(self, element: Str) -> read AttributeRules? {
   @attributes.get(element)
 }
 
+// The names of the attributes whose rules are wanted, by element.
+pub fn Dtd.attributes_where(self, is_wanted: fn(AttributeRule) -> Bool) -> Map<Text, List<Text>> {
+  var found = Map<Text, List<Text>>()
+  for element, rules in @attributes {
+    for name, rule in rules {
+      if is_wanted(rule) { found.get_or_insert(element, []).push(name) }
+    }
+  }
+
+  found
+}
+
 // Whether a declaration allows children with these names.
 pub spec fn Dtd.allows(self, model: ContentModel, names: [Text]) -> Bool {
   match model.content {

@@ -24,6 +24,16 @@ pub fn Entities.declare(edit self, reference: Text, take entity: Entity) {
   }
 }
 
+// The names that an ENTITY attribute may have.
+pub fn Entities.unparsed_names(self) -> Set<Frozen<Text>> {
+  var names = Set<Frozen<Text>>()
+  for reference, entity in @by_reference {
+    if entity.value is :unparsed(_) { names.add(Frozen.of("{reference[1..reference.size - 1]}")) }
+  }
+
+  names
+}
+
 table predefined(reference: Str) -> Char? {
   "&lt;"   => '<'
   "&gt;"   => '>'

@@ -2,7 +2,13 @@
 import ./messages { Location, Problem }
 
 // A name in an attribute's value. An IDREFS attribute may have several.
-pub data Mention { name: Frozen<Text>, attribute: Str, element: Str, at: Location }
+pub data Mention {
+  name: Frozen<Text>,
+  attribute: Str,
+  element: Str,
+  at: Location,
+  is_default: Bool = false,
+}
 
 pub fn Mention.problem(self, complaint: Str, detail: Str = "") -> Problem {
   claim reports(result, self, complaint) and result.suggestions.is_empty()
@@ -45,7 +51,19 @@ pub spec fn is_missing(reference: Mention, identifiers: [Mention]) -> Bool {
   every identifier in identifiers { identifier.name != reference.name }
 }
 
+// An ID attribute's default is one name, whichever element takes it.
+pub spec fn have_one_default_each(identifiers: [Mention]) -> Bool {
+  every a in identifiers {
+    every b in identifiers {
+      if a.is_default and b.is_default and a.element == b.element and a.attribute == b.attribute {
+        a.name == b.name
+      }
+    }
+  }
+}
+
 pub fn duplicates(identifiers: [Mention]) -> List<Problem> {
+  proved require have_one_default_each(identifiers)
   claim every index, identifier in identifiers {
     if is_duplicate(identifiers, index) { is_reported_duplicate(identifier, result) }
   }
@@ -54,35 +72,71 @@ pub fn duplicates(identifiers: [Mention]) -> List<Problem> {
   claim result.size
     == range_list(0, identifiers.size).count(index => is_duplicate(identifiers, index))
 
-  var problems = List<Problem>(), first_uses = Map<Str, Size>()
-  for index, identifier in identifiers {
-    invariant every name, first in first_uses { first < index and identifiers[first].name == name }
-    invariant every i in 0..index { first_uses.has(identifiers[i].name) }
+  var problems = List<Problem>()
+  for index, first in first_uses(identifiers) {
     invariant problems.size == range_list(0, index).count(i => is_duplicate(identifiers, i))
 
-    if first_uses.get(identifier.name) is some(first) {
+    if first < index {
       owner = identifiers[first]
       problems.push(
-        identifier.problem("which is already the ID of", " <{owner.element}> at {owner.at}")
+        identifiers[index].problem("which is already the ID of", " <{owner.element}> at {owner.at}")
       )
-    } else {
-      first_uses[identifier.name] = index
     }
   }
 
   problems
 }
 
-pub fn missing(references: [Mention], identifiers: [Mention]) -> List<Problem> {
-  claim every reference in references {
-    if is_missing(reference, identifiers) { is_reported_missing(reference, result) }
+spec fn is_first_use(identifiers: [Mention], first: Int, name: Frozen<Text>) -> Bool {
+  0 <= first < identifiers.size
+    and identifiers[first].name == name
+    and every earlier in 0..first { identifiers[earlier].name != name }
+}
+
+// For each identifier, the position of the first with its name.
+fn first_uses(identifiers: [Mention]) -> List<Size> {
+  proved require have_one_default_each(identifiers)
+  claim result.size == identifiers.size
+  claim every index, first in result { is_first_use(identifiers, first, identifiers[index].name) }
+
+  var firsts = List<Size>(), by_name = Map<Frozen<Text>, Size>()
+
+  // A default may be very long, so it's looked up only for the first element that takes it.
+  var by_default = Map<(Str, Str), Size>()
+  for index, identifier in identifiers {
+    invariant firsts.size == index and every rule, earlier in by_default {
+      earlier < index
+        and identifiers[earlier].is_default
+        and rule == (identifiers[earlier].element, identifiers[earlier].attribute)
+    }
+
+    invariant every name, first in by_name { is_first_use(identifiers, first, name) }
+    invariant every i in 0..index { by_name.has(identifiers[i].name) }
+
+    rule = (identifier.element, identifier.attribute)
+    if identifier.is_default and by_default.get(rule) is some(earlier) {
+      firsts.push(firsts[earlier])
+    } else {
+      firsts.push(by_name.get_or_insert(identifier.name, index))
+      if identifier.is_default { by_default[rule] = index }
+    }
   }
 
-  claim messages.suggest_nothing(result)
-  claim result.size == references.count(reference => is_missing(reference, identifiers))
+  firsts
+}
 
-  known = Set.of(identifiers.map(identifier => identifier.name))
-  references
-    .filter(reference => not known.has(reference.name))
-    .map(reference => reference.problem("which no element has as its ID"))
+pub fn distinct_names(identifiers: [Mention]) -> Set<Frozen<Text>> {
+  proved require have_one_default_each(identifiers)
+  claim every reference: Mention {
+    result.has(reference.name) != is_missing(reference, identifiers)
+  }
+
+  Set.of(Set.of(first_uses(identifiers)).keys().map(first => identifiers[first].name))
+}
+
+pub fn missing(references: [Mention]) -> List<Problem> {
+  claim every reference in references { is_reported_missing(reference, result) }
+  claim messages.suggest_nothing(result) and result.size == references.size
+
+  references.map(reference => reference.problem("which no element has as its ID"))
 }

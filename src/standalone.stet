@@ -8,6 +8,9 @@ pub fn check(document: Document) -> List<Problem> {
   claim messages.suggest_nothing(result)
 
   if not document.is_standalone { return [] }
+  defaulted = document.dtd.attributes_where(
+    rule => rule.is_declared_externally and rule.presence is :fixed(_) | :default(_)
+  )
   var problems = List<Problem>()
   for element in document.elements {
     if element.has_space
@@ -16,23 +19,23 @@ pub fn check(document: Document) -> List<Problem> {
       problems.push(reliance(element.at, "to ignore the spaces in <{element.name}>"))
     }
 
-    check_attributes(document, element, edit problems)
+    for name in element.omitted(defaulted) {
+      problems.push(reliance(element.at, "for the default of {name}"))
+    }
+
+    check_values(document, element, edit problems)
   }
 
   problems
 }
 
-fn check_attributes(document: Document, element: Element, edit problems: List<Problem>) {
+fn check_values(document: Document, element: Element, edit problems: List<Problem>) {
   rules = document.dtd.attribute_rules(element.name) else return
-  for name, rule in rules {
-    if not rule.is_declared_externally { continue }
-    match element.attributes.first_where(attribute => attribute.name == name) {
-      some(given) => if rule.kind.normalize(given.value) != given.value {
-        problems.push(reliance(given.at, "to ignore the spaces in {name}"))
-      }
-      none => if rule.presence is :fixed(_) | :default(_) {
-        problems.push(reliance(element.at, "for the default of {name}"))
-      }
+  for given in element.attributes {
+    if rules.get(given.name) is some(rule)
+        and rule.is_declared_externally
+        and rule.kind.normalize(given.value) != given.value {
+      problems.push(reliance(given.at, "to ignore the spaces in {given.name}"))
     }
   }
 }

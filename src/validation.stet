@@ -2,9 +2,7 @@
 import ./attributes { has_mention, is_identifier }
 import ./contents { is_needed_repair, needs_repair, repairs }
 import ./document { Document }
-import ./identifiers {
-  Mention, is_duplicate, is_missing, is_reported_duplicate, is_reported_missing,
-}
+import ./identifiers { Mention, is_duplicate, is_reported_duplicate, is_reported_missing }
 import ./messages { Location, Problem }
 import ./standalone
 
@@ -64,10 +62,11 @@ pub fn problems(document: Document) -> List<Problem> {
     }
   }
 
-  claim every reference in attributes.references_in(document) {
-    if is_missing(reference, attributes.identifiers_in(document)) {
-      is_reported_missing(reference, result)
-    }
+  claim every reference in attributes.missing_references(
+    document,
+    attributes.identifiers_in(document),
+  ) {
+    is_reported_missing(reference, result)
   }
 
   // Long names that are shortened to the same text still get a problem each.
@@ -88,12 +87,21 @@ fn identifier_problems(document: Document) -> List<Problem> {
   spec found = attributes.identifiers_in(document)
   claim result.size
     == range_list(0, found.size).count(index => is_duplicate(found, index))
-      + attributes.references_in(document).count(reference => is_missing(reference, found))
+      + attributes.missing_references(document, found).size
   claim reports_duplicates(result, document) and reports_missing(result, document)
 
   declared = attributes.identifiers_in(document)
-  identifiers.duplicates(declared)
-    + identifiers.missing(attributes.references_in(document), declared)
+  missing = attributes.missing_references(document, declared)
+  prove every reference: Mention {
+    is_identifier(reference.name, document, document.elements)
+      or identifiers.is_missing(reference, declared)
+  }
+
+  repeated = identifiers.duplicates(declared)
+  prove reports_duplicates(repeated, document)
+  unknown = identifiers.missing(missing)
+  prove reports_missing(unknown, document)
+  repeated + unknown
 }
 
 // Passes `print` one line at a time.
