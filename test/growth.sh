@@ -56,3 +56,6 @@ many_uses "$(numbered 50000 "b& IDREF 'n'")" '<r id="n"/>' '<a/>' |
   echo '<?xml version="1.0" standalone="yes"?>'
   many_uses "$(numbered 200000 'b& CDATA #IMPLIED')" "<a $(numbered 200000 'b&=""')/>" '<a/>'
 } | check 'many rules in a standalone document' valid
+
+echo "<!DOCTYPE r [<!ELEMENT r ($(numbered 2500 'n&?' | paste -sd,))>]><r/>" |
+  check 'many optional names' valid
