@@ -59,3 +59,18 @@ many_uses "$(numbered 50000 "b& IDREF 'n'")" '<r id="n"/>' '<a/>' |
 
 echo "<!DOCTYPE r [<!ELEMENT r ($(numbered 2500 'n&?' | paste -sd,))>]><r/>" |
   check 'many optional names' valid
+
+# Each kind of group, with each mark on its items and on itself. Where an item can be followed by
+# any of the others, the moves alone grow with the square of the items, so there are fewer.
+while read -r count connector item mark; do
+  group="($(numbered "$count" "$item" | paste -sd "$connector"))$mark"
+  echo "<!DOCTYPE r [<!ELEMENT r ($group)?>]><r/>" |
+    check "$count of ($item$connector)$mark" valid
+done <<END
+100000 , n&
+100000 , n&+ *
+100000 | n&+
+2000 , n&?
+2000 , n&*
+1500 | n&+ *
+END
