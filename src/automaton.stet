@@ -24,17 +24,17 @@ pub type Automaton { pub readonly states: List<State> }
 pub spec fn Automaton.pattern(self) -> Pattern { @states[0].pattern }
 
 // Gives each distinct pattern the next free number.
-type Numbering { known: List<Pattern> = [], numbers: Map<Pattern, Size> = Map() }
-  claim every pattern, number in @numbers { number < @known.size and @known[number] == pattern }
+type Numbering { known: List<Pattern> = [], by_hash: Map<u64, List<Size>> = Map() }
 
 fn Numbering.number(edit self, pattern: Pattern) -> Size {
   claim result < @known.size and @known[result] == pattern
   claim (old @known).is_prefix_of(@known)
 
-  if @numbers.get(pattern) is some(number) { return number }
+  edit candidates = @by_hash.get_or_insert(pattern.hash(), [])
+  if candidates.first_where(each => @known[each] == pattern) is some(number) { return number }
   number = @known.size
   @known.push(pattern)
-  @numbers[pattern] = number
+  candidates.push(number)
   number
 }
 
@@ -42,12 +42,16 @@ fn Numbering.state_for(edit self, take pattern: Pattern) -> State {
   claim result.pattern == old pattern and is_sound(result, @known)
   claim (old @known).is_prefix_of(@known)
 
-  moves = pattern.moves()
-  var targets = List<Size>()
-  for at, move in moves {
-    invariant (old @known).is_prefix_of(@known) and targets.size == at
+  var moves = pattern.moves(), targets = List<Size>()
+  spec derived = moves
+  for at in 0..moves.size {
+    invariant (old @known).is_prefix_of(@known) and targets.size == at and moves == derived
 
-    targets.push(@number(move.rest))
+    target = @number(moves[at].rest)
+    targets.push(target)
+
+    // These are equal, but now all the moves to a state share one copy of its pattern.
+    moves[at].rest = @known[target]
   }
 
   State { is_final: pattern.allows_no_children(), pattern, moves, targets }

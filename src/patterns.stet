@@ -1,4 +1,7 @@
 // The patterns that a DTD declares for an element's children, and what it means to fit one.
+import fnv
+import splitmix
+
 part proofs/patterns
 
 pub type Names = List<Text> where it.size > 0
@@ -7,8 +10,8 @@ pub type Names = List<Text> where it.size > 0
 pub type Pattern =
   | empty
   | one_of(Frozen<Names>)
-  | sequence(Frozen<Pattern>, Frozen<Pattern>)
-  | choice(Frozen<Pattern>, Frozen<Pattern>)
+  | sequence(Frozen<Pattern>, Frozen<Pattern>, hash: u64)
+  | choice(Frozen<Pattern>, Frozen<Pattern>, hash: u64)
   | one_or_more(Frozen<Pattern>)
 
 // Whether children with these names fit the pattern. Every claim about repairs rests on this.
@@ -18,10 +21,10 @@ pub spec fn fits(pattern: Pattern, names: [Text]) -> Bool {
   match pattern {
     :empty => names.size == 0
     :one_of(options) => names.size == 1 and options.has(names[0])
-    :sequence(first, second) => any cut in 0..=names.size {
+    :sequence(first, second, _) => any cut in 0..=names.size {
       fits(first, names[..cut]) and fits(second, names[cut..])
     }
-    :choice(left, right) => fits(left, names) or fits(right, names)
+    :choice(left, right, _) => fits(left, names) or fits(right, names)
     :one_or_more(item) => fits(item, names)
       or any cut in 1..names.size { fits(item, names[..cut]) and fits(pattern, names[cut..]) }
   }
@@ -33,8 +36,18 @@ pub spec fn weight(pattern: Pattern) -> Int {
 
   match pattern {
     :empty | :one_of(_) => 1
-    :sequence(a, b) | :choice(a, b) => 1 + weight(a) + weight(b)
+    :sequence(a, b, _) | :choice(a, b, _) => 1 + weight(a) + weight(b)
     :one_or_more(item) => 1 + weight(item)
+  }
+}
+
+// Each pair keeps its own, so that a pattern can be looked up without walking all of it.
+pub fn Pattern.hash(self) -> u64 {
+  match self {
+    :empty => 0
+    :one_of(names) => fnv.hash_64(names.join("|"))
+    :sequence(_, _, hash) | :choice(_, _, hash) => hash
+    :one_or_more(item) => splitmix.mix(item.hash())
   }
 }
 
@@ -48,11 +61,13 @@ pub fn sequence(take first: Pattern, take second: Pattern) -> Pattern {
   }
 
   if first is :empty { return second }
-  :sequence(Frozen.of(first), Frozen.of(second))
+  hash = splitmix.mix(3 *% first.hash() +% second.hash())
+  :sequence(Frozen.of(first), Frozen.of(second), hash)
 }
 
 pub fn choice(take left: Pattern, take right: Pattern) -> Pattern {
-  :choice(Frozen.of(left), Frozen.of(right))
+  hash = splitmix.mix(5 *% left.hash() +% right.hash())
+  :choice(Frozen.of(left), Frozen.of(right), hash)
 }
 
 pub fn one_or_more(take item: Pattern) -> Pattern { :one_or_more(Frozen.of(item)) }
@@ -90,8 +105,8 @@ pub fn Pattern.allows_no_children(self) -> Bool {
   match self {
     :empty => true
     :one_of(_) => false
-    :sequence(first, second) => first.allows_no_children() and second.allows_no_children()
-    :choice(left, right) => left.allows_no_children() or right.allows_no_children()
+    :sequence(first, second, _) => first.allows_no_children() and second.allows_no_children()
+    :choice(left, right, _) => left.allows_no_children() or right.allows_no_children()
     :one_or_more(item) => item.allows_no_children()
   }
 }
@@ -101,8 +116,8 @@ pub spec fn shortest_fit(pattern: Pattern) -> [Text] {
   match pattern {
     :empty => []
     :one_of(options) => [options[0]]
-    :sequence(first, second) => shortest_fit(first) + shortest_fit(second)
-    :choice(left, right) => if shortest_fit(left).size <= shortest_fit(right).size {
+    :sequence(first, second, _) => shortest_fit(first) + shortest_fit(second)
+    :choice(left, right, _) => if shortest_fit(left).size <= shortest_fit(right).size {
       shortest_fit(left)
     } else {
       shortest_fit(right)
@@ -117,8 +132,8 @@ pub fn Pattern.fewest_children(self) -> Size {
   match self {
     :empty => 0
     :one_of(_) => 1
-    :sequence(first, second) => first.fewest_children() + second.fewest_children()
-    :choice(left, right) => min(left.fewest_children(), right.fewest_children())
+    :sequence(first, second, _) => first.fewest_children() + second.fewest_children()
+    :choice(left, right, _) => min(left.fewest_children(), right.fewest_children())
     :one_or_more(item) => item.fewest_children()
   }
 }
@@ -161,14 +176,14 @@ pub fn Pattern.moves(self) -> List<Move> {
   match self {
     :empty => []
     :one_of(names) => [Move { names, rest: :empty }]
-    :sequence(first, second) => {
+    :sequence(first, second, _) => {
       inner = first.moves()
       in_first = followed_by(inner, second)
       in_second = if first.allows_no_children() { second.moves() } else { [] }
       proof moves_of_sequence(self, first, second, inner, in_first, in_second)
       in_first + in_second
     }
-    :choice(left, right) => {
+    :choice(left, right, _) => {
       in_left = left.moves()
       in_right = right.moves()
       in_left + in_right

@@ -11,7 +11,7 @@ spec fn is_sequence(both: Pattern, first: Pattern, second: Pattern) -> Bool {
   if first is :empty {
     both == second
   } else {
-    both is :sequence(a, b) and a.value == first and b.value == second
+    both is :sequence(a, b, _) and a.value == first and b.value == second
   }
 }
 
@@ -86,7 +86,7 @@ proof fn moves_of_sequence(
   in_first: [Move],
   in_second: [Move],
 ) {
-  require pattern is :sequence(a, b) and a.value == first and b.value == second
+  require pattern is :sequence(a, b, _) and a.value == first and b.value == second
   require are_moves_of(first, inner), are_followed_by(inner, second, in_first)
   require if fits(first, []) { are_moves_of(second, in_second) } else { in_second.size == 0 }
   claim are_moves_of(pattern, in_first + in_second)
@@ -108,7 +108,7 @@ proof fn moves_of_repeat(
   moves: [Move],
 ) {
   require pattern is :one_or_more(a) and a.value == item
-  require again is :choice(a, b) and a.value == pattern and b.value is :empty
+  require again is :choice(a, b, _) and a.value == pattern and b.value is :empty
   require are_moves_of(item, inner), are_followed_by(inner, again, moves)
   claim are_moves_of(pattern, moves)
 
@@ -128,13 +128,13 @@ pub proof fn shortest_fits(pattern: Pattern) {
 
   match pattern {
     :empty | :one_of(_) => {}
-    :sequence(first, second) => {
+    :sequence(first, second, _) => {
       shortest_fits(first)
       shortest_fits(second)
       cut = shortest_fit(first).size
       prove shortest_fit(pattern)[cut..] == shortest_fit(second)
     }
-    :choice(left, right) => {
+    :choice(left, right, _) => {
       shortest_fits(left)
       shortest_fits(right)
     }
@@ -147,7 +147,7 @@ pub proof fn none_is_shorter(pattern: Pattern, names: [Text]) {
 
   match pattern {
     :empty | :one_of(_) => {}
-    :sequence(first, second) => {
+    :sequence(first, second, _) => {
       prove every cut in 0..=names.size {
         if splits_at(first, second, names, cut) { shortest_fit(pattern).size <= names.size }
       } by {
@@ -155,7 +155,7 @@ pub proof fn none_is_shorter(pattern: Pattern, names: [Text]) {
         none_is_shorter(second, names[cut..])
       }
     }
-    :choice(left, right) => {
+    :choice(left, right, _) => {
       none_is_shorter(left, names)
       none_is_shorter(right, names)
     }
