@@ -1,6 +1,7 @@
 // Reads a document and its DTD, and refuses one that isn't well-formed.
 import ./dtd { Dtd }
 import ./encoding
+import ./entities { Entities }
 import ./input { Input }
 import ./local_files { FileName, Unreadable }
 import ./messages { Location, Problem, Refusal }
@@ -70,6 +71,11 @@ pub fn read(source: Source, chosen_dtd: Source?, expansion_limit: Size) -> Docum
   // There's one count for the whole document, and only the DTD's file is let in without it.
   claim Input.new.calls.size <= 1 and Input.enter_dtd.calls.size <= 1
   claim before Input.new(_, _, limit) { limit == expansion_limit }
+
+  // No document gets through unless its entities were searched for recursion.
+  claim if succeeds {
+    any Entities.refuse_recursion(searched) returned _ { identical(searched, result.dtd.entities) }
+  }
 
   claim if succeeds { messages.suggest_nothing(result.problems) }
 

@@ -76,6 +76,8 @@ fn check(file: cli.File, reader: Reader) -> Outcome {
     }
   }
 
+  claim if succeeds { (result is :refused) == Reader.document(file: file) failed _ }
+
   problems = validation.problems(reader.document(file)) catch e { return e.report() }
   print_lines(print => validation.report(file.text(), problems, print))
   if problems.is_empty() { :done } else { :invalid }
@@ -95,6 +97,13 @@ fn list_allowed(file: cli.File, place: Str, reader: Reader) -> Outcome {
 }
 
 fn run(options: Options) -> u8 {
+  claim before document.read(_, _, limit) { limit == options.max_expansion }
+
+  // A good document never hides a bad one.
+  claim if succeeds {
+    every check(_, _) returned outcome { outcome.exit_code <= result }
+  }
+
   reader = Reader(options) catch e { return e.report().exit_code }
   match options.command {
     :check(files) => {
