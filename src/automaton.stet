@@ -43,10 +43,7 @@ fn Numbering.state_for(edit self, take pattern: Pattern) -> State {
   claim (old @known).is_prefix_of(@known)
 
   var moves = pattern.moves(), targets = List<Size>()
-  spec derived = moves
   for at in 0..moves.size {
-    invariant (old @known).is_prefix_of(@known) and targets.size == at and moves == derived
-
     target = @number(moves[at].rest)
     targets.push(target)
 

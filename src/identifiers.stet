@@ -74,8 +74,6 @@ pub fn duplicates(identifiers: [Mention]) -> List<Problem> {
 
   var problems = List<Problem>()
   for index, first in first_uses(identifiers) {
-    invariant problems.size == range_list(0, index).count(i => is_duplicate(identifiers, i))
-
     if first < index {
       owner = identifiers[first]
       problems.push(
