@@ -42,6 +42,18 @@ test "a default is a reference too, at each element that takes it" {
     ]
 }
 
+test "an ID can't have a default, but each element that takes one still has that ID" {
+  report = samples.report(
+    "<!ATTLIST a id ID 'x'>{declarations}",
+    "<r><a id='x'/><a/><a id='y' to='x'/><a/></r>",
+  )
+  expect report == [
+    "f:1:26: the ID attribute id has to be #IMPLIED or #REQUIRED",
+    `f:2:15: the attribute id of <a> is "x", which is already the ID of <a> at f:2:7`,
+    `f:2:37: the attribute id of <a> is "x", which is already the ID of <a> at f:2:7`,
+  ]
+}
+
 test "identifiers are checked in misplaced elements, and when they aren't names" {
   report = report_for("<stray><a id='1'><a id='1' to='2'/></a></stray>")
   expect report.has(
