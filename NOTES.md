@@ -3,12 +3,25 @@
 ## Open questions about the spec
 - **What is a "local" text entity?** It could mean one whose text is in its declaration, or one in a
   file on this machine. Both are expanded. Nothing is ever fetched from a URL. A document may name
-  any regular file that the user can read, and a message may quote from it.
+  any regular file that the user can read, and a message may quote from it. One that it names as its
+  DTD is read whole, whatever its size. Files could instead be kept to the document's folder.
 - **What is the size limit?** The spec gives no number. It's 10,000,000 bytes for each document, and
-  `--max-expansion` changes it.
+  `--max-expansion` changes it. An attribute's default counts once. Counting it at each element that
+  takes it would also refuse some large, ordinary documents.
+- **Should patterns and reports have limits too?** They have none, so hostile input can still use up
+  time or memory within the size limit (see Size in README.md). A limit would refuse a very large
+  pattern, or leave some problems unreported.
 - **Is a recursive entity refused if nothing uses it?** Yes among general entities whose text is in
   their declarations, although other XML parsers let it pass. Recursion through a file or a
-  parameter entity is refused when it's expanded.
+  parameter entity is refused when it's expanded. Finding it sooner would mean reading unused files.
+- **Is `<!ENTITY % a "%b;"><!ENTITY % b "%a;">` recursion?** As XML sees it, `%b;` is used before it's
+  declared, and it's refused for that, with no chain. Giving one would mean reading on past the fault.
+- **Should checking go on after a broken parameter entity?** One that's undeclared, or holds just the
+  end of a declaration, gets the document refused, so its identifiers aren't checked. XML calls these
+  only invalid, but going on could mean advice from a DTD with parts missing.
+- **Which of several equally short repairs is best?** The choice doesn't look at what the new element
+  needs. For `(section | para)+` it inserts a `<section>`, which may need the same repair again, and
+  for `(a+ | x)` an `<x>`, even if only `<a>` is declared. It could prefer what's easiest to complete.
 - **What is "allowed" after children that already break the pattern?** What could come next once the
   suggested edits before that position are made. The children after a position don't narrow its list.
 
@@ -35,13 +48,15 @@
 - A relative file name starts from the folder of the file that declares it. Catalogs aren't used.
 - An undeclared general entity is a problem, and checking goes on. A parameter entity that's used
   before it's declared is refused.
-- Of equally short repairs, the one that keeps an earlier child wins, and then one that inserts
-  before it removes. From a choice of names it inserts the first that's declared, and it says so if
-  none is.
+- Ties between repairs are settled a step at a time, from the first child: keep it if a shortest repair
+  can go on that way, or else insert before it, or else remove it. From a choice of plain names it
+  inserts the first that's declared, and it says so if what it inserts isn't.
+- An edit inside an entity is meant for that one use of it.
 - Text where none is allowed is a problem of its own, and doesn't count as an edit.
 - An ambiguous pattern, such as `((a, b) | (a, c))`, is accepted with no warning.
 - A pattern's groups may be nested 128 deep. Elements may be nested to any depth.
 - Files may be in UTF-8, UTF-16 with a byte order mark, ISO-8859-1 or US-ASCII. One whose mark or
   bytes contradict the encoding that it declares is refused. Columns count characters.
-- Names are compared as they're written, with no handling of namespaces.
+- Names are compared as they're written, with no handling of namespaces or `xml:space`.
+- Declarations of the five predefined entities, such as `lt`, are ignored.
 - A line and column inside a tag stand for the position after that tag.

@@ -1,6 +1,6 @@
 #!/bin/sh
 # Runs the built program on documents that would take minutes if the work for one declaration were
-# done again at each use. Each takes about a second or less, and is stopped after 15 s of CPU time.
+# done again at each use. Each takes two seconds or less, and is stopped after 15 s of CPU time.
 set -e
 
 repeat() { yes "$2" | head -n "$1" | tr -d '\n'; }
