@@ -1,29 +1,9 @@
 # Notes
 
 ## Open questions about the spec
-- **What is a "local" text entity?** It could mean one whose text is in its declaration, or one in a
-  file on this machine. Both are expanded. Nothing is ever fetched from a URL. A document may name
-  any regular file that the user can read, and a message may quote from it. One that it names as its
-  DTD is read whole, whatever its size. Files could instead be kept to the document's folder.
-- **What is the size limit?** The spec gives no number. It's 10,000,000 bytes for each document, and
-  `--max-expansion` changes it. An attribute's default counts once. Counting it at each element that
-  takes it would also refuse some large, ordinary documents.
-- **Should patterns and reports have limits too?** They have none, so hostile input can still use up
-  time or memory within the size limit (see Size in README.md). A limit would refuse a very large
-  pattern, or leave some problems unreported.
-- **Is a recursive entity refused if nothing uses it?** Yes among general entities whose text is in
-  their declarations, although other XML parsers let it pass. Recursion through a file or a
-  parameter entity is refused when it's expanded. Finding it sooner would mean reading unused files.
-- **Is `<!ENTITY % a "%b;"><!ENTITY % b "%a;">` recursion?** As XML sees it, `%b;` is used before it's
-  declared, and it's refused for that, with no chain. Giving one would mean reading on past the fault.
-- **Should checking go on after a broken parameter entity?** One that's undeclared, or holds just the
-  end of a declaration, gets the document refused, so its identifiers aren't checked. XML calls these
-  only invalid, but going on could mean advice from a DTD with parts missing.
 - **Which of several equally short repairs is best?** The choice doesn't look at what the new element
   needs. For `(section | para)+` it inserts a `<section>`, which may need the same repair again, and
   for `(a+ | x)` an `<x>`, even if only `<a>` is declared. It could prefer what's easiest to complete.
-- **What is "allowed" after children that already break the pattern?** What could come next once the
-  suggested edits before that position are made. The children after a position don't narrow its list.
 
 ## Rules that must always hold
 1. If I make the suggested edits, the element's children fit its pattern.
@@ -37,17 +17,25 @@
 ## Other rules
 - A document that isn't well-formed, or needs a file that can't be read, is refused at the first such
   fault, and nothing else is reported for it.
-- The size limit counts an entity's text at each use, with the references in it. It covers parameter
-  entities and entities' files, but not the document or the DTD's own file. A file counts as UTF-8
-  with LF line ends, including any `<?xml …?>`. An attribute's default counts once, where it's declared.
+- Local entities include files. A document may name any regular file that its user can read, and a
+  message may quote from it. One that it names as its DTD is read whole, whatever its size.
+- The size limit is 10,000,000 bytes for each document, unless `--max-expansion` changes it. It counts
+  an entity's text at each use, with the references in it. It covers parameter entities and entities'
+  files, but not the document or the DTD's own file. A file counts as UTF-8 with LF line ends,
+  including any `<?xml …?>`. An attribute's default counts once, where it's declared.
+- Patterns and reports have no limit on their size. README.md says what that can cost.
+- An unused recursive entity is refused if it's a general entity with its text in its declaration.
+  Other recursion is refused when it's expanded.
 - A parameter entity that's used in its own declaration is refused as recursive. That chain begins
   and ends with it, and has any entities in between.
 - An ID or IDREF that isn't a name is a problem of its own. It's still compared with the others,
   without the spaces at its ends, and with each run of spaces as one.
 - A message shows the first 160 characters of a value or a pattern, and then `...`.
 - A relative file name starts from the folder of the file that declares it. Catalogs aren't used.
-- An undeclared general entity is a problem, and checking goes on. A parameter entity that's used
-  before it's declared is refused.
+- An undeclared general entity is a problem, and checking goes on. A parameter entity that's broken,
+  or used before it's declared, gets the document refused, with no chain.
+- After children that break the pattern, `allowed` lists what could come next once the suggested edits
+  before that position are made. The children after a position don't narrow its list.
 - Ties between repairs are settled a step at a time, from the first child: keep it if a shortest repair
   can go on that way, or else insert before it, or else remove it. From a choice of plain names it
   inserts the first that's declared, and it says so if what it inserts isn't.
