@@ -84,3 +84,61 @@ fn Shape.item(self) -> Text {
 fn Shape.operand(self) -> Text {
   if self is :letter(_) { @item() } else { @group() }
 }
+
+pub type Declaration = undeclared | empty | anything | mixed(Letter) | elements(Shape)
+
+pub type AttributeCount = Int where 0 <= it <= 2
+
+// What a DTD says of each letter, and how many attributes it requires of each.
+pub data Alphabet { declarations: [Declaration; 3], required: [AttributeCount; 3] }
+
+pub fn Alphabet.written(self) -> Text {
+  var text = ""
+  for letter in Letter.all {
+    match @declarations[Int(letter)] {
+      :undeclared => {}
+      :empty => text.add("<!ELEMENT {letter} EMPTY>")
+      :anything => text.add("<!ELEMENT {letter} ANY>")
+      :mixed(child) => text.add("<!ELEMENT {letter} (#PCDATA | {child})*>")
+      :elements(shape) => text.add("<!ELEMENT {letter} {shape.group()}>")
+    }
+
+    for number in 0..@required[Int(letter)] {
+      text.add("<!ATTLIST {letter} n{number} CDATA #REQUIRED>")
+    }
+  }
+
+  text
+}
+
+// The work of each letter that can be finished. Each round allows one more level of children.
+pub fn Alphabet.work(self) -> Map<Text, Int> {
+  var known = Map<Text, Int>()
+  loop {
+    var found = Map<Text, Int>()
+    for letter in Letter.all {
+      children: Int? = match @declarations[Int(letter)] {
+        :undeclared => none
+        :empty | :anything | :mixed(_) => 0
+        :elements(shape) => shape.least_work(known)
+      }
+
+      if children is some(work) {
+        found["{letter}"] = min(1 + @required[Int(letter)] + work, 1_000_000)
+      }
+    }
+
+    if found == known { return found }
+    known = found
+  }
+}
+
+fn Shape.least_work(self, known: Map<Text, Int>) -> Int? {
+  match self {
+    :letter(letter) => known.get("{letter}")
+    :then(first, second) => (try first.least_work(known)) + (try second.least_work(known))
+    :either(left, right) => [left, right].filter_map(side => side.least_work(known)).min()
+    :maybe(_) | :star(_) => 0
+    :plus(item) => item.least_work(known)
+  }
+}
