@@ -262,3 +262,40 @@ test "the example in README.md" with scenarios {
       """
   })
 }
+
+// Runs a command on d.xml, whose root begins on line 2, and returns the lines that it prints.
+fn run_on(command: Str, dtd: Str, root: Str, children: Str, exit_code: Int) -> List<Text> {
+  write_file("d.dtd", dtd)
+  write_file("d.xml", "<!DOCTYPE {root} SYSTEM \"d.dtd\">\n<{root}>\n{children}</{root}>\n")
+  outcome = run_command(command)
+  expect outcome.exit_code == exit_code and outcome.stderr == ""
+  outcome.stdout.lines().map(line => "{line}")
+}
+
+fn advice(dtd: Str, root: Str, children: Str = "") -> List<Text> {
+  run_on("check d.xml", dtd, root, children, 1)
+}
+
+test "a repair doesn't insert an element that needs it again, if another would do" with scenarios {
+  with_tool(() => {
+    expect advice("<!ELEMENT section (section | para)+><!ELEMENT para (#PCDATA)>", "section") == [
+      "d.xml:2:1: the children of <section> don't fit (section | para)+; the shortest repair is 1 edit:",
+      "  d.xml:3:1: insert <para> at the end",
+      "d.xml: 1 problem",
+    ]
+  })
+}
+
+test "an undeclared element is only inserted to make a repair shorter" with scenarios {
+  with_tool(() => {
+    dtd =
+      "<!ELEMENT doc (r, s)><!ELEMENT r (a+ | x)><!ELEMENT s (x | (a, a))><!ELEMENT a (#PCDATA)>"
+    expect advice(dtd, "doc", "<r>\n</r>\n<s>\n</s>\n") == [
+      "d.xml:3:1: the children of <r> don't fit (a+ | x); the shortest repair is 1 edit:",
+      "  d.xml:4:1: insert <a> at the end",
+      "d.xml:5:1: the children of <s> don't fit (x | (a, a)); the shortest repair is 1 edit:",
+      "  d.xml:6:1: insert <x> at the end (the DTD has to declare <x> too)",
+      "d.xml: 2 problems",
+    ]
+  })
+}
