@@ -1,4 +1,4 @@
-import ./model { Letter, Shape, Word }
+import ./model { Alphabet, Letter, Score, Shape, Word }
 import ./samples { letters }
 
 fn report_for(pattern: Str, body: Str) -> List<Text> {
@@ -74,6 +74,31 @@ test "following the printed suggestions mends the children, and none is to spare
       followed(children, suggestions[..skipped] + suggestions[skipped + 1..])
     )
   }
+}
+
+test "no repair is better than the suggested one, whatever is declared" (
+  alphabet: Alphabet,
+  shape: Shape,
+  word: Word,
+) {
+  children = model.names(word)
+  body = "<r>{children.map(name => "<{name}/>").join("")}</r>"
+  found = check(samples.parsed("<!ELEMENT r {shape.group()}>{alphabet.written()}", body))
+  suggested = found
+    .filter(problem => problem.at.column == 1)
+    .flat_map(problem => problem.suggestions.map(each => "place: {each.message.cut('(').0}"))
+  expect shape.accepts(followed(children, suggested))
+
+  work = alphabet.work()
+  var score: Score = (0, 0, 0, 0)
+  for line in suggested {
+    score = model.sum(score, match line.words().list()[1..] {
+      ["insert", tag, ..] => model.insertion(tag[1..2], work)
+      else => model.removal
+    })
+  }
+
+  expect score == shape.best_score(children, work)
 }
 
 // One line of a document, whose elements may all hold each other.

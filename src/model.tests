@@ -142,3 +142,51 @@ fn Shape.least_work(self, known: Map<Text, Int>) -> Int? {
     :plus(item) => item.least_work(known)
   }
 }
+
+// What a repair is judged by, in order: its edits, its insertions of what can't be finished, its
+// removals and the work of its other insertions.
+pub type Score = (Int, Int, Int, Int)
+
+pub const removal: Score = (1, 0, 1, 0)
+
+pub fn insertion(name: Str, work: Map<Text, Int>) -> Score {
+  if work.get(name) is some(amount) { (1, 0, 0, amount) } else { (1, 1, 0, 0) }
+}
+
+pub fn sum(a: Score, b: Score) -> Score { (a.0 + b.0, a.1 + b.1, a.2 + b.2, a.3 + b.3) }
+
+pub fn Shape.best_score(self, children: [Text], work: Map<Text, Int>) -> Score {
+  all_removed: List<Score> = List.filled_by(children.size + 1, count => (count, 0, count, 0))
+  @scores(children, work, all_removed)[children.size]
+}
+
+// For each number of children, the best score of repairs that use them up by the end of this shape.
+// `before` has the same for its beginning.
+fn Shape.scores(self, children: [Text], work: Map<Text, Int>, before: List<Score>) -> List<Score> {
+  match self {
+    :letter(letter) => {
+      var after = before.map(score => sum(score, insertion("{letter}", work)))
+      for at, child in children {
+        after[at + 1] = min(after[at + 1], sum(after[at], removal))
+        if child == "{letter}" { after[at + 1] = min(after[at + 1], before[at]) }
+      }
+
+      after
+    }
+    :then(first, second) => second.scores(children, work, first.scores(children, work, before))
+    :either(left, right) =>
+      better(left.scores(children, work, before), right.scores(children, work, before))
+    :maybe(item) => better(before, item.scores(children, work, before))
+    :star(item) => better(before, Shape.plus(item).scores(children, work, before))
+    :plus(item) => {
+      var after = before
+      loop {
+        more = item.scores(children, work, better(before, after))
+        if better(before, more) == better(before, after) { return more }
+        after = more
+      }
+    }
+  }
+}
+
+fn better(a: [Score], b: [Score]) -> List<Score> { List.filled_by(a.size, at => min(a[at], b[at])) }
