@@ -1,9 +1,7 @@
 # Notes
 
 ## Open questions about the spec
-- **Which of several equally short repairs is best?** The choice doesn't look at what the new element
-  needs. For `(section | para)+` it inserts a `<section>`, which may need the same repair again, and
-  for `(a+ | x)` an `<x>`, even if only `<a>` is declared. It could prefer what's easiest to complete.
+None.
 
 ## Rules that must always hold
 1. If I make the suggested edits, the element's children fit its pattern.
@@ -13,6 +11,8 @@
 4. A recursive entity is refused, with its chain of names.
 5. Entities never expand beyond the size limit. One that would is refused, with its chain of names.
 6. What's listed as allowed at a position is just what the pattern lets come next.
+7. If some shortest repair inserts only elements that can be finished, so does the one that I'm given.
+8. What `allowed` lists after a break agrees with the repair that `check` suggests.
 
 ## Other rules
 - A document that isn't well-formed, or needs a file that can't be read, is refused at the first such
@@ -36,9 +36,10 @@
   or used before it's declared, gets the document refused, with no chain.
 - After children that break the pattern, `allowed` lists what could come next once the suggested edits
   before that position are made. The children after a position don't narrow its list.
-- Ties between repairs are settled a step at a time, from the first child: keep it if a shortest repair
-  can go on that way, or else insert before it, or else remove it. From a choice of plain names it
-  inserts the first that's declared, and it says so if what it inserts isn't.
+- README.md gives the rule for ties between repairs. Where its last step could keep a child in two
+  branches of an ambiguous pattern, it takes the first branch, and settles later ties within that.
+  So `((a, x, b) | (a, b, y))` gives `<a/><b/>` an `<x>`, if that's no more work than a `<y>`.
+- A suggestion to insert an element says so if that element isn't declared.
 - An edit inside an entity is meant for that one use of it.
 - Text where none is allowed is a problem of its own, and doesn't count as an edit.
 - An ambiguous pattern, such as `((a, b) | (a, c))`, is accepted with no warning.

@@ -3,18 +3,21 @@ import ./automaton { Automaton, Next, can_begin, is_next_after }
 import ./content_model { ContentModel }
 import ./contents
 import ./document { Document, Element }
+import ./dtd { Dtd }
+import ./finishing
 import ./messages { Refusal }
 import ./patterns { Pattern, fits }
-import ./repair { Step, original, repaired }
+import ./repair { Repairer, Step, original, repaired }
 import ./selection { Selection }
 
 // Passes `print` one line at a time.
 pub fn report<E>(document: Document, selection: Selection, print: fn(Str) fails E) {
   // The answers are for this element's own declaration and children.
-  claim before at_each(automaton, children) {
+  claim before at_each(automaton, dtd, children) {
     document.elements.get(selection.element) is some(chosen)
       and document.dtd.elements.get(chosen.name) is some(declared)
       and contents.is_automaton_for(automaton, document.dtd, declared)
+      and identical(dtd, document.dtd)
       and children == document.children_of(chosen)
   }
 
@@ -23,7 +26,8 @@ pub fn report<E>(document: Document, selection: Selection, print: fn(Str) fails 
     else fail Refusal { at: element.at, message: "<{element.name}> isn't declared" }
   print("{element.at}: <{element.name}> is {messages.abridged(model.text)}")
 
-  answers = at_each(Automaton(document.dtd.pattern_for(model)), document.child_names(element))
+  automaton = Frozen.of(Automaton(document.dtd.pattern_for(model)))
+  answers = at_each(automaton, document.dtd, document.child_names(element))
   for position in selection.first..=selection.last {
     gap = document.gap(element, position)
     answer = answers[position]
@@ -36,7 +40,7 @@ pub fn report<E>(document: Document, selection: Selection, print: fn(Str) fails 
 // may follow once the suggested edits among them are made.
 data Answer { next: Next, needs_repair: Bool }
 
-fn at_each(automaton: Automaton, children: [Text]) -> List<Answer> {
+fn at_each(automaton: Frozen<Automaton>, dtd: Dtd, children: [Text]) -> List<Answer> {
   claim result.size == children.size + 1
   claim every at, answer in result {
     if answer.needs_repair {
@@ -50,7 +54,7 @@ fn at_each(automaton: Automaton, children: [Text]) -> List<Answer> {
     if answer.needs_repair {
       is_next_once_repaired(
         automaton.pattern(),
-        repair.shortest(automaton, children),
+        Repairer(automaton, finishing.work_by_element(dtd)).shortest(children),
         at,
         answer.next,
       )
@@ -62,7 +66,8 @@ fn at_each(automaton: Automaton, children: [Text]) -> List<Answer> {
     return as_written.map(next => Answer { next, needs_repair: false })
   }
 
-  mended = next_once_repaired(automaton, children)
+  steps = Repairer(automaton, finishing.work_by_element(dtd)).shortest(children)
+  mended = next_once_repaired(automaton, steps)
   List.filled_by(as_written.size, at => {
     needs_repair = is_nothing(as_written[at])
     Answer { next: if needs_repair { mended[at] } else { as_written[at] }, needs_repair }
@@ -89,13 +94,10 @@ spec fn has_reached(steps: [Step], taken: Int, position: Int) -> Bool {
     and (taken == 0 or steps[taken - 1] is not :insert(_))
 }
 
-fn next_once_repaired(automaton: Automaton, children: [Text]) -> List<Next> {
-  claim result.size == children.size + 1
-  claim every at, next in result {
-    is_next_once_repaired(automaton.pattern(), repair.shortest(automaton, children), at, next)
-  }
+fn next_once_repaired(automaton: Automaton, steps: [Step]) -> List<Next> {
+  claim result.size == original(steps).size + 1
+  claim every at, next in result { is_next_once_repaired(automaton.pattern(), steps, at, next) }
 
-  steps = repair.shortest(automaton, children)
   var mended = List<Text>(), positions: List<Size> = [0]
   for done, step in steps {
     invariant mended == repaired(steps[..done])

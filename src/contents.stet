@@ -3,9 +3,10 @@ import ./automaton { Automaton }
 import ./content_model { ContentModel }
 import ./document { Document, Element }
 import ./dtd { Dtd }
+import ./finishing { WorkByElement }
 import ./messages { Problem }
 import ./patterns { Children, fits }
-import ./repair { Step, edit_count, original, repaired }
+import ./repair { Repairer, Step, edit_count, original, repaired }
 import ./suggestions { describe_steps }
 
 // The steps make the children fit the declaration, and no others do that with fewer edits.
@@ -65,7 +66,9 @@ pub fn check(document: Document) -> List<Problem> {
     })
   }
 
-  var automata = Map<Str?, Automaton>()
+  // Each of these is made when it's first needed, so a valid document only pays for its automata.
+  var automata = Map<Str?, Frozen<Automaton>>(), repairers = Map<Str?, Repairer>()
+  var work: WorkByElement? = none
   for done, element in document.elements {
     invariant every i in 0..done {
       if needs_repair(document, document.elements[i]) {
@@ -93,9 +96,14 @@ pub fn check(document: Document) -> List<Problem> {
     }
 
     key = automaton_key(element.name, model)
-    automaton = automata.get_or_insert_by(key, () => Automaton(document.dtd.pattern_for(model)))
-    if children_problem(document, element, model, automaton) is some(problem) {
-      problems.push(problem)
+    automaton =
+      automata.get_or_insert_by(key, () => Frozen.of(Automaton(document.dtd.pattern_for(model))))
+    children = document.child_names(element)
+    if not automaton.accepts(children) {
+      if work is none { work = finishing.work_by_element(document.dtd) }
+      known = work else panic("it has just been found")
+      repairer = repairers.get_or_insert_by(key, () => Repairer(automaton, known))
+      problems.push(children_problem(document, element, model, repairer.shortest(children)))
     }
 
     if text_problem(element, model) is some(problem) { problems.push(problem) }
@@ -121,16 +129,12 @@ fn children_problem(
   document: Document,
   element: Element,
   model: ContentModel,
-  automaton: Automaton,
-) -> Problem? {
+  steps: [Step],
+) -> Problem {
   proved require document.dtd.elements.get(element.name) == model
-  proved require is_automaton_for(automaton, document.dtd, model)
-  claim (result is not none) == needs_repair(document, element)
-  claim if result is some(problem) { repairs(problem, document, element) }
+  proved require is_shortest_repair(steps, document.dtd, model, document.children_of(element))
+  claim repairs(result, document, element)
 
-  children = document.child_names(element)
-  if automaton.accepts(children) { return none }
-  steps = repair.shortest(automaton, children)
   edits = suggestions.for_steps(document, element, steps)
   Problem {
     at: element.at,

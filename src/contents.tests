@@ -22,6 +22,16 @@ test "of a choice of names, a declared one is suggested" {
   expect report_for("(x | b | a)+", "<r/>")[1] == "  f:2:1: insert <b> at the end"
 }
 
+test "repairs that are tied on everything else are chosen in the pattern's order" {
+  expect report_for("(c+ | b+ | a+)", "<r/>")[1] == "  f:2:1: insert <c> at the end"
+  expect report_for("((a, c, b) | (a, b, a))", "<r><a/><b/></r>")[1]
+    == "  f:2:8: insert <c> before child 2, <b>"
+
+  // Of elements that can't be finished, a declared one comes first.
+  expect report_for("(x | r)", "<r/>")[1] == "  f:2:1: insert <r> at the end"
+  expect report_for("(y | x)", "<r/>")[1].starts_with("  f:2:1: insert <y> at the end")
+}
+
 test "text is only allowed in mixed content and ANY" {
   expect report_for("(#PCDATA | a)*", "<r>x<a/>y</r>").is_empty()
   expect report_for("ANY", "<r>x<a/><r/></r>").is_empty()

@@ -66,7 +66,8 @@ pub fn Dtd.pattern_for(self, model: ContentModel) -> Pattern {
   }
 }
 
-// A repair inserts the first name of a choice, which is of most use if it's declared.
+// A repair inserts the first of a choice's names that are tied, which is of most use if it's
+// declared.
 fn Dtd.with_declared_first(self, pattern: Pattern) -> Pattern {
   claim are_equivalent(result, pattern)
 

@@ -299,3 +299,61 @@ test "an undeclared element is only inserted to make a repair shorter" with scen
     ]
   })
 }
+
+const parts = """
+  <!ELEMENT title (#PCDATA)><!ELEMENT para (#PCDATA)><!ELEMENT code (#PCDATA)>
+  <!ELEMENT img EMPTY><!ATTLIST img src CDATA #REQUIRED>
+  <!ELEMENT list (para+)><!ELEMENT figure (title, img)><!ELEMENT head (title, img)>
+  """
+
+test "of equally short repairs, the one with the least work is suggested" with scenarios {
+  with_tool(() => {
+    expect advice("<!ELEMENT cell (img | list | para | code)>{parts}", "cell") == [
+      "d.xml:2:1: the children of <cell> don't fit (img | list | para | code); the shortest repair is 1 edit:",
+      "  d.xml:3:1: insert <para> at the end",
+      "d.xml: 1 problem",
+    ]
+    expect advice("<!ELEMENT step ((title, figure) | (list, para))>{parts}", "step") == [
+      "d.xml:2:1: the children of <step> don't fit ((title, figure) | (list, para)); the shortest repair is 2 edits:",
+      "  d.xml:3:1: insert <list> at the end",
+      "  d.xml:3:1: insert <para> at the end",
+      "d.xml: 1 problem",
+    ]
+
+    var dtd = "<!ELEMENT r ((e70 | e3), (x | e70))><!ELEMENT e0 (#PCDATA)>"
+    for level in 1..=70 { dtd.add("<!ELEMENT e{level} (e{level - 1}, e{level - 1})>") }
+    expect advice(dtd, "r") == [
+      "d.xml:2:1: the children of <r> don't fit ((e70 | e3), (x | e70)); the shortest repair is 2 edits:",
+      "  d.xml:3:1: insert <e3> at the end",
+      "  d.xml:3:1: insert <e70> at the end",
+      "d.xml: 1 problem",
+    ]
+  })
+}
+
+test "a removal beats an insertion only if that couldn't be finished" with scenarios {
+  with_tool(() => {
+    terms = "<!ELEMENT terms (term, def)*><!ELEMENT term (#PCDATA)><!ELEMENT def (term, def)>"
+    expect advice(terms, "terms", "<term/>\n") == [
+      "d.xml:2:1: the children of <terms> don't fit (term, def)*; the shortest repair is 1 edit:",
+      "  d.xml:3:1: remove child 1, <term>",
+      "d.xml: 1 problem",
+    ]
+    note = "<!ELEMENT note (para | (head, para+))>{parts}"
+    expect advice(note, "note", "<para>One</para>\n<para>Two</para>\n") == [
+      "d.xml:2:1: the children of <note> don't fit (para | (head, para+)); the shortest repair is 1 edit:",
+      "  d.xml:3:1: insert <head> before child 1, <para>",
+      "d.xml: 1 problem",
+    ]
+  })
+}
+
+test "what's allowed after a break goes by the repair with the least work" with scenarios {
+  with_tool(() => {
+    dtd = "<!ELEMENT box ((list, para, img?) | (title, para, code?))>{parts}"
+    expect run_on("allowed d.xml 4:1", dtd, "box", "<para/>\n", 0) == [
+      "d.xml:2:1: <box> is ((list, para, img?) | (title, para, code?))",
+      "  d.xml:4:1: at the end, once what's before is repaired: <code>, </box>",
+    ]
+  })
+}

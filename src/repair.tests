@@ -1,4 +1,12 @@
 import ./model { Letter, Shape, Word }
+import ./patterns { Pattern }
+
+// Every element is as much work as any other.
+fn repair_of(pattern: Pattern, children: [Text]) -> List<Step> {
+  work: WorkByElement =
+    Map.of(["a", "b", "c", "title", "para", "list", "note"], name => ("{name}", 1))
+  Repairer(Frozen.of(Automaton(pattern)), work).shortest(children)
+}
 
 fn kept_or_inserted(steps: [Step]) -> List<Text> {
   steps.filter_map(step => if step is :keep(name) | :insert(name) { some(name) } else { none })
@@ -23,7 +31,7 @@ fn can_mend(shape: Shape, children: [Text], edits: Int) -> Bool {
 
 test "a repair fits, and a search finds no shorter one" (shape: Shape, word: Word) {
   children = model.names(word)
-  steps = shortest(Automaton(shape.pattern()), children)
+  steps = repair_of(shape.pattern(), children)
   expect shape.accepts(kept_or_inserted(steps))
 
   // The search takes exponential time, so it goes two edits deep. The proof covers the rest.
@@ -37,8 +45,8 @@ fn mend_chapter(children: Str) -> Text {
     patterns.one_or_more(patterns.one_of(["para", "list"])),
     patterns.optional(patterns.one_of(["note"])),
   )
-  chapter = Automaton(patterns.sequence(patterns.one_of(["title"]), body))
-  shortest(chapter, children.words().map(name => "{name}"))
+  chapter = patterns.sequence(patterns.one_of(["title"]), body)
+  repair_of(chapter, children.words().map(name => "{name}"))
     .map(step => match step {
       :keep(name) => "{name}"
       :remove(name) => "-{name}"
