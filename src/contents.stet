@@ -6,7 +6,7 @@ import ./dtd { Dtd }
 import ./finishing { WorkByElement }
 import ./messages { Problem }
 import ./patterns { Children, fits }
-import ./repair { Repairer, Step, edit_count, original, repaired }
+import ./repair { Repairer, Step, edit_count, original, repaired, score }
 import ./suggestions { describe_steps }
 
 // The steps make the children fit the declaration, and no others do that with fewer edits.
@@ -14,6 +14,16 @@ spec fn is_shortest_repair(steps: [Step], dtd: Dtd, model: ContentModel, childre
   original(steps) == children and dtd.allows(model, repaired(steps)) and every other: List<Step> {
     if original(other) == children and dtd.allows(model, repaired(other)) {
       edit_count(steps) <= edit_count(other)
+    }
+  }
+}
+
+// Of the repairs that make the children fit, none is better by the rule for ties.
+spec fn wins_ties(steps: [Step], dtd: Dtd, model: ContentModel, children: [Text]) -> Bool {
+  work = finishing.work_by_element(dtd)
+  every other: List<Step> {
+    if original(other) == children and dtd.allows(model, repaired(other)) {
+      score(steps, work) <= score(other, work)
     }
   }
 }
@@ -31,6 +41,7 @@ pub spec fn repairs(problem: Problem, document: Document, element: Element) -> B
   model = document.dtd.elements.get(element.name) else return false
   problem.at == element.at and any steps: List<Step> {
     is_shortest_repair(steps, document.dtd, model, document.children_of(element))
+      and wins_ties(steps, document.dtd, model, document.children_of(element))
       and describe_steps(problem.suggestions, document, element, steps)
   }
 }
@@ -90,6 +101,17 @@ pub fn check(document: Document) -> List<Problem> {
       }
     }
 
+    invariant if work is some(found) { identical(found, finishing.work_by_element(document.dtd)) }
+    invariant every key, repairer in repairers {
+      work is some(found)
+        and identical(repairer.work, found)
+        and every name, model in document.dtd.elements {
+          if automaton_key(name, model) == key {
+            is_automaton_for(repairer.automaton, document.dtd, model)
+          }
+        }
+    }
+
     model = document.dtd.elements.get(element.name) else {
       problems.push(Problem { at: element.at, message: "<{element.name}> isn't declared" })
       continue
@@ -133,6 +155,7 @@ fn children_problem(
 ) -> Problem {
   proved require document.dtd.elements.get(element.name) == model
   proved require is_shortest_repair(steps, document.dtd, model, document.children_of(element))
+  proved require wins_ties(steps, document.dtd, model, document.children_of(element))
   claim repairs(result, document, element)
 
   edits = suggestions.for_steps(document, element, steps)
