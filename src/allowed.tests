@@ -1,5 +1,6 @@
-import ./model { Letter, Shape, Word }
-import ./samples { letters }
+import ./contents
+import ./model { Alphabet, Letter, Shape, Word }
+import ./samples { followed, letters }
 
 fn listing(pattern: Str, children: Str) -> List<Text> {
   document = samples.parsed("<!ELEMENT r {pattern}>{letters}", "<r>{children}</r>")
@@ -53,6 +54,35 @@ test "the printed lists agree with the model" (shape: Shape, word: Word) {
     expect listed.contains("</r>") == shape.accepts(children[..at])
     for name in model.names(Letter.all) {
       expect listed.contains("<{name}>") == starts.accepts(children[..at] + [name])
+    }
+  }
+}
+
+test "after a break, the lists go by the edits that check suggests" (
+  alphabet: Alphabet,
+  shape: Shape,
+  word: Word,
+) {
+  // Each child has a line of its own, from line 3 on.
+  children = model.names(word)
+  body = "<r>\n{children.map(name => "<{name}/>\n").join("")}</r>"
+  document = samples.parsed("<!ELEMENT r {shape.group()}>{alphabet.written()}", body)
+  edits = contents.check(document)
+    .filter(problem => problem.at.line == 2)
+    .flat_map(problem => problem.suggestions)
+  var lines = List<Text>()
+  report(document, selection.find(document, "/r"), line => lines.push(line))
+
+  starts = beginnings(shape)
+  for at in 0..=children.size {
+    if starts.accepts(children[..at]) { continue }
+    earlier =
+      edits.filter(each => each.at.line < at + 3).map(each => "place: {each.message.cut('(').0}")
+    mended = followed(children[..at], earlier)
+    listed = lines[at + 1].cut_text("once what's before is repaired:").1 else panic("no repair")
+    expect listed.contains("</r>") == shape.accepts(mended)
+    for name in model.names(Letter.all) {
+      expect listed.contains("<{name}>") == starts.accepts(mended + [name])
     }
   }
 }

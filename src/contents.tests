@@ -1,5 +1,5 @@
 import ./model { Alphabet, Letter, Score, Shape, Word }
-import ./samples { letters }
+import ./samples { followed, letters }
 
 fn report_for(pattern: Str, body: Str) -> List<Text> {
   samples.report("<!ELEMENT r {pattern}>{letters}<!ENTITY two '<a/><a/>'>", body)
@@ -47,25 +47,6 @@ test "an element has to be declared, and the root has to be the DOCTYPE's" {
   expect report_for("ANY", "<r><x/></r>")[1..]
     == ["  f:2:4: remove child 1, <x>", "f:2:4: <x> isn't declared"]
   expect report_for("ANY", "<a/>") == ["f:2:1: the root is <a>, but the DOCTYPE says <r>"]
-}
-
-// Does as a reader would, from the words alone. Going backward keeps the numbers right.
-fn followed(children: [Text], suggestions: [Text]) -> List<Text> {
-  var edited = copy children
-  for _, line in reverse suggestions {
-    match line.words().list()[1..] {
-      ["remove", "child", number, _] => _ = edited.remove(child_index(number))
-      ["insert", tag, "before", "child", number, _] => edited.insert(child_index(number), tag[1..2])
-      ["insert", tag, "at", "the", "end"] => edited.insert(children.size, tag[1..2])
-      else => panic("not a suggestion")
-    }
-  }
-
-  edited
-}
-
-fn child_index(number: Str) -> Int {
-  (number.trim_suffix(",").to_int() else panic("not a number")) - 1
 }
 
 test "following the printed suggestions mends the children, and none is to spare" (

@@ -16,3 +16,22 @@ pub fn report(declarations: Str, body: Str) -> List<Text> {
 }
 
 pub const letters = "<!ELEMENT a EMPTY><!ELEMENT b EMPTY><!ELEMENT c EMPTY>"
+
+// Does as a reader would, from the words alone. Going backward keeps the numbers right.
+pub fn followed(children: [Text], suggestions: [Text]) -> List<Text> {
+  var edited = copy children
+  for _, line in reverse suggestions {
+    match line.words().list()[1..] {
+      ["remove", "child", number, _] => _ = edited.remove(child_index(number))
+      ["insert", tag, "before", "child", number, _] => edited.insert(child_index(number), tag[1..2])
+      ["insert", tag, "at", "the", "end"] => edited.insert(children.size, tag[1..2])
+      else => panic("not a suggestion")
+    }
+  }
+
+  edited
+}
+
+fn child_index(number: Str) -> Int {
+  (number.trim_suffix(",").to_int() else panic("not a number")) - 1
+}
