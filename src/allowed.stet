@@ -4,10 +4,9 @@ import ./content_model { ContentModel }
 import ./contents
 import ./document { Document, Element }
 import ./dtd { Dtd }
-import ./finishing
 import ./messages { Refusal }
 import ./patterns { Pattern, fits }
-import ./repair { Repairer, Step, original, repaired }
+import ./repair { Step, original, repaired }
 import ./selection { Selection }
 
 // Passes `print` one line at a time.
@@ -17,6 +16,7 @@ pub fn report<E>(document: Document, selection: Selection, print: fn(Str) fails 
     document.elements.get(selection.element) is some(chosen)
       and document.dtd.elements.get(chosen.name) is some(declared)
       and contents.is_automaton_for(automaton, document.dtd, declared)
+      and automaton == Frozen.of(Automaton(document.dtd.pattern_for(declared)))
       and identical(dtd, document.dtd)
       and children == document.children_of(chosen)
   }
@@ -54,7 +54,7 @@ fn at_each(automaton: Frozen<Automaton>, dtd: Dtd, children: [Text]) -> List<Ans
     if answer.needs_repair {
       is_next_once_repaired(
         automaton.pattern(),
-        Repairer(automaton, finishing.work_by_element(dtd)).shortest(children),
+        contents.single_repair(automaton, dtd, children),
         at,
         answer.next,
       )
@@ -66,7 +66,7 @@ fn at_each(automaton: Frozen<Automaton>, dtd: Dtd, children: [Text]) -> List<Ans
     return as_written.map(next => Answer { next, needs_repair: false })
   }
 
-  steps = Repairer(automaton, finishing.work_by_element(dtd)).shortest(children)
+  steps = contents.single_repair(automaton, dtd, children)
   mended = next_once_repaired(automaton, steps)
   List.filled_by(as_written.size, at => {
     needs_repair = is_nothing(as_written[at])

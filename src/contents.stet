@@ -68,6 +68,17 @@ pub fn check(document: Document) -> List<Problem> {
     every element in document.elements { document.dtd.elements.has(element.name) }
   }
 
+  // Whatever is kept from earlier elements, each repair is the one that `allowed` goes by.
+  claim before children_problem(_, element, model, steps) {
+    if single_repair(
+      Frozen.of(Automaton(document.dtd.pattern_for(model))),
+      document.dtd,
+      document.child_names(element),
+    ) returns expected {
+      steps == expected
+    }
+  }
+
   var problems = List<Problem>()
   root = document.elements[0]
   if document.root_name is some(name) and name != root.name {
@@ -97,19 +108,20 @@ pub fn check(document: Document) -> List<Problem> {
 
     invariant every key, automaton in automata {
       every name, model in document.dtd.elements {
-        if automaton_key(name, model) == key { is_automaton_for(automaton, document.dtd, model) }
+        if automaton_key(name, model) == key {
+          is_automaton_for(automaton, document.dtd, model)
+            and automaton == Frozen.of(Automaton(document.dtd.pattern_for(model)))
+        }
       }
     }
 
     invariant if work is some(found) { identical(found, finishing.work_by_element(document.dtd)) }
     invariant every key, repairer in repairers {
       work is some(found)
+        and automata.get(key) is some(automaton)
+        and repairer.automaton == automaton
         and identical(repairer.work, found)
-        and every name, model in document.dtd.elements {
-          if automaton_key(name, model) == key {
-            is_automaton_for(repairer.automaton, document.dtd, model)
-          }
-        }
+        and identical(repairer, Repairer(automaton, found))
     }
 
     model = document.dtd.elements.get(element.name) else {
@@ -125,6 +137,7 @@ pub fn check(document: Document) -> List<Problem> {
       if work is none { work = finishing.work_by_element(document.dtd) }
       known = work else panic("it has just been found")
       repairer = repairers.get_or_insert_by(key, () => Repairer(automaton, known))
+      prove identical(repairer, Repairer(automaton, known))
       problems.push(children_problem(document, element, model, repairer.shortest(children)))
     }
 
@@ -132,6 +145,11 @@ pub fn check(document: Document) -> List<Problem> {
   }
 
   problems
+}
+
+// The repair that `check` suggests, for a caller that has just one element.
+pub fn single_repair(automaton: Frozen<Automaton>, dtd: Dtd, children: [Text]) -> List<Step> {
+  Repairer(automaton, finishing.work_by_element(dtd)).shortest(children)
 }
 
 // All that are declared ANY share one automaton, since it holds every name in the DTD.
