@@ -74,3 +74,20 @@ done <<END
 2000 , n&*
 1500 | n&+ *
 END
+
+# Each element's work depends on the one before or after it, and one more element needs them all.
+for step in 1 -1; do
+  {
+    echo "<!DOCTYPE r [<!ELEMENT r (x | e50000)><!ELEMENT all ($(numbered 100000 'e&' | paste -sd,))>"
+    seq 100000 | awk -v step="$step" '{ printf "<!ELEMENT e%d (e%d)>\n", $1, $1 + step }'
+    echo '<!ELEMENT e0 EMPTY><!ELEMENT e100001 EMPTY>]><r/>'
+  } | check "a chain of declarations, by $step" '1 problem'
+  "$PROGRAM" check a.xml | grep -qF 'insert <e50000>' || { echo "no <e50000>, by $step"; exit 1; }
+done
+
+{
+  echo "<!DOCTYPE r [<!ELEMENT r (a*)><!ELEMENT a ($(numbered 50000 'n&|') last)>"
+  echo "$(numbered 50000 '<!ELEMENT n& (last)>')<!ELEMENT last EMPTY>]><r>"
+  repeat 200000 '<a/>'
+  echo '</r>'
+} | check 'many repairs that choose among many names' '200,000 problems'
