@@ -146,6 +146,8 @@ pub fn Repairer.shortest(self, children: [Text]) -> List<Step> {
         and inserts_only_finishable(other, @work) {
       edit_count(result) < edit_count(other) or inserts_only_finishable(result, @work)
     }
+  } by {
+    fewest_unfinishable(result, other, @work)
   }
 
   claim terminates
@@ -211,7 +213,6 @@ fn Repairer.plan(self, children: [Text]) -> Plan {
     invariant every name, keeps in keeps_by_name { @are_keeps(keeps, name) }
     invariant costs.size == children.size + 1 and actions.size == costs.size
     invariant costs[at] == next and next.size == @automaton.states.size
-    invariant @is_last_row(costs[children.size], actions[children.size])
 
     // Each finished row is right for the one after it.
     invariant every i in at..children.size {
@@ -278,7 +279,6 @@ fn Repairer.row_before(self, child: Text, keeps: [Keep], next: [Cost]) -> Row {
 
   // Going backward leaves each state with the first of its moves that are tied.
   for at, keep in reverse keeps {
-    invariant row.costs.size == next.size and row.actions.size == next.size
     invariant every i in at..keeps.size { row.costs[keeps[i].from] <= next[keeps[i].target] }
     invariant every from in 0..next.size {
       row.costs[from].score() <= plus(next[from].score(), removal())

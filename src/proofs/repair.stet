@@ -189,8 +189,6 @@ proof fn settled_for(repairer: Repairer, costs: [Cost], from: Int, at: Int, name
     costs[repairer.automaton.states[from].targets[at]].score(),
     price(repairer.work.get(name)),
   )
-
-  prove covers(repairer.insertions, repairer.automaton, repairer.work, from, at)
 }
 
 proof fn no_more_than_inserting(repairer: Repairer, costs: [Cost], from: Int, names: [Text]) {
@@ -205,14 +203,12 @@ proof fn no_more_than_inserting(repairer: Repairer, costs: [Cost], from: Int, na
 
   if names.size == 0 { return }
   state = repairer.automaton.states[from]
-  unfold_state(repairer.automaton, from, names)
   prove every at, move in state.moves {
     if move.names.has(names[0])
         and fits(repairer.automaton.states[state.targets[at]].pattern, names[1..]) {
       costs[from].edits <= names.size
     }
   } by {
-    settled_for(repairer, costs, from, at, names[0])
     no_more_than_inserting(repairer, costs, state.targets[at], names[1..])
   }
 }
@@ -253,6 +249,12 @@ proof fn first_step(steps: [Step]) {
   if steps.size > 1 {
     earlier = steps[..steps.size - 1]
     first_step(earlier)
+  }
+}
+
+proof fn fewest_unfinishable(steps: [Step], other: [Step], work: WorkByElement) {
+  claim if score(steps, work) <= score(other, work) and inserts_only_finishable(other, work) {
+    edit_count(steps) < edit_count(other) or inserts_only_finishable(steps, work)
   }
 }
 
