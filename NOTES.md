@@ -1,7 +1,9 @@
 # Notes
 
 ## Open questions about the spec
-None.
+- An element that `repair` inserts may have an IDREF attribute with a default, and that may name an ID
+  which another edit removes. Should that removal be held back? The ticket says to go by the original,
+  where nothing refers to the ID, so it's made. The new reference counts among the problems left.
 
 ## Rules that must always hold
 1. If I make the suggested edits, the element's children fit its pattern.
@@ -13,6 +15,10 @@ None.
 6. What's listed as allowed at a position is just what the pattern lets come next.
 7. If some shortest repair inserts only elements that can be finished, so does the one that I'm given.
 8. What `allowed` lists after a break agrees with the repair that `check` suggests.
+9. What `repair` prints is well-formed, and every declared element in it has children that fit, unless
+   I was told that it was left as it is.
+10. `repair` changes no byte outside the edits that it reports, so a valid document comes out identical.
+11. Every ID that `repair` writes is new, and it never removes one that's still referred to.
 
 ## Other rules
 - A document that isn't well-formed, or needs a file that can't be read, is refused at the first such
@@ -49,3 +55,13 @@ None.
 - Names are compared as they're written, with no handling of namespaces or `xml:space`.
 - Declarations of the five predefined entities, such as `lt`, are ignored.
 - A line and column inside a tag stand for the position after that tag.
+- `repair` holds back the removal of an ID that's referred to even if another element has the same ID,
+  or if the reference is being removed too.
+- An entity's first child has no place before it if that entity is used in another, after a child.
+  An insertion there is inside an entity.
+- A removal that would join text into `]]>` can't be written. Nor can an insertion if the encoding
+  lacks a character of any name in it, including its children's and its ID attributes'.
+- An inserted element that's declared with several `#REQUIRED` IDs gets a new value for each.
+- A document that says it's ISO-10646-UCS-2 is read and written as UTF-16.
+- Work that's held back, or is inside a removed child, doesn't count toward `too much to insert`.
+- `repair` prints its report after the document, and not at all if the document was lost.
