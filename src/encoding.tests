@@ -69,3 +69,17 @@ test "a file reads back as it was written just when it declares how it was saved
     }
   }
 }
+
+test "new text is written in the file's own encoding, with no mark" {
+  expect Encoding.marked_utf8.encode("é") == [0xC3, 0xA9]
+  expect Encoding.big_endian.encode("é😀") == [0, 0xE9, 0xD8, 0x3D, 0xDE, 0x00]
+  expect Encoding.little_endian.encode("é😀") == [0xE9, 0, 0x3D, 0xD8, 0x00, 0xDE]
+  expect Encoding.latin1.encode("aé") == ['a', 0xE9]
+}
+
+test "only US-ASCII and ISO-8859-1 lack characters" {
+  expect Encoding.all.all(saved => saved.can_write("z\u{7F}"))
+  expect Encoding.all.filter(saved => not saved.can_write("a\u{80}ÿ")) == [:ascii]
+  expect Encoding.all.filter(saved => not saved.can_write("Ā")) == [:ascii, :latin1]
+  expect Encoding.all.filter(saved => not saved.can_write("\u{EFFFF}")) == [:ascii, :latin1]
+}
