@@ -9,9 +9,26 @@ import ./syntax
 
 pub data Attribute { name: Text, value: Text, at: Location }
 
+// Where an element is in the document's own text. For one that an entity gives, `start` is where
+// the outermost reference begins, and the others are 0.
+pub data Span {
+  start: Size,
+  closing: Size = 0,  // where its end tag begins, or its "/>"
+  end: Size = 0,
+}
+
+pub fn Span.is_in_entity(self) -> Bool { @end == 0 }
+
+fn Span.close(edit self, closing: Size, input: Input) {
+  if input.depth() > 0 { return }
+  @closing = closing
+  @end = input.offset()
+}
+
 pub data Element {
   name: Text,
   at: Location,
+  span: Span,
   end_tag: Location? = none,  // none for a tag such as <a/>
   attributes: List<Attribute> = [],
   children: List<Size> = [],     // positions in the document's `elements`
@@ -155,13 +172,18 @@ fn read_doctype(edit input: Input, edit dtd: Dtd) -> Doctype {
 data Open { index: Size, depth: Size }
 
 // This keeps its own stack, so that elements can be nested to any depth.
-type Tree { elements: List<Element> = [], open: List<Open> = [] }
+type Tree {
+  elements: List<Element> = [],
+  open: List<Open> = [],
+  start: Size,  // of the tag or the reference that's being read in the document's own text
+}
 
 fn read_root(edit input: Input, dtd: Dtd) -> List<Element> {
   if not input.is_at("<") { fail input.refusal("expected the root element") }
-  var tree = Tree {}
+  var tree = Tree { start: input.offset() }
   tree.read_start_tag(edit input, dtd)
   while tree.open.last() is some(parent) {
+    if input.depth() == 0 { tree.start = input.offset() }
     if input.is_at_end() {
       element = tree.elements[parent.index]
       if parent.depth == input.depth() {
@@ -193,12 +215,16 @@ fn Tree.read_start_tag(edit self, edit input: Input, dtd: Dtd) {
     @elements[parent.index].has_content = true
   }
 
-  if not input.eat("/>") {
+  var span = Span { start: @start }
+  closing = input.offset()
+  if input.eat("/>") {
+    span.close(closing, input)
+  } else {
     input.demand(">")
     @open.push(Open { index, depth: input.depth() })
   }
 
-  @elements.push(Element { name, at, attributes })
+  @elements.push(Element { name, at, span, attributes })
 }
 
 fn read_attributes(edit input: Input, dtd: Dtd) -> List<Attribute> {
@@ -219,6 +245,7 @@ fn read_attributes(edit input: Input, dtd: Dtd) -> List<Attribute> {
 
 fn read_end_tag(edit input: Input, edit element: Element, depth: Size) {
   at = input.here()
+  closing = input.offset()
   input.demand("</")
   name = input.name()
   if name != element.name {
@@ -235,6 +262,7 @@ fn read_end_tag(edit input: Input, edit element: Element, depth: Size) {
   input.skip_space()
   input.demand(">")
   element.end_tag = at
+  element.span.close(closing, input)
 }
 
 const text_ends = ascii_set("<&")

@@ -132,3 +132,18 @@ test "an expansion is refused just where it passes the limit" (
     }
   }
 }
+
+test "each element knows its place in the document's own text, or that of its reference" {
+  entities = `<!ENTITY in "<c/><d></d>"><!ENTITY out "x&in;"><!ENTITY v "é">`
+  text = "<!DOCTYPE a [{entities}]><a>é&v;<b v='&v;/>' />&out;<e>&in;</e ></a> "
+  found = parsed(text).elements[1..].map(element => {
+    span = element.span
+    if span.is_in_entity() {
+      "{text[span.start..].cut(';').0}"
+    } else {
+      "{text[span.start..span.closing]}|{text[span.closing..span.end]}"
+    }
+  })
+
+  expect found == ["<b v='&v;/>' |/>", "&out", "&out", "<e>&in;|</e >", "&in", "&in"]
+}

@@ -70,6 +70,9 @@ pub fn Input.is_at_end(self) -> Bool { @frame.offset == @frame.text.size }
 
 pub fn Input.depth(self) -> Size { @outer.size }
 
+// How much of the innermost text has been read.
+pub fn Input.offset(self) -> Size { @frame.offset }
+
 // The references that are being expanded, from the outermost.
 pub fn Input.chain(self) -> [Text] { @expansion.chain }
 
