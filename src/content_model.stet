@@ -10,8 +10,12 @@ pub type Content =
   | mixed(Pattern)  // text and these elements
   | elements(Pattern)
 
+// The children that a model can't do without, so nothing for an item with `?` or `*`. Unlike a
+// Pattern, this keeps each choice in the order that it's written.
+pub type Needs = nothing | element(Text) | all_of(List<Needs>) | any_of(List<Needs>)
+
 // `text` is the model as it's shown in messages, with its parameter entities expanded.
-pub data ContentModel { content: Content, text: Text }
+pub data ContentModel { content: Content, text: Text, needs: Needs = :nothing }
 
 pub fn ContentModel.allows_text(self) -> Bool { @content is :anything | :mixed(_) }
 
@@ -24,11 +28,11 @@ pub fn parse(edit input: Input, entities: Entities) -> ContentModel {
   if input.eat("#PCDATA") { return parse_mixed(edit input, entities, opening) }
 
   var text = ""
-  pattern = parse_group(edit input, entities, opening, edit text) catch TooDeep(_) {
+  group = parse_group(edit input, entities, opening, edit text) catch TooDeep(_) {
     fail input.refusal("groups are nested more than {max_nesting} deep")
   }
 
-  ContentModel { content: :elements(pattern), text }
+  ContentModel { content: :elements(group.pattern), text, needs: group.needs }
 }
 
 // `opening` is the number of the text that had the group's "(".
@@ -64,21 +68,25 @@ fn parse_mixed(edit input: Input, entities: Entities, opening: Size) -> ContentM
 // Patterns are handled by recursion, so their depth has to fit on the stack.
 const max_nesting = 128
 
+// A name or a group.
+data Item { pattern: Pattern, needs: Needs }
+
 // Reads what follows a "(", and adds the whole group to `text`.
-fn parse_group(edit input: Input, entities: Entities, opening: Size, edit text: Text) -> Pattern {
+fn parse_group(edit input: Input, entities: Entities, opening: Size, edit text: Text) -> Item {
   max_depth max_nesting
 
-  var items = List<Pattern>(), separator: u8? = none
+  var items = List<Pattern>(), needs = List<Needs>(), separator: u8? = none
   text.add("(")
   loop {
     entities.skip_gap(edit input)
-    items.push(
-      if input.eat("(") {
-        parse_group(edit input, entities, input.text_number(), edit text)
-      } else {
-        parse_name(edit input, edit text)
-      }
-    )
+    item = if input.eat("(") {
+      parse_group(edit input, entities, input.text_number(), edit text)
+    } else {
+      parse_name(edit input, edit text)
+    }
+
+    items.push(take item.pattern)
+    needs.push(take item.needs)
     entities.skip_gap(edit input)
     if input.eat(")") { break }
     next = input.peek()
@@ -94,23 +102,29 @@ fn parse_group(edit input: Input, entities: Entities, opening: Size, edit text: 
 
   check_nesting(edit input, opening)
   text.add(")")
-  group = groups.pattern(if separator == '|' { :choice } else { :sequence }, items)
+  group = if separator == '|' {
+    Item { pattern: groups.pattern(:choice, items), needs: :any_of(needs) }
+  } else {
+    Item { pattern: groups.pattern(:sequence, items), needs: :all_of(needs) }
+  }
+
   with_repetition(edit input, group, edit text)
 }
 
-fn parse_name(edit input: Input, edit text: Text) -> Pattern {
+fn parse_name(edit input: Input, edit text: Text) -> Item {
   name = input.name()
   text.add(name)
-  with_repetition(edit input, patterns.one_of([name]), edit text)
+  item = Item { pattern: patterns.one_of([name]), needs: :element(name) }
+  with_repetition(edit input, item, edit text)
 }
 
-fn with_repetition(edit input: Input, take item: Pattern, edit text: Text) -> Pattern {
+fn with_repetition(edit input: Input, take item: Item, edit text: Text) -> Item {
   if input.peek() is not some('?' | '*' | '+') { return item }
   mark = input.take_bytes(1)
   text.add(mark)
   match mark {
-    "?" => patterns.optional(item)
-    "*" => patterns.zero_or_more(item)
-    else => patterns.one_or_more(item)
+    "?" => Item { pattern: patterns.optional(item.pattern), needs: :nothing }
+    "*" => Item { pattern: patterns.zero_or_more(item.pattern), needs: :nothing }
+    else => Item { pattern: patterns.one_or_more(item.pattern), needs: take item.needs }
   }
 }

@@ -6,7 +6,7 @@
 import ./dtd { Dtd }
 import ./patterns { Pattern }
 
-const max_work = 1_000_000  // More than this counts as this much.
+pub const max_work = 1_000_000  // More than this counts as this much.
 
 pub type Work = Int where 0 <= it <= max_work
 

@@ -143,6 +143,26 @@ fn Shape.least_work(self, known: Map<Text, Int>) -> Int? {
   }
 }
 
+// The children that an inserted element is given.
+pub fn Alphabet.filling(self, name: Str) -> List<Text> {
+  letter = Letter.from_name(name) else panic("it's a letter")
+  if @declarations[Int(letter)] is :elements(shape) { shape.filling(@work()) } else { [] }
+}
+
+fn Shape.filling(self, known: Map<Text, Int>) -> List<Text> {
+  match self {
+    :letter(letter) => ["{letter}"]
+    :then(first, second) => first.filling(known) + second.filling(known)
+    :either(left, right) => if left.least_work(known) == @least_work(known) {
+      left.filling(known)
+    } else {
+      right.filling(known)
+    }
+    :maybe(_) | :star(_) => []
+    :plus(item) => item.filling(known)
+  }
+}
+
 // What a repair is judged by, in order: its edits, its insertions of what can't be finished, its
 // removals and the work of its other insertions.
 pub type Score = (Int, Int, Int, Int)

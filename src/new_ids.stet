@@ -1,0 +1,18 @@
+// Makes up IDs for inserted elements.
+
+pub type NewIds {
+  pub readonly taken: Set<Frozen<Text>>,
+  last_numbers: Map<Text, Size> = Map(),  // by element; all up to that number are taken
+}
+
+pub fn NewIds.new(take taken: Set<Frozen<Text>>) -> NewIds { NewIds { taken } }
+
+// The element's name, a hyphen, and the lowest number from 1 that isn't taken.
+pub fn NewIds.next(edit self, element: Text) -> Frozen<Text> {
+  edit number = @last_numbers.get_or_insert(element, 0)
+  loop {
+    number += 1
+    id = Frozen.of("{element}-{number}")
+    if @taken.add(id) { return id }
+  }
+}
