@@ -18,6 +18,8 @@ pub table Kind | keyword: Str | expected: Str {
   enumeration  | ""           | "one of"
 }
 
+pub fn Kind.is_reference(self) -> Bool { self is :reference | :references }
+
 pub type Presence = required | implied | fixed(Text) | default(Text)
 
 pub type AttributeRule {

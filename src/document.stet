@@ -67,6 +67,16 @@ pub fn Document.child_names(self, element: Element) -> List<Text> {
   element.children.map(child => @elements[child].name)
 }
 
+// For each element, the position after its last descendant.
+pub fn Document.subtree_ends(self) -> List<Size> {
+  var ends = List<Size>.filled(@elements.size, 0)
+  for index, element in reverse @elements {
+    ends[index] = if element.children.last() is some(child) { ends[child] } else { index + 1 }
+  }
+
+  ends
+}
+
 // A position among an element's children, as it's put to a reader.
 pub data Gap { at: Location, description: Text }
 

@@ -85,14 +85,14 @@ pub fn duplicates(identifiers: [Mention]) -> List<Problem> {
   problems
 }
 
-spec fn is_first_use(identifiers: [Mention], first: Int, name: Frozen<Text>) -> Bool {
+pub spec fn is_first_use(identifiers: [Mention], first: Int, name: Frozen<Text>) -> Bool {
   0 <= first < identifiers.size
     and identifiers[first].name == name
     and every earlier in 0..first { identifiers[earlier].name != name }
 }
 
 // For each identifier, the position of the first with its name.
-fn first_uses(identifiers: [Mention]) -> List<Size> {
+pub fn first_uses(identifiers: [Mention]) -> List<Size> {
   proved require have_one_default_each(identifiers)
   claim result.size == identifiers.size
   claim every index, first in result { is_first_use(identifiers, first, identifiers[index].name) }
