@@ -67,6 +67,11 @@ pub fn Document.child_names(self, element: Element) -> List<Text> {
   element.children.map(child => @elements[child].name)
 }
 
+// The position of the element whose start tag has this place in it.
+pub fn Document.element_at(self, at: Location) -> Size {
+  @elements.partition_point(element => element.at.order <= at.order) - 1
+}
+
 // For each element, the position after its last descendant.
 pub fn Document.subtree_ends(self) -> List<Size> {
   var ends = List<Size>.filled(@elements.size, 0)

@@ -41,7 +41,10 @@ pub Refusal is Shown {
 // A way in which a document or its DTD is invalid. Checking goes on after one.
 pub data Problem { at: Location, message: Text, suggestions: List<Suggestion> = [] }
 
-pub data Suggestion { at: Location, message: Text }
+pub data Suggestion { at: Location, message: Text, change: Change }
+
+// `position` children come before the change, as they are before any is made.
+pub type Change = insert(name: Text, position: Size) | remove(position: Size)
 
 pub spec fn suggest_nothing(problems: [Problem]) -> Bool {
   every problem in problems { problem.suggestions.is_empty() }

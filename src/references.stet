@@ -97,8 +97,7 @@ fn targets(
     id = ids[index]
     referrers.push(if first < index { referrers[first] } else { by_name.get(id.name) })
     if referrers[index] is some(known) {
-      owner = document.elements.partition_point(element => element.at.order <= id.at.order) - 1
-      found.push(Target { name: id.name, owner, referrers: known })
+      found.push(Target { name: id.name, owner: document.element_at(id.at), referrers: known })
     }
   }
 

@@ -32,6 +32,12 @@ spec fn describes_edit(
 ) -> Bool {
   opaque
 
+  is_same_change = match suggestion.change {
+    :insert(name, position) => step == :insert(name) and position == passed
+    :remove(position) => step is :remove(_) and position == passed
+  }
+
+  if not is_same_change { return false }
   if parent.children.get(passed) is some(index) {
     next = document.elements.get(index) else return false
     suggestion.at == next.at and match step {
@@ -74,7 +80,7 @@ fn removal(document: Document, parent: Element, name: Text, position: Size) -> S
   claim describes_edit(result, document, parent, :remove(name), position)
 
   at = document.elements[parent.children[position]].at
-  Suggestion { at, message: "remove child {position + 1}, <{name}>" }
+  Suggestion { at, message: "remove child {position + 1}, <{name}>", change: :remove(position) }
 }
 
 fn insertion(document: Document, parent: Element, name: Text, position: Size) -> Suggestion {
@@ -87,5 +93,9 @@ fn insertion(document: Document, parent: Element, name: Text, position: Size) ->
   }
 
   gap = document.gap(parent, position)
-  Suggestion { at: gap.at, message: "insert <{name}> {gap.description}{caution}" }
+  Suggestion {
+    at: gap.at,
+    message: "insert <{name}> {gap.description}{caution}",
+    change: :insert(name, position),
+  }
 }

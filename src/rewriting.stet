@@ -1,0 +1,194 @@
+// Makes the edits that `check` suggests, and holds back each repair that would do harm.
+import ./contents
+import ./document { Document, Element }
+import ./filling { Fillings }
+import ./finishing
+import ./messages { Change, Location, Problem }
+import ./new_ids { NewIds }
+import ./patches { Original, Patch }
+import ./references
+
+// An edit that was made, or a repair that was held back.
+pub data Note { at: Location, message: Text }
+
+pub data Rewritten { bytes: List<u8>, notes: List<Note> = [], held_back: Size = 0 }
+
+pub fn Rewritten.edits_made(self) -> Size { @notes.size - @held_back }
+
+pub data TooMuchToInsert {}
+
+// `document` has to be what was read from `original`.
+pub fn rewrite(document: Document, original: Original) -> Rewritten {
+  repairs = contents.check(document).filter(problem => not problem.suggestions.is_empty())
+  if repairs.is_empty() { return Rewritten { bytes: copy original.bytes } }
+
+  fillings = filling.by_element(document.dtd)
+  found = references.find(document)
+  editor = Editor {
+    document,
+    text: original.text,
+    fillings,
+    unwritable: filling.unwritable(fillings, original.encoding),
+    needed_ids: found.needed_ids,
+  }
+
+  plan = editor.plan(repairs)
+  if plan.work >= finishing.max_work { fail TooMuchToInsert {} }
+  changes = written(plan.pieces, fillings, NewIds(found.names_in_use))
+  Rewritten {
+    bytes: patches.apply(original, changes),
+    notes: plan.notes,
+    held_back: plan.held_back,
+  }
+}
+
+// A patch, before its element is filled in.
+data Piece { start: Size, end: Size, content: Content }
+
+type Content = nothing | markup(Text) | element(Text)
+
+// IDs are numbered in the order of the output, which isn't that of the repairs.
+fn written(pieces: [Piece], fillings: Fillings, take ids: NewIds) -> List<Patch> {
+  var found = List<Patch>()
+  for piece in pieces.sorted_by(each => each.start) {
+    text = match piece.content {
+      :nothing => ""
+      :markup(markup) => markup
+      :element(name) => filling.markup(name, fillings, edit ids)
+    }
+
+    found.push(Patch { start: piece.start, end: piece.end, text })
+  }
+
+  found
+}
+
+// What's needed to decide on each repair.
+data Editor {
+  document: read Document,
+  text: Str,
+  fillings: read Fillings,
+  unwritable: Set<Text>,
+  needed_ids: [Frozen<Text>?],
+}
+
+data Plan { pieces: List<Piece> = [], notes: List<Note> = [], held_back: Size = 0, work: Size = 0 }
+
+// The repairs are in the order of their elements, so each comes before those inside it.
+fn Editor.plan(self, repairs: [Problem]) -> Plan {
+  ends = @document.subtree_ends()
+  var plan = Plan {}, is_removed = List.filled(ends.size, false)
+  for repair in repairs {
+    index = @document.element_at(repair.at)
+    if is_removed[index] { continue }
+    parent = @document.elements[index]
+    changes = repair.suggestions.map(suggestion => suggestion.change)
+    pieces = @pieces_for(parent, changes) catch reason {
+      plan.notes.push(Note { at: parent.at, message: "<{parent.name}> is left as it is: {reason}" })
+      plan.held_back += 1
+      continue
+    }
+
+    plan.pieces.append(pieces)
+    for suggestion in repair.suggestions {
+      plan.notes.push(Note { at: suggestion.at, message: suggestion.message })
+      match suggestion.change {
+        :insert(name, _) => plan.work += @fillings[name].work
+        :remove(position) => {
+          child = parent.children[position]
+          for inner in child..ends[child] { is_removed[inner] = true }
+        }
+      }
+    }
+  }
+
+  plan
+}
+
+type HeldBack = in_entity | unfinishable(Text) | referred_to(Frozen<Text>) | unwritable
+
+HeldBack is Shown {
+  fn text(self) -> Text {
+    match self {
+      :in_entity => "an edit is inside an entity"
+      :unfinishable(name) => "<{name}> can't be finished"
+      :referred_to(id) => "the ID \"{messages.abridged(id)}\" is referred to"
+      :unwritable => "it can't be written"
+    }
+  }
+}
+
+// Fails with the first reason to hold the repair back, if there's one.
+fn Editor.pieces_for(self, parent: Element, changes: [Change]) -> List<Piece> {
+  var pieces = List<Piece>()
+  for change in changes {
+    pieces.push(@piece_for(parent, change) else fail HeldBack.in_entity)
+  }
+
+  for change in changes {
+    if change is :insert(name, _) and not @fillings.has(name) { fail HeldBack.unfinishable(name) }
+  }
+
+  for change in changes {
+    if change is :remove(position) and @needed_ids[parent.children[position]] is some(id) {
+      fail HeldBack.referred_to(id)
+    }
+  }
+
+  if changes.any(change => change is :insert(name, _) and @unwritable.has(name))
+      or joins_section_end(@text, parent, pieces) {
+    fail HeldBack.unwritable
+  }
+
+  if parent.end_tag is not none { return pieces }
+
+  // All of these start at the "/>", so that they come before what's inserted after it.
+  start = parent.span.closing
+  pieces.insert(0, Piece { start, end: start, content: :markup(">") })
+  pieces.push(Piece { start, end: parent.span.end, content: :markup("</{parent.name}>") })
+  pieces
+}
+
+// Returns none if the change is inside an entity.
+fn Editor.piece_for(self, parent: Element, change: Change) -> Piece? {
+  if parent.span.is_in_entity() { return none }
+  match change {
+    :remove(position) => {
+      span = @document.elements[parent.children[position]].span
+      if span.is_in_entity() { return none }
+      Piece { start: span.start, end: span.end, content: :nothing }
+    }
+    :insert(name, position) => {
+      // Children that begin at the same place come from the same reference.
+      start = @start_of(parent, position)
+      if position > 0 and @start_of(parent, position - 1) == start { return none }
+      Piece { start, end: start, content: :element(name) }
+    }
+  }
+}
+
+fn Editor.start_of(self, parent: Element, position: Size) -> Size {
+  child = parent.children.get(position) else return parent.span.closing
+  @document.elements[child].span.start
+}
+
+// Whether removals would bring text together as "]]>", which is only allowed to end a CDATA
+// section.
+fn joins_section_end(text: Str, parent: Element, pieces: [Piece]) -> Bool {
+  // `before` is the last two bytes of text so far
+  var before = List<u8>(), from = parent.span.start
+  for index, piece in pieces {
+    kept = text.bytes[from..piece.start]
+    before = if piece.content is :nothing {
+      copy (before + kept.last_items(2)).last_items(2)
+    } else {
+      []
+    }
+
+    from = piece.end
+    after = text.bytes[from..(pieces.get(index + 1)?.start else parent.span.closing)]
+    if (before + after.first_items(2)).contains("]]>") { return true }
+  }
+
+  false
+}
