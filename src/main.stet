@@ -1,10 +1,14 @@
 // The command line, its output and its exit codes.
 import cli
 import io
+import unix { Stderr }
 import ./allowed
 import ./document { Document, Source }
+import ./encoding
 import ./expansion
 import ./messages { Refusal }
+import ./patches { Original }
+import ./rewriting { Rewritten, TooMuchToInsert }
 import ./selection { NoSuchPlace }
 import ./validation
 
@@ -18,6 +22,7 @@ data Options {
 type Command =
   | check(files: Files)                   // validate documents, and suggest repairs
   | allowed(file: cli.File, place: Text)  // list what may come at LINE:COLUMN, or in /book/part[2]
+  | repair(file: cli.File)                // print the document with the suggested edits made
 
 type Files = List<cli.File> where it.size > 0
 type Limit = Int where 0 <= it <= 1 << 48
@@ -32,6 +37,7 @@ table Outcome | exit_code: u8 {
   invalid     | 1
   refused     | 2
   output_lost | 3
+  pipe_closed | 141
 }
 
 // Why a command couldn't be carried out on a document.
@@ -42,8 +48,13 @@ fn Stopped.report(self) -> Outcome {
   :refused
 }
 
-fn read_source(file: cli.File) -> Source {
-  bytes = io.read(file.path()) catch e { fail Stopped { message: e.unquoted() } }
+fn read_bytes(file: cli.File) -> List<u8> {
+  io.read(file.path()) catch e { fail Stopped { message: e.unquoted() } }
+}
+
+fn read_source(file: cli.File) -> Source { decode(file, read_bytes(file)) }
+
+fn decode(file: cli.File, bytes: [u8]) -> Source {
   Source.decode(file.text(), bytes) catch e { fail Stopped { message: "{e}" } }
 }
 
@@ -55,8 +66,9 @@ fn Reader.new(options: Options) -> Reader {
   Reader { dtd, max_expansion: options.max_expansion }
 }
 
-fn Reader.document(self, file: cli.File) -> Document {
-  source = read_source(file)
+fn Reader.document(self, file: cli.File) -> Document { @parse(read_source(file)) }
+
+fn Reader.parse(self, source: Source) -> Document {
   document.read(source, @dtd, @max_expansion) catch e { fail Stopped { message: "{e}" } }
 }
 
@@ -96,6 +108,41 @@ fn list_allowed(file: cli.File, place: Str, reader: Reader) -> Outcome {
   :done
 }
 
+fn repair(file: cli.File, reader: Reader) -> Outcome {
+  rewritten = rewrite_file(file, reader) catch e { return e.report() }
+  left = problems_left(file, rewritten, reader) catch e { return e.report() }
+  io.with_stdout(add => add(rewritten.bytes))
+
+  // Nothing else tells of the edits, so losing this is losing output too.
+  match Stderr.write(rewritten.report(file.text(), left)) {
+    :done => if left == 0 { :done } else { :invalid }
+    :failed(:closed) => :pipe_closed
+    :failed(_) => :output_lost
+  }
+}
+
+fn rewrite_file(file: cli.File, reader: Reader) -> Rewritten {
+  bytes = read_bytes(file)
+  source = decode(file, bytes)
+  saved_as = encoding.detect(file.text(), bytes) catch _ { panic("the file has been decoded") }
+  original = Original { bytes, encoding: saved_as, text: source.text }
+  rewriting.rewrite(reader.parse(source), original) catch TooMuchToInsert(_) {
+    fail Stopped { message: "{file.text()}: too much to insert" }
+  }
+}
+
+// Checks the output as if it had replaced the file.
+fn problems_left(file: cli.File, rewritten: Rewritten, reader: Reader) -> Size {
+  problems = validation.problems(reader.parse(decode(file, rewritten.bytes)))
+
+  // What was held back still doesn't fit, so this leaves no room for anything else.
+  if problems.count(problem => not problem.suggestions.is_empty()) != rewritten.held_back {
+    panic("a repair went wrong, or a file changed while it was being made")
+  }
+
+  problems.size
+}
+
 fn run(options: Options) -> u8 {
   claim before document.read(_, _, limit) { limit == options.max_expansion }
 
@@ -112,6 +159,7 @@ fn run(options: Options) -> u8 {
       exit_code
     }
     :allowed(file, place) => list_allowed(file, place, reader).exit_code
+    :repair(file) => repair(file, reader).exit_code
   }
 }
 

@@ -13,7 +13,12 @@ pub data Note { at: Location, message: Text }
 
 pub data Rewritten { bytes: List<u8>, notes: List<Note> = [], held_back: Size = 0 }
 
-pub fn Rewritten.edits_made(self) -> Size { @notes.size - @held_back }
+pub fn Rewritten.report(self, file: Str, problems_left: Size) -> Text {
+  made = (@notes.size - @held_back).with_noun("edit", "edits")
+  count = "{file}: {made} made, {problems_left.with_noun("problem", "problems")} left"
+  lines = @notes.map(note => "{note.at}: {note.message}") + [count]
+  lines.map(line => messages.printable(line) + "\n").join("")
+}
 
 pub data TooMuchToInsert {}
 
@@ -174,20 +179,15 @@ fn Editor.start_of(self, parent: Element, position: Size) -> Size {
 
 // Whether removals would bring text together as "]]>", which is only allowed to end a CDATA
 // section.
-fn joins_section_end(text: Str, parent: Element, pieces: [Piece]) -> Bool {
-  // `before` is the last two bytes of text so far
-  var before = List<u8>(), from = parent.span.start
+fn joins_section_end(text: [u8], parent: Element, pieces: [Piece]) -> Bool {
+  var joined = List<u8>()  // the end of each stretch that's been kept since the last insertion
+  var from = parent.span.start
   for index, piece in pieces {
-    kept = text.bytes[from..piece.start]
-    before = if piece.content is :nothing {
-      copy (before + kept.last_items(2)).last_items(2)
-    } else {
-      []
-    }
-
+    joined.extend(text[from..piece.start].last_items(2))
+    if piece.content is not :nothing { joined.clear() }
     from = piece.end
-    after = text.bytes[from..(pieces.get(index + 1)?.start else parent.span.closing)]
-    if (before + after.first_items(2)).contains("]]>") { return true }
+    after = text[from..(pieces.get(index + 1)?.start else parent.span.closing)]
+    if concat([joined.last_items(2), after.first_items(2)]).contains("]]>") { return true }
   }
 
   false
