@@ -1,4 +1,6 @@
 import ./document { Source }
+import ./encoding
+import ./model { Alphabet, Letter }
 import ./samples
 
 // The body is on line 2. Returns what it becomes, and then the notes.
@@ -95,4 +97,193 @@ test "the work of the insertions that are made has to be under a million" {
   expect with_much_work("(s, a, a)", "<r><s/></r>") fails TooMuchToInsert {}
   expect with_much_work("(s, big, x)", "<r><s/></r>").size == 4
   expect with_much_work("(s)", "<r><s/><s/></r>").size == 4
+}
+
+// A plain model of the whole job, from the ticket's words. It takes `check`'s edits as given.
+
+type Filler = none_at_all | bracket | brackets | angle
+
+table filler_text(filler: Filler) -> Str {
+  :none_at_all => ""
+  :bracket     => "]"
+  :brackets    => "\r\n]]"
+  :angle       => ">"
+}
+
+type Form = empty_tag | two_tags | entity
+type Id = Int where 1 <= it <= 2
+type Nodes = List<Node> where it.size <= 3
+
+// An element and the text after it. As an entity, it has no children or attributes, and comes
+// twice.
+data Node { letter: Letter, form: Form, id: Id?, to: Id?, children: Nodes, after: Filler }
+
+data Drawn {
+  name: Text,
+  id: Text?,
+  to: Text?,
+  node: Node,
+  children: List<Size>,
+  inside: List<Size>,
+}
+
+// Lists the elements in the order of their start tags, and returns the positions of the outermost.
+fn flatten(node: Node, edit all: List<Drawn>) -> List<Size> {
+  index = all.size
+  plain = Drawn { name: "{node.letter}", id: none, to: none, node, children: [], inside: [] }
+  if node.form is :entity {
+    all.extend([plain, plain])
+    return [index, index + 1]
+  }
+
+  all.push(Drawn { ..plain, id: node.id.map(n => "a-{n}"), to: node.to.map(n => "a-{n}") })
+  for child in node.children {
+    positions = flatten(child, edit all)
+    all[index].children.extend(positions)
+  }
+
+  all[index].inside = List.filled_by(all.size - index, at => index + at)
+  [index]
+}
+
+type Model {
+  alphabet: Alphabet,
+  all: List<Drawn>,
+  changes: Map<Size, List<Change>>,
+  held: List<Text> = [],
+  made: Size = 0,
+  ids: List<Text> = [],
+}
+
+fn Model.is_from_entity(self, index: Size) -> Bool { @all[index].node.form is :entity }
+
+// Whether it's the second element that its reference gives.
+fn Model.is_second(self, children: [Size], position: Size) -> Bool {
+  position < children.size
+    and @is_from_entity(children[position])
+    and children[..position].count(child => @is_from_entity(child)) % 2 == 1
+}
+
+fn Model.reason(self, index: Size, changes: [Change]) -> Text? {
+  children = @all[index].children
+  removed = changes.filter_map(change => if change is :remove(at) { children[at] } else { none })
+  inserted = changes.filter_map(change => if change is :insert(name, _) { "{name}" } else { none })
+  if @is_from_entity(index)
+      or removed.any(child => @is_from_entity(child))
+      or changes.any(change => change is :insert(_, at) and @is_second(children, at)) {
+    return "an edit is inside an entity"
+  }
+
+  if inserted.first_where(name => not @alphabet.work().has(name)) is some(name) {
+    return "<{name}> can't be finished"
+  }
+
+  for child in removed {
+    for id in @all[child].inside.filter_map(inner => @all[inner].id) {
+      for other, element in @all {
+        if element.to == id and not @all[child].inside.has(other) {
+          return "the ID \"{id}\" is referred to"
+        }
+      }
+    }
+  }
+
+  var text = ""
+  for position, child in children {
+    if changes.any(change => change is :insert(_, at) and at == position) { text.add("<>") }
+    if not removed.has(child) { text.add("<>") }
+    text.add(filler_text(@all[child].node.after))
+  }
+
+  if text.contains("]]>") { "it can't be written" } else { none }
+}
+
+fn Model.inserted(edit self, name: Str) -> Text {
+  var tag = "<{name}"
+  if @alphabet.required[Int(Letter.from_name(name) else panic("it's a letter"))] > 0 {
+    var number = 1
+    while @ids.has("{name}-{number}")
+        or @all.any(each => each.id == "{name}-{number}" or each.to == "{name}-{number}") {
+      number += 1
+    }
+
+    @ids.push("{name}-{number}")
+    tag.add(" n0=\"{name}-{number}\"")
+  }
+
+  var content = ""
+  for child in @alphabet.filling(name) { content.add(@inserted(child)) }
+  if content == "" { "{tag}/>" } else { "{tag}>{content}</{name}>" }
+}
+
+fn Model.written(edit self, index: Size) -> Text {
+  element = @all[index]
+  var changes: List<Change> = copy @changes.get(index) else []
+  if changes.size > 0 and @reason(index, changes) is some(reason) {
+    @held.push("<{element.name}> is left as it is: {reason}")
+    changes.clear()
+  }
+
+  @made += changes.size
+  if element.node.form is :entity { return "&{element.name};" }
+  var content = ""
+  for position in 0..=element.children.size {
+    for change in changes {
+      if change is :insert(name, at) and at == position { content.add(@inserted(name)) }
+    }
+
+    child = element.children.get(position) else break
+    text = if changes.has(:remove(position)) { "" } else { @written(child) }
+    if not @is_second(element.children, position) { content.add(text) }
+    if not @is_from_entity(child) or @is_second(element.children, position) {
+      content.add(filler_text(@all[child].node.after))
+    }
+  }
+
+  var tag = "<{element.name} "
+  if element.id is some(id) { tag.add("n0='{id}' ") }
+  if element.to is some(id) { tag.add("to='{id}'") }
+  if element.node.form is :empty_tag and element.children.is_empty() and content == "" {
+    "{tag}/>"
+  } else {
+    "{tag}>{content}</{element.name}>"
+  }
+}
+
+test "the output and the report are the model's" (
+  alphabet: Alphabet,
+  letter: Letter,
+  children: Nodes,
+) {
+  var all = List<Drawn>()
+  _ = flatten(
+    Node { letter, form: :empty_tag, id: none, to: none, children, after: :angle },
+    edit all,
+  )
+  var start = "<!DOCTYPE r [{alphabet.written().replace("n0 CDATA", "n0 ID")}"
+  for name in Letter.all {
+    start.add(
+      "<!ATTLIST {name} n0 ID #IMPLIED to IDREF #IMPLIED><!ENTITY {name} '<{name}/><{name}/>'>"
+    )
+  }
+
+  var expected = Model { alphabet, all, changes: Map() }
+  text = "{start}]>{expected.written(0)}"
+  parsed = document.read(Source.decode("f", text), none, 100_000)
+  for problem in contents.check(parsed) {
+    index = parsed.elements.find_where(element => element.at == problem.at) else continue
+    expected.changes.get_or_insert(index, []).extend(problem.suggestions.map(each => each.change))
+  }
+
+  found =
+    rewrite(parsed, Original { bytes: text, encoding: :utf8, text: encoding.decode("f", text) })
+  expect found.bytes.utf8_lossy() == "{start}]>{expected.written(0)}"
+  expect found.notes.map(note => note.message).filter(line => line.starts_with("<"))
+    == expected.held
+  expect found.held_back == expected.held.size
+    and found.notes.size == found.held_back + expected.made
+
+  // It's well-formed, and only what was held back still doesn't fit.
+  again = document.read(Source.decode("f", found.bytes), none, 100_000)
+  expect contents.check(again).count(problem => problem.suggestions.size > 0) == found.held_back
 }
