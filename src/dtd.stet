@@ -31,9 +31,30 @@ pub fn Dtd.attribute_rules(self, element: Str) -> read AttributeRules? {
 
 // The names of the attributes whose rules are wanted, by element.
 pub fn Dtd.attributes_where(self, is_wanted: fn(AttributeRule) -> Bool) -> Map<Text, List<Text>> {
+  claim every element: Text {
+    every name: Text {
+      if @attribute_rules(element) is some(rules)
+          and rules.get(name) is some(rule)
+          and is_wanted(rule) {
+        result.get(element) is some(names) and names.has(name)
+      }
+    }
+  }
+
   var found = Map<Text, List<Text>>()
   for element, rules in @attributes {
+    spec before = found
     for name, rule in rules {
+      invariant every other, names in before {
+        found.get(other) is some(now) and names.is_prefix_of(now)
+      }
+
+      invariant every done, earlier in rules {
+        _rest.has(done)
+          or not is_wanted(earlier)
+          or (found.get(element) is some(names) and names.has(done))
+      }
+
       if is_wanted(rule) { found.get_or_insert(element, []).push(name) }
     }
   }

@@ -109,6 +109,15 @@ fn list_allowed(file: cli.File, place: Str, reader: Reader) -> Outcome {
 }
 
 fn repair(file: cli.File, reader: Reader) -> Outcome {
+  // Nothing is printed for a document that's refused, or before the output has been checked.
+  claim before io.with_stdout(_) { problems_left returned _ }
+  claim if succeeds and result is :refused { io.with_stdout never called }
+  claim if succeeds and result.exit_code <= 1 {
+    io.with_stdout returned _ and any problems_left(_, _, _) returned count {
+      result.exit_code == if count == 0 { 0 } else { 1 }
+    }
+  }
+
   rewritten = rewrite_file(file, reader) catch e { return e.report() }
   left = problems_left(file, rewritten, reader) catch e { return e.report() }
   io.with_stdout(add => add(rewritten.bytes))

@@ -5,10 +5,17 @@ pub type NewIds {
   last_numbers: Map<Text, Size> = Map(),  // by element; all up to that number are taken
 }
 
-pub fn NewIds.new(take taken: Set<Frozen<Text>>) -> NewIds { NewIds { taken } }
+pub fn NewIds.new(take taken: Set<Frozen<Text>>) -> NewIds {
+  claim identical(result.taken, old taken)
+
+  NewIds { taken }
+}
 
 // The element's name, a hyphen, and the lowest number from 1 that isn't taken.
 pub fn NewIds.next(edit self, element: Text) -> Frozen<Text> {
+  claim not (old @taken).has(result)
+  claim every id: Frozen<Text> { @taken.has(id) == ((old @taken).has(id) or id == result) }
+
   edit number = @last_numbers.get_or_insert(element, 0)
   loop {
     number += 1

@@ -24,6 +24,22 @@ pub data TooMuchToInsert {}
 
 // `document` has to be what was read from `original`.
 pub fn rewrite(document: Document, original: Original) -> Rewritten {
+  // Where all children fit, nothing is changed or refused.
+  claim if every element in document.elements { not contents.needs_repair(document, element) } {
+    succeeds and result.bytes == original.bytes and result.notes.is_empty()
+  }
+
+  // Nothing is changed without a word.
+  claim if succeeds and result.notes.size == result.held_back { result.bytes == original.bytes }
+
+  // New IDs come from one source, which knows every ID and reference of the original.
+  claim NewIds.new.calls.size <= 1
+  claim before NewIds.new(taken) {
+    every name: Frozen<Text> {
+      if references.is_in_use(name, document) { taken.has(name) }
+    }
+  }
+
   repairs = contents.check(document).filter(problem => not problem.suggestions.is_empty())
   if repairs.is_empty() { return Rewritten { bytes: copy original.bytes } }
 
@@ -54,6 +70,8 @@ type Content = nothing | markup(Text) | element(Text)
 
 // IDs are numbered in the order of the output, which isn't that of the repairs.
 fn written(pieces: [Piece], fillings: Fillings, take ids: NewIds) -> List<Patch> {
+  claim result.size == pieces.size
+
   var found = List<Patch>()
   for piece in pieces.sorted_by(each => each.start) {
     text = match piece.content {
@@ -81,6 +99,10 @@ data Plan { pieces: List<Piece> = [], notes: List<Note> = [], held_back: Size = 
 
 // The repairs are in the order of their elements, so each comes before those inside it.
 fn Editor.plan(self, repairs: [Problem]) -> Plan {
+  proved require every repair in repairs { repair.suggestions.size > 0 }
+  claim result.held_back <= result.notes.size
+  claim if result.notes.size == result.held_back { result.pieces.is_empty() }
+
   ends = @document.subtree_ends()
   var plan = Plan {}, is_removed = List.filled(ends.size, false)
   for repair in repairs {
@@ -125,6 +147,15 @@ HeldBack is Shown {
 
 // Fails with the first reason to hold the repair back, if there's one.
 fn Editor.pieces_for(self, parent: Element, changes: [Change]) -> List<Piece> {
+  claim if succeeds {
+    every change in changes {
+      match change {
+        :insert(name, _) => @fillings.has(name) and not @unwritable.has(name)
+        :remove(position) => @needed_ids[parent.children[position]] is none
+      }
+    }
+  }
+
   var pieces = List<Piece>()
   for change in changes {
     pieces.push(@piece_for(parent, change) else fail HeldBack.in_entity)
