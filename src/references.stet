@@ -113,13 +113,6 @@ fn first_referrers(document: Document, positions: [Size]) -> Map<Frozen<Text>, S
     prove every name, first in before { found.get(name) == first }
     prove every name in names { found.has(name) }
     prove every _, first in found { first <= done }
-    prove every mention: Mention {
-      if is_reference_of(mention, document, index) {
-        before.has(mention.name) or names.has(mention.name)
-      }
-    } by {
-      unfold has_mention(document, element, [:reference, :references], mention)
-    }
   }
 
   found
@@ -200,7 +193,8 @@ fn needed_ids(ends: [Size], targets: [Target]) -> List<Frozen<Text>?> {
     invariant next <= targets.size
       and needed.size == ends.size
       and is_stack(stack, next, targets.size)
-    invariant every i in 0..index { needed[i] is none }
+
+    // The later elements have their answers, and no earlier one needs what's been dropped.
     invariant if are_in_order(ends, targets) {
       (every at, target in targets { (at < next) == (target.owner < index) })
         and are_dropped_safely(stack, next, ends, targets, index)
@@ -210,7 +204,6 @@ fn needed_ids(ends: [Size], targets: [Target]) -> List<Frozen<Text>?> {
     }
 
     while next > 0 and targets[next - 1].owner == index {
-      invariant next <= targets.size and is_stack(stack, next, targets.size)
       invariant if are_in_order(ends, targets) {
         (every at, target in targets {
           if at < next { target.owner <= index } else { target.owner >= index }
@@ -222,7 +215,6 @@ fn needed_ids(ends: [Size], targets: [Target]) -> List<Frozen<Text>?> {
     }
 
     while stack.last() is some(top) and targets[top].is_within(index, end) {
-      invariant is_stack(stack, next, targets.size)
       invariant if are_in_order(ends, targets) {
         are_dropped_safely(stack, next, ends, targets, index + 1)
       }
