@@ -57,8 +57,8 @@
 - A line and column inside a tag stand for the position after that tag.
 - `repair` holds back the removal of an ID that's referred to even if another element has the same ID,
   or if the reference is being removed too.
-- An entity's first child has no place before it if that entity is used in another, after a child.
-  An insertion there is inside an entity.
+- Where one entity uses another, `repair` can only insert before the first child that the outermost
+  reference gives.
 - A removal that would join text into `]]>` can't be written. Nor can an insertion if the encoding
   lacks a character of any name in it, including its children's and its ID attributes'.
 - An inserted element that's declared with several `#REQUIRED` IDs gets a new value for each.
