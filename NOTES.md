@@ -64,4 +64,5 @@
 - An inserted element that's declared with several `#REQUIRED` IDs gets a new value for each.
 - A document that says it's ISO-10646-UCS-2 is read and written as UTF-16.
 - Work that's held back, or is inside a removed child, doesn't count toward `too much to insert`.
+- `repair` counts the problems left against the DTD and entities' files as it first read them.
 - `repair` prints its report after the document, and not at all if the document was lost.

@@ -2,7 +2,7 @@
 import ./dtd { Dtd }
 import ./encoding
 import ./entities { Entities }
-import ./input { Input }
+import ./input { FileTexts, Input }
 import ./local_files { FileName, Unreadable }
 import ./messages { Location, Problem, Refusal }
 import ./syntax
@@ -55,6 +55,8 @@ pub data Document {
   elements: List<Element>,     // in the order of their start tags, so the root is first
   problems: List<Problem>,     // those that were noticed while reading
   file_exits: List<Location>,  // each reference to an entity's file, and each end of one
+  dtd_file: Source?,
+  file_texts: FileTexts,
 }
 
 pub spec fn Document.children_of(self, element: Element) -> [Text] {
@@ -98,11 +100,17 @@ pub fn Source.decode(file: Str, bytes: [u8]) -> Source {
   Source { file, text: Frozen.of(encoding.decode(file, bytes)) }
 }
 
-// `chosen_dtd` takes the place of any file that the DOCTYPE names.
-pub fn read(source: Source, chosen_dtd: Source?, expansion_limit: Size) -> Document {
+// `chosen_dtd` takes the place of any file that the DOCTYPE names, and `file_texts` of entities'
+// files.
+pub fn read(
+  source: Source,
+  chosen_dtd: Source?,
+  expansion_limit: Size,
+  file_texts: FileTexts = Map(),
+) -> Document {
   // There's one count for the whole document, and only the DTD's file is let in without it.
   claim Input.new.calls.size <= 1 and Input.enter_dtd.calls.size <= 1
-  claim before Input.new(_, _, limit) { limit == expansion_limit }
+  claim before Input.new(_, _, limit, _) { limit == expansion_limit }
 
   // No document gets through unless its entities were searched for recursion.
   claim if succeeds {
@@ -111,7 +119,7 @@ pub fn read(source: Source, chosen_dtd: Source?, expansion_limit: Size) -> Docum
 
   claim if succeeds { messages.suggest_nothing(result.problems) }
 
-  var input = Input(source.file, source.text, expansion_limit), dtd = Dtd()
+  var input = Input(source.file, source.text, expansion_limit, file_texts), dtd = Dtd()
   syntax.skip_xml_declaration(edit input, :document)
   skip_asides(edit input)
   doctype = if input.is_at("<!DOCTYPE") { some(read_doctype(edit input, edit dtd)) } else { none }
@@ -120,7 +128,8 @@ pub fn read(source: Source, chosen_dtd: Source?, expansion_limit: Size) -> Docum
   }
 
   // This comes second, so that the document's own declarations win.
-  if (chosen_dtd else doctype?.named_dtd()) is some(external) {
+  dtd_file = chosen_dtd else doctype?.named_dtd()
+  if dtd_file is some(external) {
     input.enter_dtd(external.file, external.text)
     syntax.skip_xml_declaration(edit input, :external)
     dtd.read_declarations(edit input)
@@ -142,6 +151,8 @@ pub fn read(source: Source, chosen_dtd: Source?, expansion_limit: Size) -> Docum
     elements,
     problems: input.problems,
     file_exits: input.file_exits,
+    dtd_file,
+    file_texts: input.file_texts,
   }
 }
 

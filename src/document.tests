@@ -147,3 +147,10 @@ test "each element knows its place in the document's own text, or that of its re
 
   expect found == ["<b v='&v;/>' |/>", "&out", "&out", "<e>&in;|</e >", "&in", "&in"]
 }
+
+test "a document can be read again from the files that it kept, with none on the disk" {
+  source = Source.decode("f", `<!DOCTYPE a SYSTEM "d"><a>&e;</a>`)
+  dtd = Source.decode("d", `<!ENTITY e SYSTEM "e">`)
+  first = read(source, dtd, 100, Map.of_pairs([("e", Frozen.of("<b/>"))]))
+  expect read(source, first.dtd_file, 100, first.file_texts).outline(0) == "a(b)"
+}

@@ -23,6 +23,9 @@ spec fn Frame.references(self) -> [Text] {
   if @reference is some(reference) { [reference.value] } else { [] }
 }
 
+// The texts of entities' files, by path.
+pub type FileTexts = Map<Text, Frozen<Text>>
+
 spec data Total { bytes: Int }
 
 pub type Input {
@@ -32,7 +35,7 @@ pub type Input {
   bytes_read: Size = 0,
   own_size: ProofOnly<Total>,  // of the document and the DTD's own file
   texts_entered: Size = 0,
-  file_texts: Map<Text, Frozen<Text>> = Map(),  // so that an entity's file is read only once
+  pub readonly file_texts: FileTexts,  // so that an entity's file is read only once
   pub is_standalone: Bool = false,
   pub declaration_depth: Size = 0,  // where the DTD's current declaration began
   pub readonly problems: List<Problem> = [],
@@ -50,13 +53,19 @@ pub type Input {
 
   claim messages.suggest_nothing(@problems)
 
-pub fn Input.new(file: Str, take text: Frozen<Text>, expansion_limit: Size) -> Input {
+pub fn Input.new(
+  file: Str,
+  take text: Frozen<Text>,
+  expansion_limit: Size,
+  take file_texts: FileTexts = Map(),
+) -> Input {
   claim result.expansion.limit == expansion_limit and result.own_size.bytes == (old text).size
 
   Input {
     own_size: proof_only(Total { bytes: text.size }),
     frame: Frame { text, location: messages.start_of(file) },
     expansion: Expansion(expansion_limit),
+    file_texts,
   }
 }
 

@@ -6,6 +6,7 @@ import ./allowed
 import ./document { Document, Source }
 import ./encoding
 import ./expansion
+import ./input { FileTexts }
 import ./messages { Refusal }
 import ./patches { Original }
 import ./rewriting { Rewritten, TooMuchToInsert }
@@ -59,7 +60,7 @@ fn decode(file: cli.File, bytes: [u8]) -> Source {
 }
 
 // What all the documents are read with. The DTD is read just once, since it may be a pipe.
-type Reader { dtd: Source?, max_expansion: Limit }
+type Reader { dtd: Source?, max_expansion: Limit, file_texts: FileTexts = Map() }
 
 fn Reader.new(options: Options) -> Reader {
   dtd = if options.dtd is some(chosen) { some(read_source(chosen)) } else { none }
@@ -69,7 +70,9 @@ fn Reader.new(options: Options) -> Reader {
 fn Reader.document(self, file: cli.File) -> Document { @parse(read_source(file)) }
 
 fn Reader.parse(self, source: Source) -> Document {
-  document.read(source, @dtd, @max_expansion) catch e { fail Stopped { message: "{e}" } }
+  document.read(source, @dtd, @max_expansion, @file_texts) catch e {
+    fail Stopped { message: "{e}" }
+  }
 }
 
 fn print_lines<E>(write: fn(fn(Str) fails io.Error) fails E) {
@@ -118,8 +121,8 @@ fn repair(file: cli.File, reader: Reader) -> Outcome {
     }
   }
 
-  rewritten = rewrite_file(file, reader) catch e { return e.report() }
-  left = problems_left(file, rewritten, reader) catch e { return e.report() }
+  (rewritten, same_files) = rewrite_file(file, reader) catch e { return e.report() }
+  left = problems_left(file, rewritten, same_files) catch e { return e.report() }
   io.with_stdout(add => add(rewritten.bytes))
 
   // Nothing else tells of the edits, so losing this is losing output too.
@@ -130,14 +133,18 @@ fn repair(file: cli.File, reader: Reader) -> Outcome {
   }
 }
 
-fn rewrite_file(file: cli.File, reader: Reader) -> Rewritten {
+// Also returns a reader with the other files as they were read, since they might change.
+fn rewrite_file(file: cli.File, reader: Reader) -> (Rewritten, Reader) {
   bytes = read_bytes(file)
   source = decode(file, bytes)
   saved_as = encoding.detect(file.text(), bytes) catch _ { panic("the file has been decoded") }
   original = Original { bytes, encoding: saved_as, text: source.text }
-  rewriting.rewrite(reader.parse(source), original) catch TooMuchToInsert(_) {
+  parsed = reader.parse(source)
+  rewritten = rewriting.rewrite(parsed, original) catch TooMuchToInsert(_) {
     fail Stopped { message: "{file.text()}: too much to insert" }
   }
+
+  (rewritten, Reader { ..reader, dtd: parsed.dtd_file, file_texts: parsed.file_texts })
 }
 
 // Checks the output as if it had replaced the file.
@@ -146,14 +153,14 @@ fn problems_left(file: cli.File, rewritten: Rewritten, reader: Reader) -> Size {
 
   // What was held back still doesn't fit, so this leaves no room for anything else.
   if problems.count(problem => not problem.suggestions.is_empty()) != rewritten.held_back {
-    panic("a repair went wrong, or a file changed while it was being made")
+    panic("a repair left children that don't fit")
   }
 
   problems.size
 }
 
 fn run(options: Options) -> u8 {
-  claim before document.read(_, _, limit) { limit == options.max_expansion }
+  claim before document.read(_, _, limit, _) { limit == options.max_expansion }
 
   // A good document never hides a bad one.
   claim if succeeds {
