@@ -1,9 +1,12 @@
 # Notes
 
 ## Open questions about the spec
-- An element that `repair` inserts may have an IDREF attribute with a default, and that may name an ID
-  which another edit removes. Should that removal be held back? The ticket says to go by the original,
-  where nothing refers to the ID, so it's made. The new reference counts among the problems left.
+- What should `--keep-removed` do with a child that has `--` in it, as one with a comment does? No
+  comment can hold that (rule 9), and it may not be altered or dropped (rule 12). So its parent is left
+  as it is, with `it can't be written`, though plain `repair` would make that repair.
+- With `--keep-removed`, are "today's rules" applied to the output with its comments? They're taken to
+  be. So the `<b/>` in `]]<b/>>` is removed, since its comment keeps the text apart. And a comment in
+  an `EMPTY` element is written, and counts as a problem left, since `check` would report it.
 
 ## Rules that must always hold
 1. If I make the suggested edits, the element's children fit its pattern.
@@ -19,6 +22,8 @@
    I was told that it was left as it is.
 10. `repair` changes no byte outside the edits that it reports, so a valid document comes out identical.
 11. Every ID that `repair` writes is new, and it never removes one that's still referred to.
+12. With `--keep-removed`, nothing that I wrote is lost: each child that's reported as removed is in the
+    output, byte for byte, in its place.
 
 ## Other rules
 - A document that isn't well-formed, or needs a file that can't be read, is refused at the first such
@@ -56,7 +61,8 @@
 - Declarations of the five predefined entities, such as `lt`, are ignored.
 - A line and column inside a tag stand for the position after that tag.
 - `repair` holds back the removal of an ID that's referred to even if another element has the same ID,
-  or if the reference is being removed too.
+  or if the reference is being removed too. It goes by the original, so an inserted element's default
+  reference holds no removal back, and counts among the problems left if its ID is gone.
 - Where one entity uses another, `repair` can only insert before the first child that the outermost
   reference gives.
 - A removal that would join text into `]]>` can't be written. Nor can an insertion if the encoding
