@@ -503,6 +503,24 @@ test "an ID that's referred to from outside stays, and repairs inside go ahead" 
   })
 }
 
+test "an inserted element's default reference holds no removal back" with scenarios {
+  with_tool(() => {
+    dtd = """
+      <!ELEMENT doc (see)><!ELEMENT see EMPTY><!ATTLIST see to IDREF 'n1'>
+      <!ELEMENT note EMPTY><!ATTLIST note id ID #IMPLIED>
+      """
+    expect repair_of(dtd, doc("<note id='n1'/>")) == repaired_as(
+      doc("<see/>"),
+      [
+        "d.xml:3:1: insert <see> before child 1, <note>",
+        "d.xml:3:1: remove child 1, <note>",
+        "d.xml: 2 edits made, 1 problem left",
+      ],
+      exit_code: 1,
+    )
+  })
+}
+
 test "edits go beside an entity's reference, and never inside the entity" with scenarios {
   with_tool(() => {
     write_file("one.xml", "<!-- one -->\n<chapter><para>No title</para></chapter>\n")
