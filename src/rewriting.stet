@@ -1,4 +1,5 @@
 // Makes the edits that `check` suggests, and holds back each repair that would do harm.
+import ./comments
 import ./contents
 import ./document { Document, Element }
 import ./filling { Fillings }
@@ -22,8 +23,9 @@ pub fn Rewritten.report(self, file: Str, problems_left: Size) -> Text {
 
 pub data TooMuchToInsert {}
 
-// `document` has to be what was read from `original`.
-pub fn rewrite(document: Document, original: Original) -> Rewritten {
+// `document` has to be what was read from `original`. With `keep_removed`, each child that's
+// removed stays in its place as a comment.
+pub fn rewrite(document: Document, original: Original, keep_removed: Bool = false) -> Rewritten {
   // Where all children fit, nothing is changed or refused.
   claim if every element in document.elements { not contents.needs_repair(document, element) } {
     succeeds and result.bytes == original.bytes and result.notes.is_empty()
@@ -51,6 +53,11 @@ pub fn rewrite(document: Document, original: Original) -> Rewritten {
     fillings,
     unwritable: filling.unwritable(fillings, original.encoding),
     needed_ids: found.needed_ids,
+    removal: if keep_removed {
+      :comment_out(comments.can_hold_each(original.text, document.elements))
+    } else {
+      :cut_out
+    },
   }
 
   plan = editor.plan(repairs)
@@ -93,7 +100,11 @@ data Editor {
   fillings: read Fillings,
   unwritable: Set<Text>,
   needed_ids: [Frozen<Text>?],
+  removal: Removal,
 }
+
+// `can_hold` says for each element whether a comment can hold it.
+type Removal = cut_out | comment_out(can_hold: List<Bool>)
 
 data Plan { pieces: List<Piece> = [], notes: List<Note> = [], held_back: Size = 0, work: Size = 0 }
 
@@ -118,7 +129,9 @@ fn Editor.plan(self, repairs: [Problem]) -> Plan {
 
     plan.pieces.append(pieces)
     for suggestion in repair.suggestions {
-      plan.notes.push(Note { at: suggestion.at, message: suggestion.message })
+      is_kept = suggestion.change is :remove(_) and @removal is :comment_out(_)
+      ending = if is_kept { " (kept as a comment)" } else { "" }
+      plan.notes.push(Note { at: suggestion.at, message: suggestion.message + ending })
       match suggestion.change {
         :insert(name, _) => plan.work += @fillings[name].work
         :remove(position) => {
@@ -171,9 +184,19 @@ fn Editor.pieces_for(self, parent: Element, changes: [Change]) -> List<Piece> {
     }
   }
 
-  if changes.any(change => change is :insert(name, _) and @unwritable.has(name))
-      or joins_section_end(@text, parent, pieces) {
+  if changes.any(change => change is :insert(name, _) and @unwritable.has(name)) {
     fail HeldBack.unwritable
+  }
+
+  match @removal {
+    :cut_out => if joins_section_end(@text, parent, pieces) { fail HeldBack.unwritable }
+    :comment_out(can_hold) => {
+      if changes.any(change => change is :remove(at) and not can_hold[parent.children[at]]) {
+        fail HeldBack.unwritable
+      }
+
+      pieces = commented_out(pieces)
+    }
   }
 
   if parent.end_tag is not none { return pieces }
@@ -206,6 +229,22 @@ fn Editor.piece_for(self, parent: Element, change: Change) -> Piece? {
 fn Editor.start_of(self, parent: Element, position: Size) -> Size {
   child = parent.children.get(position) else return parent.span.closing
   @document.elements[child].span.start
+}
+
+// Puts a comment's marks around each range that was to be cut out. The range itself is then copied
+// from the file, so it keeps its own line ends.
+fn commented_out(pieces: [Piece]) -> List<Piece> {
+  var marked = List<Piece>()
+  for piece in pieces {
+    if piece.content is :nothing {
+      marked.push(Piece { start: piece.start, end: piece.start, content: :markup("<!--") })
+      marked.push(Piece { start: piece.end, end: piece.end, content: :markup("-->") })
+    } else {
+      marked.push(piece)
+    }
+  }
+
+  marked
 }
 
 // Whether removals would bring text together as "]]>", which is only allowed to end a CDATA

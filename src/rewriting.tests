@@ -4,10 +4,12 @@ import ./model { Alphabet, Letter }
 import ./samples
 
 // The body is on line 2. Returns what it becomes, and then the notes.
-fn rewritten(declarations: Str, body: Str) -> List<Text> {
+fn rewritten(declarations: Str, body: Str, keep_removed: Bool = false) -> List<Text> {
   text = "<!DOCTYPE r [{declarations}{samples.letters}]>\n{body}"
-  parsed = document.read(Source.decode("f", text), none, 1_000)
-  found = rewrite(parsed, Original { bytes: text, encoding: :utf8, text })
+  source = Source.decode("f", text)
+  parsed = document.read(source, none, 1_000)
+  found =
+    rewrite(parsed, Original { bytes: text, encoding: :utf8, text: source.text }, keep_removed)
   output = found.bytes.utf8_lossy()
   ["{output[text.size - body.size..]}"] + found.notes.map(note => "{note.at}: {note.message}")
 }
@@ -84,6 +86,45 @@ test can_join {
   "]]<b/><![CDATA[]]>" => true
 }
 
+test "a comment keeps the text on either side of it apart" {
+  expect rewritten("<!ELEMENT r (#PCDATA)>", "<r>]]<b/>></r>", keep_removed: true)
+    == ["<r>]]<!--<b/>-->></r>", "f:2:6: remove child 1, <b> (kept as a comment)"]
+}
+
+test "a child that no comment can hold has its parent's whole repair held back" {
+  declarations = "<!ELEMENT r (a)><!ENTITY e--e ''>"
+  child = each(
+    "<x>a--b</x>",
+    "<x><!-- c --></x>",
+    "<x y='--'/>",
+    "<x--/>",
+    "<x><y><![CDATA[--]]></y></x>",
+    "<x><?p --?></x>",
+    "<x>&e--e;</x>",
+    "<x><![CDATA[--><a/><!--]]></x>",  // In a comment, this would still be well-formed.
+  )
+  body = "<r><b/>{child}</r>"
+  expect rewritten(declarations, body, keep_removed: true)
+    == [body, "f:2:1: <r> is left as it is: it can't be written"]
+  expect rewritten(declarations, body)[0] == "<r><a/></r>"
+}
+
+test "only two hyphens together in the child's own text keep it out of a comment" {
+  child = each("<x-/>", "<x>- -\r\n-</x>", "<x>&e;</x>", "<x>-&#45;</x>")
+  found =
+    rewritten("<!ELEMENT r (#PCDATA)><!ENTITY e '--'>", "<r>--{child}--</r>", keep_removed: true)
+  expect found[0] == "<r>--<!--{child}-->--</r>"
+}
+
+test "repairs go ahead inside a child that no comment can hold" {
+  declarations = "<!ELEMENT r (a?)><!ELEMENT s (#PCDATA)>"
+  expect rewritten(declarations, "<r><s>--<b/></s></r>", keep_removed: true) == [
+    "<r><s>--<!--<b/>--></s></r>",
+    "f:2:1: <r> is left as it is: it can't be written",
+    "f:2:9: remove child 1, <b> (kept as a comment)",
+  ]
+}
+
 // A <big> is 999,000 of work, nearly all of it in attributes that aren't written. A <w> is 998, and
 // an <s> needs one of each.
 fn with_much_work(root: Str, body: Str) -> List<Text> {
@@ -101,13 +142,15 @@ test "the work of the insertions that are made has to be under a million" {
 
 // A plain model of the whole job, from the ticket's words. It takes `check`'s edits as given.
 
-type Filler = none_at_all | bracket | brackets | angle
+type Filler = none_at_all | bracket | brackets | angle | hyphen | hyphens
 
 table filler_text(filler: Filler) -> Str {
   :none_at_all => ""
   :bracket     => "]"
   :brackets    => "\r\n]]"
   :angle       => ">"
+  :hyphen      => "-"
+  :hyphens     => "--"
 }
 
 type Form = empty_tag | two_tags | entity
@@ -150,8 +193,10 @@ type Model {
   alphabet: Alphabet,
   all: List<Drawn>,
   changes: Map<Size, List<Change>>,
+  keep_removed: Bool,
   held: List<Text> = [],
   made: Size = 0,
+  kept: Size = 0,
   ids: List<Text> = [],
 }
 
@@ -162,6 +207,18 @@ fn Model.is_second(self, children: [Size], position: Size) -> Bool {
   position < children.size
     and @is_from_entity(children[position])
     and children[..position].count(child => @is_from_entity(child)) % 2 == 1
+}
+
+fn Model.original(self, index: Size) -> Text {
+  var unchanged = Model { ..self, changes: Map() }
+  unchanged.written(index)
+}
+
+// What's left in a removed child's place.
+fn Model.removed(edit self, child: Size) -> Text {
+  if not @keep_removed { return "" }
+  @kept += 1
+  "<!--{@original(child)}-->"
 }
 
 fn Model.reason(self, index: Size, changes: [Change]) -> Text? {
@@ -188,10 +245,14 @@ fn Model.reason(self, index: Size, changes: [Change]) -> Text? {
     }
   }
 
+  if @keep_removed and removed.any(child => @original(child).contains("--")) {
+    return "it can't be written"
+  }
+
   var text = ""
   for position, child in children {
     if changes.any(change => change is :insert(_, at) and at == position) { text.add("<>") }
-    if not removed.has(child) { text.add("<>") }
+    if @keep_removed or not removed.has(child) { text.add("<>") }
     text.add(filler_text(@all[child].node.after))
   }
 
@@ -233,7 +294,7 @@ fn Model.written(edit self, index: Size) -> Text {
     }
 
     child = element.children.get(position) else break
-    text = if changes.has(:remove(position)) { "" } else { @written(child) }
+    text = if changes.has(:remove(position)) { @removed(child) } else { @written(child) }
     if not @is_second(element.children, position) { content.add(text) }
     if not @is_from_entity(child) or @is_second(element.children, position) {
       content.add(filler_text(@all[child].node.after))
@@ -267,7 +328,8 @@ test "the output and the report are the model's" (
     )
   }
 
-  var expected = Model { alphabet, all, changes: Map() }
+  keep_removed = each(false, true)
+  var expected = Model { alphabet, all, changes: Map(), keep_removed }
   text = "{start}]>{expected.written(0)}"
   parsed = document.read(Source.decode("f", text), none, 100_000)
   for problem in contents.check(parsed) {
@@ -275,13 +337,14 @@ test "the output and the report are the model's" (
     expected.changes.get_or_insert(index, []).extend(problem.suggestions.map(each => each.change))
   }
 
-  found =
-    rewrite(parsed, Original { bytes: text, encoding: :utf8, text: encoding.decode("f", text) })
+  original = Original { bytes: text, encoding: :utf8, text: encoding.decode("f", text) }
+  found = rewrite(parsed, original, keep_removed)
   expect found.bytes.utf8_lossy() == "{start}]>{expected.written(0)}"
   expect found.notes.map(note => note.message).filter(line => line.starts_with("<"))
     == expected.held
   expect found.held_back == expected.held.size
     and found.notes.size == found.held_back + expected.made
+  expect found.notes.count(note => note.message.ends_with(" (kept as a comment)")) == expected.kept
 
   // It's well-formed, and only what was held back still doesn't fit.
   again = document.read(Source.decode("f", found.bytes), none, 100_000)
