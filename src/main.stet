@@ -17,8 +17,9 @@ import ./validation
 data Options {
   dtd: cli.File?,  // use this DTD in place of the file that a DOCTYPE names
   max_expansion: Limit = expansion.default_limit,  // the most entity text for one document
+  keep_removed: Bool,  // have repair keep each removed child in its place, as a comment
   command: Command,
-}
+} where not keep_removed or command is :repair(_), "--keep-removed is only for repair"
 
 type Command =
   | check(files: Files)                   // validate documents, and suggest repairs
@@ -111,7 +112,7 @@ fn list_allowed(file: cli.File, place: Str, reader: Reader) -> Outcome {
   :done
 }
 
-fn repair(file: cli.File, reader: Reader) -> Outcome {
+fn repair(file: cli.File, reader: Reader, keep_removed: Bool) -> Outcome {
   // Nothing is printed for a document that's refused, or before the output has been checked.
   claim before io.with_stdout(_) { problems_left returned _ }
   claim if succeeds and result is :refused { io.with_stdout never called }
@@ -121,7 +122,7 @@ fn repair(file: cli.File, reader: Reader) -> Outcome {
     }
   }
 
-  (rewritten, same_files) = rewrite_file(file, reader) catch e { return e.report() }
+  (rewritten, same_files) = rewrite_file(file, reader, keep_removed) catch e { return e.report() }
   left = problems_left(file, rewritten, same_files) catch e { return e.report() }
   io.with_stdout(add => add(rewritten.bytes))
 
@@ -134,13 +135,13 @@ fn repair(file: cli.File, reader: Reader) -> Outcome {
 }
 
 // Also returns a reader with the other files as they were read, since they might change.
-fn rewrite_file(file: cli.File, reader: Reader) -> (Rewritten, Reader) {
+fn rewrite_file(file: cli.File, reader: Reader, keep_removed: Bool) -> (Rewritten, Reader) {
   bytes = read_bytes(file)
   source = decode(file, bytes)
   saved_as = encoding.detect(file.text(), bytes) catch _ { panic("the file has been decoded") }
   original = Original { bytes, encoding: saved_as, text: source.text }
   parsed = reader.parse(source)
-  rewritten = rewriting.rewrite(parsed, original) catch TooMuchToInsert(_) {
+  rewritten = rewriting.rewrite(parsed, original, keep_removed) catch TooMuchToInsert(_) {
     fail Stopped { message: "{file.text()}: too much to insert" }
   }
 
@@ -175,7 +176,7 @@ fn run(options: Options) -> u8 {
       exit_code
     }
     :allowed(file, place) => list_allowed(file, place, reader).exit_code
-    :repair(file) => repair(file, reader).exit_code
+    :repair(file) => repair(file, reader, options.keep_removed).exit_code
   }
 }
 
