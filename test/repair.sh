@@ -9,10 +9,10 @@ repeat() { yes "$2" | head -n "$1" | tr -d '\n'; }
 numbered() { seq "$1" | sed "s,.*,$2," | tr -d '\n'; }
 
 # Repairs the document on standard input into the file "out". $1 says what it has, and the report has
-# to end with $2.
+# to end with $2. $3 may be an option.
 repair() {
   cat >a.xml
-  (ulimit -t 30; "$PROGRAM" repair a.xml >out 2>report) || true
+  (ulimit -t 30; "$PROGRAM" repair $3 a.xml >out 2>report) || true
   verdict=$(tail -n 1 report)
   [ "$verdict" = "$2" ] || { echo "$1: ${verdict:-no verdict in time}"; return 1; }
 }
@@ -54,6 +54,16 @@ echo "<!DOCTYPE r [<!ELEMENT r (a, b)*><!ELEMENT a EMPTY><!ELEMENT b EMPTY>]>
   echo '<!DOCTYPE r [<!ELEMENT r (a?)><!ELEMENT a EMPTY><!ATTLIST r id ID #IMPLIED to IDREF #IMPLIED>]>'
   echo "<r to='last'>$(numbered 200000 '<r id="i&" to="i&">')<r id='last'/>$(repeat 200001 '</r>')"
 } | repair 'deep repairs that are held back' 'a.xml: 0 edits made, 200,001 problems left'
+cmp a.xml out
+
+start='<!DOCTYPE r [<!ELEMENT r (#PCDATA)>]><r>'
+echo "$start$(repeat 200000 '<b>-</b>--')</r>" |
+  repair 'many comments' 'a.xml: 200,000 edits made, 0 problems left' --keep-removed
+echo "$start$(repeat 200000 '<!--<b>-</b>-->--')</r>" | cmp - out
+
+# Each level would put the next in a comment, but for two hyphens at the very bottom.
+echo "$start$(repeat 200000 '<r>- - - - - - - -')<r>--$(repeat 200002 '</r>')" |
+  repair 'deep comments that are held back' 'a.xml: 0 edits made, 200,001 problems left' --keep-removed
 cmp a.xml out
 
 {
