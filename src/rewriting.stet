@@ -34,6 +34,13 @@ pub fn rewrite(document: Document, original: Original, keep_removed: Bool = fals
   // Nothing is changed without a word.
   claim if succeeds and result.notes.size == result.held_back { result.bytes == original.bytes }
 
+  // With `keep_removed`, nothing that was written is taken out.
+  claim before patches.apply(_, made) {
+    if keep_removed {
+      every patch in made { loses_nothing(document, patch.start, patch.end) }
+    }
+  }
+
   // New IDs come from one source, which knows every ID and reference of the original.
   claim NewIds.new.calls.size <= 1
   claim before NewIds.new(taken) {
@@ -70,6 +77,13 @@ pub fn rewrite(document: Document, original: Original, keep_removed: Bool = fals
   }
 }
 
+// The range is empty, or is just the "/>" of an element that has no end tag.
+spec fn loses_nothing(document: Document, start: Int, end: Int) -> Bool {
+  start == end or any element in document.elements {
+    element.end_tag is none and start == element.span.closing and end == element.span.end
+  }
+}
+
 // A patch, before its element is filled in.
 data Piece { start: Size, end: Size, content: Content }
 
@@ -78,6 +92,9 @@ type Content = nothing | markup(Text) | element(Text)
 // IDs are numbered in the order of the output, which isn't that of the repairs.
 fn written(pieces: [Piece], fillings: Fillings, take ids: NewIds) -> List<Patch> {
   claim result.size == pieces.size
+  claim every patch in result {
+    any piece in pieces { patch.start == piece.start and patch.end == piece.end }
+  }
 
   var found = List<Patch>()
   for piece in pieces.sorted_by(each => each.start) {
@@ -113,6 +130,9 @@ fn Editor.plan(self, repairs: [Problem]) -> Plan {
   proved require every repair in repairs { repair.suggestions.size > 0 }
   claim result.held_back <= result.notes.size
   claim if result.notes.size == result.held_back { result.pieces.is_empty() }
+  claim if @removal is :comment_out(_) {
+    every piece in result.pieces { loses_nothing(@document, piece.start, piece.end) }
+  }
 
   ends = @document.subtree_ends()
   var plan = Plan {}, is_removed = List.filled(ends.size, false)
@@ -158,6 +178,12 @@ HeldBack is Shown {
   }
 }
 
+spec fn adds(pieces: [Piece], at: Int, markup: Str) -> Bool {
+  any piece in pieces {
+    piece.start == at and piece.end == at and piece.content is :markup(text) and text == markup
+  }
+}
+
 // Fails with the first reason to hold the repair back, if there's one.
 fn Editor.pieces_for(self, parent: Element, changes: [Change]) -> List<Piece> {
   claim if succeeds {
@@ -169,12 +195,46 @@ fn Editor.pieces_for(self, parent: Element, changes: [Change]) -> List<Piece> {
     }
   }
 
+  // A child that's kept is one that a comment can hold, and gets both of a comment's marks.
+  claim if succeeds and @removal is :comment_out(can_hold) {
+    every change in changes {
+      if change is :remove(position) {
+        child = parent.children[position]
+        span = @document.elements[child].span
+        can_hold[child] and adds(result, span.start, "<!--") and adds(result, span.end, "-->")
+      }
+    }
+  }
+
+  claim if succeeds and @removal is :comment_out(_) {
+    every piece in result {
+      piece.start == piece.end
+        or (parent.end_tag is none
+          and piece.start == parent.span.closing
+          and piece.end == parent.span.end)
+    }
+  }
+
   var pieces = List<Piece>()
-  for change in changes {
+  for done, change in changes {
+    invariant every piece in pieces { piece.content is :nothing or piece.start == piece.end }
+    invariant pieces.size == done and every i in 0..done {
+      if changes[i] is :remove(position) {
+        span = @document.elements[parent.children[position]].span
+        pieces[i].content is :nothing
+          and pieces[i].start == span.start
+          and pieces[i].end == span.end
+      }
+    }
+
     pieces.push(@piece_for(parent, change) else fail HeldBack.in_entity)
   }
 
-  for change in changes {
+  for done, change in changes {
+    invariant every i in 0..done {
+      if changes[i] is :insert(name, _) { @fillings.has(name) }
+    }
+
     if change is :insert(name, _) and not @fillings.has(name) { fail HeldBack.unfinishable(name) }
   }
 
@@ -234,6 +294,16 @@ fn Editor.start_of(self, parent: Element, position: Size) -> Size {
 // Puts a comment's marks around each range that was to be cut out. The range itself is then copied
 // from the file, so it keeps its own line ends.
 fn commented_out(pieces: [Piece]) -> List<Piece> {
+  claim every piece in pieces {
+    if piece.content is :nothing {
+      adds(result, piece.start, "<!--") and adds(result, piece.end, "-->")
+    }
+  }
+
+  claim if every piece in pieces { piece.content is :nothing or piece.start == piece.end } {
+    every piece in result { piece.start == piece.end }
+  }
+
   var marked = List<Piece>()
   for piece in pieces {
     if piece.content is :nothing {
