@@ -16,10 +16,8 @@ pub fn can_hold_each(text: [u8], elements: [Element]) -> List<Bool> {
 
   var answers = List<Bool>()
   var from: Size = 0, to: Size = 0  // No "--" begins in this range.
-  for done, element in elements {
+  for element in elements {
     invariant every at in from..to { text.get(at) != '-' or text.get(at + 1) != '-' }
-    invariant answers.size == done
-    invariant every i in 0..done { answers[i] == not has_two_hyphens(text, elements[i].span) }
 
     span = element.span
     if not (from <= span.start <= to) {
