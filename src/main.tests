@@ -803,3 +803,68 @@ test "--keep-removed is in the help, and is refused with the other commands" wit
     }
   })
 }
+
+test "a misspelled entity doesn't cost the paragraph beside it" with scenarios {
+  with_tool(() => {
+    text = "<!DOCTYPE r [<!ELEMENT r (h, d, p)*><!ELEMENT h EMPTY><!ELEMENT d EMPTY>"
+      + "<!ELEMENT p (#PCDATA)><!ENTITY head \"<h/><d/>\">]>\n<r>&haed;<p>Body</p></r>\n"
+    expect repair_of("", text) == repaired_as(
+      text,
+      [
+        "d.xml:2:1: <r> is left as it is: the entity &haed; isn't declared",
+        "d.xml: 0 edits made, 1 problem left",
+      ],
+      exit_code: 1,
+    )
+  })
+}
+
+test "an undeclared entity in an attribute, a child or mixed content holds nothing back"
+    with scenarios {
+  with_tool(() => {
+    dtd = """
+      <!ELEMENT r (s+)><!ELEMENT s (h, p+, s*)><!ATTLIST s k CDATA #IMPLIED>
+      <!ELEMENT h (#PCDATA)><!ELEMENT p (#PCDATA)><!ELEMENT b (#PCDATA)>
+      """
+    text = """
+      <!DOCTYPE r SYSTEM "d.dtd">
+      <r>
+      <s k="&u;"><p>One</p></s>
+      <s><p>Two&nbsp;<b>x</b></p></s>
+      <s>&haed;<p>Three</p>
+      <s><h>Four</h></s></s>
+      </r>
+
+      """
+    expect repair_of(dtd, text, keep_command) == repaired_as(
+      text
+        .replace("<p>One", "<h/><p>One")
+        .replace("<p>Two&nbsp;<b>x</b>", "<h/><p>Two&nbsp;<!--<b>x</b>-->")
+        .replace("Four</h>", "Four</h><p/>"),
+      [
+        "d.xml:3:12: insert <h> before child 1, <p>",
+        "d.xml:4:4: insert <h> before child 1, <p>",
+        "d.xml:4:16: remove child 1, <b> (kept as a comment)",
+        "d.xml:5:1: <s> is left as it is: the entity &haed; isn't declared",
+        "d.xml:6:15: insert <p> at the end",
+        "d.xml: 4 edits made, 4 problems left",
+      ],
+      exit_code: 1,
+    )
+  })
+}
+
+test "the first undeclared entity is named, even if another entity leads to it" with scenarios {
+  with_tool(() => {
+    dtd = "<!ELEMENT r (h, x)><!ELEMENT h EMPTY><!ENTITY front \"<h/>&one;\">"
+    text = "<!DOCTYPE r SYSTEM \"d.dtd\">\n<r>&front;&two;</r>\n"
+    expect repair_of(dtd, text) == repaired_as(
+      text,
+      [
+        "d.xml:2:1: <r> is left as it is: the entity &one; isn't declared",
+        "d.xml: 0 edits made, 3 problems left",
+      ],
+      exit_code: 1,
+    )
+  })
+}
