@@ -1,6 +1,6 @@
 import ./document { Source }
 import ./encoding
-import ./model { Alphabet, Letter }
+import ./model { Alphabet, Letter, Shape }
 import ./samples
 
 // The body is on line 2. Returns what it becomes, and then the notes.
@@ -140,9 +140,39 @@ test "the work of the insertions that are made has to be under a million" {
   expect with_much_work("(s)", "<r><s/><s/></r>").size == 4
 }
 
+// A child is written out, or else was meant to come from an entity whose name is misspelled.
+type Given = written_out | by_misspelling | through_another_entity
+
+type GivenChildren = List<(Letter, Given)> where it.size <= 4
+
+test "children that would fit but for misspelled entities are never edited" (
+  shape: Shape,
+  children: GivenChildren,
+) {
+  meant = model.names(children.map(child => child.0))
+  content = children.map(((letter, given)) => match given {
+    :written_out => "<{letter}/>"
+    :by_misspelling => "&{letter};"
+    :through_another_entity => "&outer;"
+  })
+
+  // The second branch makes sure that what was meant fits the element's pattern.
+  (pattern, fits) = each(
+    (shape.group(), shape.accepts(meant)),
+    ("({shape.group()} | ({(meant + ["r?"]).join(", ")}))", true),
+    ("(#PCDATA | a | b)*", not meant.has("c")),
+    ("ANY", true),
+  )
+  body = "<r>{content.join("")}</r>"
+  declarations = "<!ELEMENT r {pattern}><!ENTITY outer '&inner;'>"
+  if fits {
+    expect rewritten(declarations, body, keep_removed: each(false, true))[0] == body
+  }
+}
+
 // A plain model of the whole job, from the ticket's words. It takes `check`'s edits as given.
 
-type Filler = none_at_all | bracket | brackets | angle | hyphen | hyphens
+type Filler = none_at_all | bracket | brackets | angle | hyphen | hyphens | unknown | misspelled
 
 table filler_text(filler: Filler) -> Str {
   :none_at_all => ""
@@ -151,6 +181,8 @@ table filler_text(filler: Filler) -> Str {
   :angle       => ">"
   :hyphen      => "-"
   :hyphens     => "--"
+  :unknown     => "&u;"
+  :misspelled  => "&m;"
 }
 
 type Form = empty_tag | two_tags | entity
@@ -223,6 +255,12 @@ fn Model.removed(edit self, child: Size) -> Text {
 
 fn Model.reason(self, index: Size, changes: [Change]) -> Text? {
   children = @all[index].children
+  fillers = children.map(child => @all[child].node.after)
+  if @alphabet.declarations[Int(@all[index].node.letter)] is :elements(_)
+      and fillers.first_where(filler => filler is :unknown | :misspelled) is some(first) {
+    return "the entity {filler_text(first)} isn't declared"
+  }
+
   removed = changes.filter_map(change => if change is :remove(at) { children[at] } else { none })
   inserted = changes.filter_map(change => if change is :insert(name, _) { "{name}" } else { none })
   if @is_from_entity(index)
