@@ -1,12 +1,10 @@
 # Notes
 
 ## Open questions about the spec
-- What should `--keep-removed` do with a child that has `--` in it, as one with a comment does? No
-  comment can hold that (rule 9), and it may not be altered or dropped (rule 12). So its parent is left
-  as it is, with `it can't be written`, though plain `repair` would make that repair.
-- With `--keep-removed`, are "today's rules" applied to the output with its comments? They're taken to
-  be. So the `<b/>` in `]]<b/>>` is removed, since its comment keeps the text apart. And a comment in
-  an `EMPTY` element is written, and counts as a problem left, since `check` would report it.
+- Is `<r>&haed;<p>Body</p></r>` left with one problem or two, once its repair is held back? The ticket's
+  first case says `1 problem left`. But `check` finds two there, the entity and the children that don't
+  fit, and the ticket's second and third cases count both. So the 1 is taken for a slip, and `repair`
+  says `2 problems left`.
 
 ## Rules that must always hold
 1. If I make the suggested edits, the element's children fit its pattern.
@@ -19,11 +17,14 @@
 7. If some shortest repair inserts only elements that can be finished, so does the one that I'm given.
 8. What `allowed` lists after a break agrees with the repair that `check` suggests.
 9. What `repair` prints is well-formed, and every declared element in it has children that fit, unless
-   I was told that it was left as it is.
+   I was told that it was left as it is. A reference to an undeclared entity is the one exception to
+   well-formed output: it's copied, and counts as a problem left.
 10. `repair` changes no byte outside the edits that it reports, so a valid document comes out identical.
 11. Every ID that `repair` writes is new, and it never removes one that's still referred to.
 12. With `--keep-removed`, nothing that I wrote is lost: each child that's reported as removed is in the
     output, byte for byte, in its place.
+13. `repair` never edits an element's children when an undeclared entity among them could have made
+    them fit.
 
 ## Other rules
 - A document that isn't well-formed, or needs a file that can't be read, is refused at the first such
@@ -67,6 +68,12 @@
   reference gives.
 - A removal that would join text into `]]>` can't be written. Nor can an insertion if the encoding
   lacks a character of any name in it, including its children's and its ID attributes'.
+- With `--keep-removed`, a child that has `--` in it can't go in a comment (rule 9), and may not be
+  altered or dropped (rule 12). So its parent is left as it is, with `it can't be written`, though
+  plain `repair` would make that repair.
+- With `--keep-removed`, the other rules apply to the output with its comments. So the `<b/>` in
+  `]]<b/>>` is removed, since its comment keeps the text apart. And a comment in an `EMPTY` element is
+  written, and counts as a problem left, since `check` would report it.
 - An inserted element that's declared with several `#REQUIRED` IDs gets a new value for each.
 - A document that says it's ISO-10646-UCS-2 is read and written as UTF-16.
 - Work that's held back, or is inside a removed child, doesn't count toward `too much to insert`.

@@ -35,6 +35,9 @@ pub data Element {
   first_text: Location? = none,  // not counting the white space between tags
   has_space: Bool = false,       // white space between tags
   has_content: Bool = false,     // anything at all, even a space or a comment
+
+  // The first reference among its own children to an entity that isn't declared.
+  undeclared_entity: Frozen<Text>? = none,
 }
 
 pub fn Element.attribute_names(self) -> Set<Str> {
@@ -308,7 +311,14 @@ fn read_other_content(edit input: Input, dtd: Dtd, edit parent: Element) {
   } else if input.is_at("<") {
     fail input.refusal("expected a tag, a comment or a CDATA section")
   } else if input.is_at("&") {
-    if dtd.entities.expand_general(edit input, :content) is none { return }
+    match dtd.entities.expand_general(edit input, :content) {
+      :character(_) => {}
+      :entered => return
+      :undeclared(reference) => {
+        if parent.undeclared_entity is none { parent.undeclared_entity = Frozen.of(reference) }
+        return
+      }
+    }
   } else {
     size = input.rest().bytes.find_in_or_end(text_ends)
     stray = input.rest().bytes[..size].find_bytes("]]>")

@@ -45,24 +45,26 @@ table predefined(reference: Str) -> Char? {
 
 pub type Context = content | attribute
 
-// Reads the reference that begins with the next `&`. If it stands for a character, this returns
-// that. Otherwise the input goes on in the entity's text.
-pub fn Entities.expand_general(self, edit input: Input, context: Context) -> Char? {
-  if syntax.character_reference(edit input) is some(c) { return c }
+// What a reference stands for. After `entered`, the input goes on in the entity's text.
+pub type Expanded = character(Char) | entered | undeclared(reference: Text)
+
+// Reads the reference that begins with the next `&`.
+pub fn Entities.expand_general(self, edit input: Input, context: Context) -> Expanded {
+  if syntax.character_reference(edit input) is some(c) { return :character(c) }
   at = input.here()
   reference = syntax.entity_reference(edit input)
-  if predefined(reference) is some(c) { return c }
+  if predefined(reference) is some(c) { return :character(c) }
   if @by_reference.get(reference) is some(entity) {
     if context is :attribute and entity.value is :external(_) {
       fail Refusal { at, message: "{reference} is in a file, so an attribute's value can't use it" }
     }
 
     enter(edit input, reference, entity, at)
+    :entered
   } else {
     input.report(at, "the entity {reference} isn't declared")
+    :undeclared(reference)
   }
-
-  none
 }
 
 // Reads the reference that begins with the next `%`, and goes on in the entity's text.
@@ -154,7 +156,9 @@ pub fn Entities.attribute_value(self, edit input: Input) -> Text {
       none if input.depth() > depth => input.leave()
       none => fail Refusal { at, message: "this value is never closed" }
       some('<') => fail input.refusal("an attribute's value can't have \"<\" in it")
-      some('&') => if @expand_general(edit input, :attribute) is some(c) { value.push_char(c) }
+      some('&') => if @expand_general(edit input, :attribute) is :character(c) {
+        value.push_char(c)
+      }
       some('"' | '\'') => value.add(input.take_bytes(1))
       some(_) => {
         input.advance(1)

@@ -812,10 +812,11 @@ test "a misspelled entity doesn't cost the paragraph beside it" with scenarios {
       text,
       [
         "d.xml:2:1: <r> is left as it is: the entity &haed; isn't declared",
-        "d.xml: 0 edits made, 1 problem left",
+        "d.xml: 0 edits made, 2 problems left",
       ],
       exit_code: 1,
     )
+    expect run_command("check d.xml").stdout.ends_with("d.xml: 2 problems\n")
   })
 }
 

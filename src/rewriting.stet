@@ -165,11 +165,17 @@ fn Editor.plan(self, repairs: [Problem]) -> Plan {
   plan
 }
 
-type HeldBack = in_entity | unfinishable(Text) | referred_to(Frozen<Text>) | unwritable
+type HeldBack =
+  | undeclared_entity(Frozen<Text>)
+  | in_entity
+  | unfinishable(Text)
+  | referred_to(Frozen<Text>)
+  | unwritable
 
 HeldBack is Shown {
   fn text(self) -> Text {
     match self {
+      :undeclared_entity(reference) => "the entity {reference.value} isn't declared"
       :in_entity => "an edit is inside an entity"
       :unfinishable(name) => "<{name}> can't be finished"
       :referred_to(id) => "the ID \"{messages.abridged(id)}\" is referred to"
@@ -186,6 +192,11 @@ spec fn adds(pieces: [Piece], at: Int, markup: Str) -> Bool {
 
 // Fails with the first reason to hold the repair back, if there's one.
 fn Editor.pieces_for(self, parent: Element, changes: [Change]) -> List<Piece> {
+  // Nobody knows what an undeclared entity gives, so the children may be right as they are.
+  claim if succeeds and @document.dtd.elements.get(parent.name)?.content is some(:elements(_)) {
+    parent.undeclared_entity is none
+  }
+
   claim if succeeds {
     every change in changes {
       match change {
@@ -213,6 +224,12 @@ fn Editor.pieces_for(self, parent: Element, changes: [Change]) -> List<Piece> {
           and piece.start == parent.span.closing
           and piece.end == parent.span.end)
     }
+  }
+
+  // With any other kind of declaration, more children could never make these fit.
+  if parent.undeclared_entity is some(reference)
+      and @document.dtd.elements[parent.name].content is :elements(_) {
+    fail HeldBack.undeclared_entity(reference)
   }
 
   var pieces = List<Piece>()

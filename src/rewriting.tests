@@ -57,6 +57,7 @@ test "a repair is held back for the first reason that applies, whichever edit ha
   joined = "]]<b/>>"
   referred = "{joined}<b id='q'/><b id='p'/>"
   (pattern, children, reason) = each(
+    ("(a, x, y)", "{referred}<a/>&c;&u;", "the entity &u; isn't declared"),
     ("(a, x, y)", "{referred}<a/>&c;", "an edit is inside an entity"),
     ("(a, x, y)", "{referred}<a/>", "<x> can't be finished"),
     ("(a, c)", "{referred}<a/>", `the ID "q" is referred to`),
