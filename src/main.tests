@@ -869,3 +869,22 @@ test "the first undeclared entity is named, even if another entity leads to it" 
     )
   })
 }
+
+test "a new ID has an underscore for each colon, and is still new" with scenarios {
+  with_tool(() => {
+    dtd = """
+      <!ELEMENT r (x:f, x_f, x:g)><!ATTLIST r id ID #IMPLIED xmlns:x CDATA #FIXED "urn:x">
+      <!ELEMENT x:f EMPTY><!ATTLIST x:f xml:id ID #REQUIRED>
+      <!ELEMENT x_f EMPTY><!ATTLIST x_f id ID #REQUIRED>
+      <!ELEMENT x:g (x:f)><!ATTLIST x:g id ID #REQUIRED>
+      """
+    start = "<!DOCTYPE r SYSTEM \"d.dtd\">\n<r id=\"x_f-2\">"
+    inserted = `<x:f xml:id="x_f-1"/><x_f id="x_f-3"/><x:g id="x_g-1"><x:f xml:id="x_f-4"/></x:g>`
+    expect repair_of(dtd, "{start}</r>\n") == repaired_as("{start}{inserted}</r>\n", [
+      "d.xml:2:15: insert <x:f> at the end",
+      "d.xml:2:15: insert <x_f> at the end",
+      "d.xml:2:15: insert <x:g> at the end",
+      "d.xml: 3 edits made, 0 problems left",
+    ])
+  })
+}
