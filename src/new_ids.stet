@@ -16,6 +16,9 @@ pub fn NewIds.next(edit self, element: Text) -> Frozen<Text> {
   claim not (old @taken).has(result)
   claim every id: Frozen<Text> { @taken.has(id) == ((old @taken).has(id) or id == result) }
 
+  // XML's rules for namespaces allow none in an ID.
+  claim not result.value.has(':')
+
   edit number = @last_numbers.get_or_insert(element, 0)
   loop {
     number += 1
