@@ -2,7 +2,7 @@
 
 pub type NewIds {
   pub readonly taken: Set<Frozen<Text>>,
-  last_numbers: Map<Text, Size> = Map(),  // by element; all up to that number are taken
+  last_numbers: Map<Text, Size> = Map(),  // by stem; all up to that number are taken
 }
 
 pub fn NewIds.new(take taken: Set<Frozen<Text>>) -> NewIds {
@@ -11,7 +11,8 @@ pub fn NewIds.new(take taken: Set<Frozen<Text>>) -> NewIds {
   NewIds { taken }
 }
 
-// The element's name, a hyphen, and the lowest number from 1 that isn't taken.
+// The element's name with an underscore for each colon, a hyphen, and the lowest number from 1 that
+// isn't taken.
 pub fn NewIds.next(edit self, element: Text) -> Frozen<Text> {
   claim not (old @taken).has(result)
   claim every id: Frozen<Text> { @taken.has(id) == ((old @taken).has(id) or id == result) }
@@ -19,10 +20,11 @@ pub fn NewIds.next(edit self, element: Text) -> Frozen<Text> {
   // XML's rules for namespaces allow none in an ID.
   claim not result.value.has(':')
 
-  edit number = @last_numbers.get_or_insert(element, 0)
+  stem = element.replace(":", "_")
+  edit number = @last_numbers.get_or_insert(stem, 0)
   loop {
     number += 1
-    id = Frozen.of("{element}-{number}")
+    id = Frozen.of("{stem}-{number}")
     if @taken.add(id) { return id }
   }
 }
