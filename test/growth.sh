@@ -91,3 +91,9 @@ done
   repeat 200000 '<a/>'
   echo '</r>'
 } | check 'many repairs that choose among many names' '200,000 problems'
+
+{
+  echo "<!DOCTYPE t [<!ELEMENT t (row*)><!ELEMENT c EMPTY><!ELEMENT row (c$(repeat 255 ',c?'))>]><t>"
+  repeat 10000 "<row>$(repeat 20 '<c/>')</row>"
+  echo '</t>'
+} | check 'rows of up to 256 cells' valid
