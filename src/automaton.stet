@@ -1,4 +1,5 @@
 // A pattern compiled to states, each of which stands for what the remaining children have to fit.
+import ./graph { Graph, Search, all_names, name_bit }
 import ./patterns { Children, Move, Names, Pattern, are_moves_of, fits }
 
 part proofs/automaton
@@ -17,7 +18,7 @@ pub spec fn is_sound(state: State, known: [Pattern]) -> Bool {
 }
 
 // It begins in state 0. Several moves may take the same name, so it can be in several states.
-pub type Automaton { pub readonly states: List<State> }
+pub type Automaton { pub readonly states: List<State>, pub readonly graph: Graph }
   claim @states.size > 0
   claim every state in @states { is_sound(state, @states.map(each => each.pattern)) }
 
@@ -70,76 +71,26 @@ pub fn Automaton.new(pattern: Pattern) -> Automaton {
     states.push(numbering.state_for(numbering.known[states.size]))
   }
 
-  Automaton { states }
+  Automaton { states, graph: Graph(pattern) }
 }
 
-spec fn Automaton.has_states(self, active: [Size]) -> Bool {
-  every state in active { state < @states.size }
-}
-
-spec fn Automaton.any_fits(self, active: [Size], names: [Text]) -> Bool {
-  any state in active { state < @states.size and fits(@states[state].pattern, names) }
-}
-
-// `active` are the states that the automaton is in after these children.
-spec fn Automaton.is_after(self, active: [Size], names: [Text]) -> Bool {
-  @has_states(active) and every rest: Children {
-    fits(@pattern(), names + rest.names) == @any_fits(active, rest.names)
+fn Automaton.advance(self, edit active: List<Size>, name: Text, edit search: Search) {
+  @graph.find_moves(active, name_bit(name), edit search)
+  active.clear()
+  for move in search.moves {
+    if @graph.states[move].way is :move(names, target) and names.has(name) { active.push(target) }
   }
-}
-
-spec fn State.leads_to(self, name: Text, target: Int) -> Bool {
-  any at, move in @moves {
-    move.names.has(name) and at < @targets.size and @targets[at] == target
-  }
-}
-
-fn Automaton.advance(self, active: [Size], name: Text) -> List<Size> {
-  proved require @has_states(active)
-  claim @has_states(result)
-  claim every target: Size {
-    result.has(target) == any from in active { @states[from].leads_to(name, target) }
-  }
-
-  var reached = List<Size>()
-  for from in active {
-    state = @states[from]
-    spec before = reached
-    for at, move in state.moves {
-      invariant every target: Size {
-        reached.has(target)
-          == (before.has(target) or any i in 0..at {
-            state.moves[i].names.has(name) and state.targets[i] == target
-          })
-      }
-
-      if move.names.has(name) { reached.push_unique(state.targets[at]) }
-    }
-  }
-
-  reached
 }
 
 fn Automaton.can_end(self, active: [Size]) -> Bool {
-  proved require @has_states(active)
-  claim result == @any_fits(active, [])
-
-  active.any(state => @states[state].is_final)
+  active.any(state => @graph.states[state].is_final)
 }
 
-pub fn Automaton.accepts(self, children: [Text]) -> Bool {
+pub fn Automaton.accepts(self, children: [Text], edit search: Search) -> Bool {
   claim result == fits(@pattern(), children)
 
-  var active: List<Size> = [0]
-  for at, name in children {
-    // The active states stand for all that may follow the children so far.
-    invariant @is_after(active, children[..at])
-
-    reached = @advance(active, name)
-    proof advanced(self, active, children[..at], name, reached)
-    active = reached
-  }
-
+  var active: List<Size> = [@graph.start]
+  for name in children { @advance(edit active, name, edit search) }
   @can_end(active)
 }
 
@@ -160,21 +111,15 @@ pub spec fn is_next_after(pattern: Pattern, names: [Text], next: Next) -> Bool {
     and every name: Text { next.allows(name) == can_begin(pattern, names + [name]) }
 }
 
-spec fn Automaton.can_take(self, active: [Size], name: Text) -> Bool {
-  any from in active {
-    from < @states.size and any move in @states[from].moves { move.names.has(name) }
-  }
-}
+fn Automaton.next(self, active: [Size], edit search: Search) -> Next {
+  @graph.find_moves(active, all_names, edit search)
+  choices = search.moves.filter_map(move => if @graph.states[move].way is :move(names, _) {
+    some(names)
+  } else {
+    none
+  })
 
-fn Automaton.next(self, active: [Size]) -> Next {
-  proved require @has_states(active)
-  claim result.can_end == @any_fits(active, [])
-  claim every name: Text { result.allows(name) == @can_take(active, name) }
-
-  Next {
-    choices: active.flat_map(from => @states[from].moves.map(move => move.names)),
-    can_end: @can_end(active),
-  }
+  Next { choices, can_end: @can_end(active) }
 }
 
 // What may come at each position, from before the first child to after the last.
@@ -182,15 +127,11 @@ pub fn Automaton.next_at_each(self, children: [Text]) -> List<Next> {
   claim result.size == children.size + 1
   claim every at, next in result { is_next_after(@pattern(), children[..at], next) }
 
-  var active: List<Size> = [0], found = List<Next>()
+  var active: List<Size> = [@graph.start], found = List<Next>(), search = Search()
   loop {
     at = found.size
-    next = @next(active)
-    proof comes_next(self, active, children[..at], next)
-    found.push(next)
+    found.push(@next(active, edit search))
     if at == children.size { return found }
-    reached = @advance(active, children[at])
-    proof advanced(self, active, children[..at], children[at], reached)
-    active = reached
+    @advance(edit active, children[at], edit search)
   }
 }

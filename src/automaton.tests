@@ -1,8 +1,13 @@
 import ./model { Shape, Word }
 
+fn accepts(automaton: Automaton, children: [Text]) -> Bool {
+  var search = Search()
+  automaton.accepts(children, edit search)
+}
+
 test "it accepts what the model does" (shape: Shape, word: Word) {
   names = model.names(word)
-  expect Automaton(shape.pattern()).accepts(names) == shape.accepts(names)
+  expect accepts(Automaton(shape.pattern()), names) == shape.accepts(names)
 }
 
 test "an ambiguous pattern doesn't multiply the states" {
@@ -13,7 +18,7 @@ test "an ambiguous pattern doesn't multiply the states" {
 
   automaton = Automaton(pattern)
   expect automaton.states.size <= 33
-  expect automaton.accepts(List.filled(31, "a")) and not automaton.accepts(List.filled(30, "a"))
+  expect accepts(automaton, List.filled(31, "a")) and not accepts(automaton, List.filled(30, "a"))
 }
 
 test "what may come next looks through optional and ambiguous parts" {

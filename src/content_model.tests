@@ -1,5 +1,6 @@
 import ./automaton { Automaton }
 import ./entities { Entity }
+import ./graph { Search }
 import ./model { Shape, Word }
 
 fn parsed(text: Str) -> ContentModel {
@@ -32,7 +33,9 @@ test "a written pattern accepts what the model does" (shape: Shape, word: Word) 
   expect found.text == shape.group()
 
   :elements(pattern) = found.content else panic("a group has element content")
-  expect Automaton(pattern).accepts(model.names(word)) == shape.accepts(model.names(word))
+  var search = Search()
+  names = model.names(word)
+  expect Automaton(pattern).accepts(names, edit search) == shape.accepts(names)
 }
 
 test "groups may be nested 128 deep" {

@@ -4,6 +4,7 @@ import ./content_model { ContentModel }
 import ./document { Document, Element }
 import ./dtd { Dtd }
 import ./finishing { WorkByElement }
+import ./graph { Search }
 import ./messages { Problem }
 import ./patterns { Children, fits }
 import ./repair { Repairer, Step, edit_count, original, repaired, score }
@@ -90,7 +91,7 @@ pub fn check(document: Document) -> List<Problem> {
 
   // Each of these is made when it's first needed, so a valid document only pays for its automata.
   var automata = Map<Str?, Frozen<Automaton>>(), repairers = Map<Str?, Repairer>()
-  var work: WorkByElement? = none
+  var work: WorkByElement? = none, search = Search()
   for done, element in document.elements {
     invariant every i in 0..done {
       if needs_repair(document, document.elements[i]) {
@@ -133,7 +134,7 @@ pub fn check(document: Document) -> List<Problem> {
     automaton =
       automata.get_or_insert_by(key, () => Frozen.of(Automaton(document.dtd.pattern_for(model))))
     children = document.child_names(element)
-    if not automaton.accepts(children) {
+    if not automaton.accepts(children, edit search) {
       if work is none { work = finishing.work_by_element(document.dtd) }
       known = work else panic("it has just been found")
       repairer = repairers.get_or_insert_by(key, () => Repairer(automaton, known))

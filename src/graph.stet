@@ -4,7 +4,6 @@
 // the square of the pattern, so states share their moves by way of forks, and there are no more
 // than two states for each part of the pattern.
 import fnv
-import splitmix
 import ./patterns { Names, Pattern }
 import ./visited { Visited }
 
@@ -20,7 +19,7 @@ pub data State {
 pub const all_names = u64.max_value()
 
 // Many names share each bit. That's enough to pass over most of a long pattern.
-pub fn name_bit(name: Str) -> u64 { u64(1) << (splitmix.mix(fnv.hash_64(name)) >> 58) }
+pub fn name_bit(name: Str) -> u64 { u64(1) << (fnv.hash_32(name) % 64) }
 
 // Each state comes after those that it leads to, except for the first of a fork that loops back.
 pub type Graph { pub readonly states: List<State>, pub readonly start: Size }
@@ -93,25 +92,29 @@ fn add_move(edit states: List<State>, names: Frozen<Names>, target: Size) -> Siz
   states.size - 1
 }
 
-// The moves that these states offer, in order and once each. It may leave out those that have no
-// name whose bit is in `wanted`.
-pub fn Graph.moves(self, active: [Size], wanted: u64, edit visited: Visited) -> List<Size> {
-  var found = List<Size>()
-  visited.clear(@states.size)
-  for from in active { @gather(from, wanted, edit visited, edit found) }
-  found
+// Room to look for moves in. It's worth keeping, so that no child needs memory of its own.
+pub type Search { pub readonly moves: List<Size> = [], visited: Visited = Visited() }
+
+pub fn Search.new() -> Search { Search {} }
+
+// Leaves `search` with the moves that these states offer, in order and once each. It may leave out
+// those that have no name whose bit is in `wanted`.
+pub fn Graph.find_moves(self, active: [Size], wanted: u64, edit search: Search) {
+  search.moves.clear()
+  search.visited.clear(@states.size)
+  for from in active { @gather(from, wanted, edit search) }
 }
 
-fn Graph.gather(self, from: Size, wanted: u64, edit visited: Visited, edit found: List<Size>) {
-  if (@states[from].name_bits & wanted) == 0 or visited.has(from) { return }
+fn Graph.gather(self, from: Size, wanted: u64, edit search: Search) {
+  if (@states[from].name_bits & wanted) == 0 or search.visited.has(from) { return }
   match @states[from].way {
     :end => {}
-    :move(_, _) => found.push(from)
+    :move(_, _) => search.moves.push(from)
     :fork(first, second) => {
-      @gather(first, wanted, edit visited, edit found)
-      @gather(second, wanted, edit visited, edit found)
+      @gather(first, wanted, edit search)
+      @gather(second, wanted, edit search)
     }
   }
 
-  visited.add(from)
+  search.visited.add(from)
 }

@@ -2,8 +2,9 @@ import ./model { Shape, Word }
 
 fn fits_by_moves(graph: Graph, from: Size, names: [Text]) -> Bool {
   [first, ..] = names else return graph.states[from].is_final
-  var visited = Visited()
-  graph.moves([from], name_bit(first), edit visited).any(
+  var search = Search()
+  graph.find_moves([from], name_bit(first), edit search)
+  search.moves.any(
     move => graph.states[move].way is :move(options, target)
       and options.has(first)
       and fits_by_moves(graph, target, names[1..])
@@ -30,13 +31,13 @@ test "there are no more than two states for each part of a pattern" (shape: Shap
 
 // The names of each move that the state offers, and the state that it leads to.
 fn offered(graph: Graph, from: Size) -> List<(Text, Size)> {
-  var visited = Visited()
-  graph.moves([from], all_names, edit visited)
-    .filter_map(move => if graph.states[move].way is :move(names, target) {
-      some((names.join(" "), target))
-    } else {
-      none
-    })
+  var search = Search()
+  graph.find_moves([from], all_names, edit search)
+  search.moves.filter_map(move => if graph.states[move].way is :move(names, target) {
+    some((names.join(" "), target))
+  } else {
+    none
+  })
 }
 
 test "an optional first child gives a second way to begin" {
