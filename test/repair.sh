@@ -101,3 +101,10 @@ many_uses "b IDREFS '$(numbered 20000 'n& ')'" "$(numbered 20000 '<r id="n&"/>')
   repair 'a default with many names' "$made 0 problems left"
 many_uses "$(numbered 50000 "b& IDREF 'n' ")" '<r id="n"/>' |
   repair 'many defaults' "$made 0 problems left"
+
+start="<!DOCTYPE t [<!ELEMENT t (row*)><!ELEMENT row (f0?$(numbered 299 '\,f&?'))>
+<!ELEMENT f0 EMPTY>$(numbered 299 '<!ELEMENT f& EMPTY>')]><t>"
+fields="<f0/>$(numbered 18 '<f&/>')"
+echo "$start$(repeat 100000 "<row>$fields<old/></row>")</t>" |
+  repair 'records with 300 optional fields' 'a.xml: 100,000 edits made, 0 problems left'
+echo "$start$(repeat 100000 "<row>$fields</row>")</t>" | cmp - out
