@@ -1,12 +1,13 @@
 #!/bin/sh
-# Runs the built program on tables whose rows have a long pattern, of each kind. Each run takes two
-# seconds or less if its cost is the children times the pattern, and far longer if it's the children
+# Runs the built program on tables whose rows have a long pattern, of each kind. Each run takes a few
+# seconds at most if its cost is the children times the pattern, and far longer if it's the children
 # times the pattern's square. It's stopped after 15 s of CPU time.
 
 # Writes a table of $1 rows, which are declared $2. Each has about 20 children that are drawn at
 # random, and then $4. They're <c> and <d> if $3 is "cells", or else some of <f1> to <f1000> in order.
 table() {
-  echo "<!DOCTYPE t [<!ELEMENT t (row*)><!ELEMENT row $2><!ELEMENT c EMPTY><!ELEMENT d EMPTY>"
+  echo "<!DOCTYPE t [<!ELEMENT t (row*)><!ELEMENT row $2>"
+  echo '<!ELEMENT c EMPTY><!ELEMENT d EMPTY><!ELEMENT end EMPTY>'
   seq 1000 | sed 's,.*,<!ELEMENT f& EMPTY>,'
   echo ']><t>'
   awk -v rows="$1" -v kind="$3" -v last="$4" 'BEGIN {
@@ -33,6 +34,10 @@ while read -r kind connector item mark; do
   group="($(seq 1000 | sed "s/.*/$item/" | paste -sd "$connector"))$mark"
   table 2000 "$group" "$kind" >a.xml
   run check "($item$connector)$mark" valid
+
+  # Each row has to lose an <old> and gain an <end>.
+  table 1000 "($group, end)" "$kind" '<old/>' >a.xml
+  run repair "($item$connector)$mark" '2,000 edits made, 0 problems left'
 done <<END
 cells , (c|d)?
 cells , (c|d)*
