@@ -44,16 +44,16 @@ fn at_each(automaton: Frozen<Automaton>, dtd: Dtd, children: [Text]) -> List<Ans
   claim result.size == children.size + 1
   claim every at, answer in result {
     if answer.needs_repair {
-      is_dead_end(automaton.pattern(), children[..at])
+      is_dead_end(automaton.pattern, children[..at])
     } else {
-      is_next_after(automaton.pattern(), children[..at], answer.next)
+      is_next_after(automaton.pattern, children[..at], answer.next)
     }
   }
 
   claim every at, answer in result {
     if answer.needs_repair {
       is_next_once_repaired(
-        automaton.pattern(),
+        automaton.pattern,
         contents.single_repair(automaton, dtd, children),
         at,
         answer.next,
@@ -96,7 +96,7 @@ spec fn has_reached(steps: [Step], taken: Int, position: Int) -> Bool {
 
 fn next_once_repaired(automaton: Automaton, steps: [Step]) -> List<Next> {
   claim result.size == original(steps).size + 1
-  claim every at, next in result { is_next_once_repaired(automaton.pattern(), steps, at, next) }
+  claim every at, next in result { is_next_once_repaired(automaton.pattern, steps, at, next) }
 
   var mended = List<Text>(), positions: List<Size> = [0]
   for done, step in steps {

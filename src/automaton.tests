@@ -17,7 +17,7 @@ test "an ambiguous pattern doesn't multiply the states" {
   for _ in 0..30 { pattern = patterns.sequence(pattern, any_letter) }
 
   automaton = Automaton(pattern)
-  expect automaton.states.size <= 33
+  expect automaton.graph.states.size <= 35
   expect accepts(automaton, List.filled(31, "a")) and not accepts(automaton, List.filled(30, "a"))
 }
 

@@ -162,7 +162,7 @@ fn automaton_key(name: Str, model: ContentModel) -> Str? {
 
 pub spec fn is_automaton_for(automaton: Automaton, dtd: Dtd, model: ContentModel) -> Bool {
   every children: Children {
-    fits(automaton.pattern(), children.names) == dtd.allows(model, children.names)
+    fits(automaton.pattern, children.names) == dtd.allows(model, children.names)
   }
 }
 

@@ -95,8 +95,8 @@ fn Dtd.with_declared_first(self, pattern: Pattern) -> Pattern {
   match pattern {
     :empty => :empty
     :one_of(names) => patterns.one_of(names.sorted_by(name => not @elements.has(name)))
-    :sequence(a, b, _) => patterns.sequence(@with_declared_first(a), @with_declared_first(b))
-    :choice(a, b, _) => patterns.choice(@with_declared_first(a), @with_declared_first(b))
+    :sequence(a, b) => patterns.sequence(@with_declared_first(a), @with_declared_first(b))
+    :choice(a, b) => patterns.choice(@with_declared_first(a), @with_declared_first(b))
     :one_or_more(item) => {
       repeated = patterns.one_or_more(@with_declared_first(item))
       prove every children: Children {

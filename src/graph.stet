@@ -37,13 +37,13 @@ fn add_moves(edit states: List<State>, pattern: Pattern, next: Size) -> Size? {
   match pattern {
     :empty => none
     :one_of(names) => add_move(edit states, names, next)
-    :sequence(first, second, _) => {
+    :sequence(first, second) => {
       in_second = add_moves(edit states, second, next)
       middle = add_start(edit states, second, in_second, next)
       in_first = add_moves(edit states, first, middle)
       if first.allows_no_children() { either(edit states, in_first, in_second) } else { in_first }
     }
-    :choice(left, right, _) => {
+    :choice(left, right) => {
       in_left = add_moves(edit states, left, next)
       in_right = add_moves(edit states, right, next)
       either(edit states, in_left, in_right)

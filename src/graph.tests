@@ -20,7 +20,7 @@ test "following the moves accepts what the model does" (shape: Shape, word: Word
 fn parts(pattern: Pattern) -> Int {
   match pattern {
     :empty | :one_of(_) => 1
-    :sequence(a, b, _) | :choice(a, b, _) => 1 + parts(a) + parts(b)
+    :sequence(a, b) | :choice(a, b) => 1 + parts(a) + parts(b)
     :one_or_more(item) => 1 + parts(item)
   }
 }

@@ -1,6 +1,4 @@
 // The patterns that a DTD declares for an element's children, and what it means to fit one.
-import fnv
-import splitmix
 
 part proofs/patterns
 
@@ -10,8 +8,8 @@ pub type Names = List<Text> where it.size > 0
 pub type Pattern =
   | empty
   | one_of(Frozen<Names>)
-  | sequence(Frozen<Pattern>, Frozen<Pattern>, hash: u64)
-  | choice(Frozen<Pattern>, Frozen<Pattern>, hash: u64)
+  | sequence(Frozen<Pattern>, Frozen<Pattern>)
+  | choice(Frozen<Pattern>, Frozen<Pattern>)
   | one_or_more(Frozen<Pattern>)
 
 // Whether children with these names fit the pattern. Every claim about repairs rests on this.
@@ -21,10 +19,10 @@ pub spec fn fits(pattern: Pattern, names: [Text]) -> Bool {
   match pattern {
     :empty => names.size == 0
     :one_of(options) => names.size == 1 and options.has(names[0])
-    :sequence(first, second, _) => any cut in 0..=names.size {
+    :sequence(first, second) => any cut in 0..=names.size {
       fits(first, names[..cut]) and fits(second, names[cut..])
     }
-    :choice(left, right, _) => fits(left, names) or fits(right, names)
+    :choice(left, right) => fits(left, names) or fits(right, names)
     :one_or_more(item) => fits(item, names)
       or any cut in 1..names.size { fits(item, names[..cut]) and fits(pattern, names[cut..]) }
   }
@@ -36,18 +34,8 @@ pub spec fn weight(pattern: Pattern) -> Int {
 
   match pattern {
     :empty | :one_of(_) => 1
-    :sequence(a, b, _) | :choice(a, b, _) => 1 + weight(a) + weight(b)
+    :sequence(a, b) | :choice(a, b) => 1 + weight(a) + weight(b)
     :one_or_more(item) => 1 + weight(item)
-  }
-}
-
-// Each pair keeps its own, so that a pattern can be looked up without walking all of it.
-pub fn Pattern.hash(self) -> u64 {
-  match self {
-    :empty => 0
-    :one_of(names) => fnv.hash_64(names.join("|"))
-    :sequence(_, _, hash) | :choice(_, _, hash) => hash
-    :one_or_more(item) => splitmix.mix(item.hash())
   }
 }
 
@@ -61,13 +49,11 @@ pub fn sequence(take first: Pattern, take second: Pattern) -> Pattern {
   }
 
   if first is :empty { return second }
-  hash = splitmix.mix(3 *% first.hash() +% second.hash())
-  :sequence(Frozen.of(first), Frozen.of(second), hash)
+  :sequence(Frozen.of(first), Frozen.of(second))
 }
 
 pub fn choice(take left: Pattern, take right: Pattern) -> Pattern {
-  hash = splitmix.mix(5 *% left.hash() +% right.hash())
-  :choice(Frozen.of(left), Frozen.of(right), hash)
+  :choice(Frozen.of(left), Frozen.of(right))
 }
 
 pub fn one_or_more(take item: Pattern) -> Pattern { :one_or_more(Frozen.of(item)) }
@@ -105,19 +91,19 @@ pub fn Pattern.allows_no_children(self) -> Bool {
   match self {
     :empty => true
     :one_of(_) => false
-    :sequence(first, second, _) => first.allows_no_children() and second.allows_no_children()
-    :choice(left, right, _) => left.allows_no_children() or right.allows_no_children()
+    :sequence(first, second) => first.allows_no_children() and second.allows_no_children()
+    :choice(left, right) => left.allows_no_children() or right.allows_no_children()
     :one_or_more(item) => item.allows_no_children()
   }
 }
 
-// One of the shortest sequences that fit, as `shortest_fits` and `none_is_shorter` show.
+// One of the shortest sequences that fit, which shows that some sequence does.
 pub spec fn shortest_fit(pattern: Pattern) -> [Text] {
   match pattern {
     :empty => []
     :one_of(options) => [options[0]]
-    :sequence(first, second, _) => shortest_fit(first) + shortest_fit(second)
-    :choice(left, right, _) => if shortest_fit(left).size <= shortest_fit(right).size {
+    :sequence(first, second) => shortest_fit(first) + shortest_fit(second)
+    :choice(left, right) => if shortest_fit(left).size <= shortest_fit(right).size {
       shortest_fit(left)
     } else {
       shortest_fit(right)
@@ -126,82 +112,10 @@ pub spec fn shortest_fit(pattern: Pattern) -> [Text] {
   }
 }
 
-pub fn Pattern.fewest_children(self) -> Size {
-  claim result == shortest_fit(self).size
-
-  match self {
-    :empty => 0
-    :one_of(_) => 1
-    :sequence(first, second, _) => first.fewest_children() + second.fewest_children()
-    :choice(left, right, _) => min(left.fewest_children(), right.fewest_children())
-    :one_or_more(item) => item.fewest_children()
-  }
-}
-
-// One way for children to begin: with one of `names`, followed by children that fit `rest`.
-pub data Move { names: Frozen<Names>, rest: Pattern }
-
-pub spec fn begins(move: Move, names: [Text]) -> Bool {
-  names.size > 0 and move.names.has(names[0]) and fits(move.rest, names[1..])
-}
-
-pub spec fn any_begins(moves: [Move], names: [Text]) -> Bool {
-  any move in moves { begins(move, names) }
-}
-
 // A sequence of any length, for claims about all of them.
 pub spec data Children { names: List<Text> }
 
 // The two patterns may differ, but the same children fit them.
 pub spec fn are_equivalent(a: Pattern, b: Pattern) -> Bool {
   every children: Children { fits(a, children.names) == fits(b, children.names) }
-}
-
-// One or more children fit the pattern exactly when they begin with one of these moves.
-pub spec fn are_moves_of(pattern: Pattern, moves: [Move]) -> Bool {
-  opaque
-
-  every children: Children {
-    if children.names.size > 0 {
-      fits(pattern, children.names) == any_begins(moves, children.names)
-    }
-  }
-}
-
-// These are Antimirov's partial derivatives. However often they're taken, they lead to no more
-// patterns than this one has `one_of`s, even if it's ambiguous.
-pub fn Pattern.moves(self) -> List<Move> {
-  claim are_moves_of(self, result)
-
-  match self {
-    :empty => []
-    :one_of(names) => [Move { names, rest: :empty }]
-    :sequence(first, second, _) => {
-      inner = first.moves()
-      in_first = followed_by(inner, second)
-      in_second = if first.allows_no_children() { second.moves() } else { [] }
-      proof moves_of_sequence(self, first, second, inner, in_first, in_second)
-      in_first + in_second
-    }
-    :choice(left, right, _) => {
-      in_left = left.moves()
-      in_right = right.moves()
-      in_left + in_right
-    }
-    :one_or_more(item) => {
-      inner = item.moves()
-      again = optional(self)
-      moves = followed_by(inner, again)
-
-      // A repetition begins as its item does, and then may go round again.
-      proof moves_of_repeat(self, item, again, inner, moves)
-      moves
-    }
-  }
-}
-
-fn followed_by(moves: [Move], next: Pattern) -> List<Move> {
-  claim are_followed_by(moves, next, result)
-
-  moves.map(move => Move { names: move.names, rest: sequence(move.rest, next) })
 }

@@ -3,9 +3,10 @@
 //
 // It fills in a table, from the last child to the first. `actions[at][state]` begins the cheapest
 // way to make the children from `at` on fit that state. Then it follows those actions through.
-import ./automaton { Automaton, State, unfold_state }
+import ./automaton { Automaton }
 import ./finishing { Work, WorkByElement }
-import ./patterns { Children, Names, fits, shortest_fit }
+import ./patterns { Children, Names, fits }
+import ./visited { Visited }
 
 part proofs/repair
 
@@ -59,7 +60,9 @@ data Cost { edits: Size = 0, unfinishable: Size = 0, removals: Size = 0, work: S
 
 Cost is Ordered
 
-fn Cost.with_removal(self) -> Cost { Cost { ..self, edits: @edits + 1, removals: @removals + 1 } }
+fn Cost.without_removal(self) -> Cost {
+  Cost { ..self, edits: @edits - 1, removals: @removals - 1 }
+}
 
 fn Cost.with_insertion(self, work: Work?) -> Cost {
   match work {
@@ -76,65 +79,58 @@ fn easiest(names: Names, work: WorkByElement) -> Size {
   names.find_min_by(name => Cost {}.with_insertion(work.get(name))) else panic("there's a name")
 }
 
-// A move of the state `from`, with the easiest of its names and that element's work.
-data Insertion { from: Size, move: u32, name: u32, work: Work? }
+// The easiest of a move's names, and that element's work.
+data Insertion { name: u32, work: Work? }
 
 // Repairs children for one pattern. It's worth keeping, since making one looks up every name.
 pub type Repairer {
   pub readonly automaton: Frozen<Automaton>,
   pub readonly work: ProofOnly<WorkByElement>,
-  insertions: List<List<Insertion>>,  // by the state that they lead to
+  insertions: List<Insertion?>,  // for each state that's a move
+  keeps: Map<Text, List<Keep>>,  // by the name of the child
+  loops: List<Size>,             // the forks that loop back
 }
-  claim are_insertions(@insertions, @automaton, @work)
-  claim every from, state in @automaton.states {
-    every at in 0..state.moves.size { covers(@insertions, @automaton, @work, from, at) }
-  }
+
+// A move that can take a child of some name.
+data Keep { from: Size, target: Size }
 
 pub fn Repairer.new(take automaton: Frozen<Automaton>, work: WorkByElement) -> Repairer {
   claim result.automaton == old automaton and identical(result.work, work)
 
-  var insertions = List.filled(automaton.states.size, List<Insertion>())
-  for from, state in automaton.states {
-    invariant are_insertions(insertions, automaton, work)
-    invariant every i in 0..from {
-      every j in 0..automaton.states[i].moves.size { covers(insertions, automaton, work, i, j) }
-    }
-
-    for at, move in state.moves {
-      invariant are_insertions(insertions, automaton, work)
-      invariant every i in 0..from {
-        every j in 0..automaton.states[i].moves.size { covers(insertions, automaton, work, i, j) }
+  var insertions = List<Insertion?>(), keeps = Map<Text, List<Keep>>(), loops = List<Size>()
+  for from, state in automaton.graph.states {
+    insertions.push(none)
+    match state.way {
+      :end => {}
+      :move(names, target) => {
+        at = easiest(names, work)
+        insertions[from] = Insertion { name: u32(at), work: work.get(names[at]) }
+        for name in names.value { keeps.get_or_insert(name, []).push(Keep { from, target }) }
       }
-
-      invariant every j in 0..at { covers(insertions, automaton, work, from, j) }
-
-      name = easiest(move.names, work)
-      insertions[state.targets[at]].push(Insertion {
-        from,
-        move: u32(at),
-        name: u32(name),
-        work: work.get(move.names[name]),
-      })
+      :fork(first, _) => if first > from { loops.push(from) }
     }
   }
 
-  Repairer { automaton, work: proof_only(work), insertions }
+  Repairer { automaton, work: proof_only(work), insertions, keeps, loops }
 }
 
-// There's an action for every child and state, so they're kept small.
-type Action = keep(move: u32) | insert(move: u32, name: u32) | remove | stop
+// How the cheapest repairs from a state begin. A fork says which of its two states they go by, and
+// a move prefers to keep the child, and then to insert one before it. There's an action for every
+// child and state, so they're kept small.
+type Action = keep | insert | remove | first | second | both
 
-// For each state, the least that the remaining children cost, and how to begin.
+// For each state, the least that the remaining children cost, and how to begin. Each cost includes
+// the removal of all earlier children, so it only changes where it's better to keep one.
 data Row { costs: List<Cost>, actions: List<Action> }
 
 // Where costs are tied, this prefers to keep a child, and then to insert one before it.
 pub fn Repairer.shortest(self, children: [Text]) -> List<Step> {
   claim original(result) == children
-  claim fits(@automaton.pattern(), repaired(result))
+  claim fits(@automaton.pattern, repaired(result))
 
   // No other repair takes fewer edits, or takes as many and wins the tie.
   claim every other: List<Step> {
-    if original(other) == children and fits(@automaton.pattern(), repaired(other)) {
+    if original(other) == children and fits(@automaton.pattern, repaired(other)) {
       score(result, @work) <= score(other, @work)
     }
   }
@@ -142,7 +138,7 @@ pub fn Repairer.shortest(self, children: [Text]) -> List<Step> {
   // An editor isn't sent to a dead end that a repair as short would avoid.
   claim every other: List<Step> {
     if original(other) == children
-        and fits(@automaton.pattern(), repaired(other))
+        and fits(@automaton.pattern, repaired(other))
         and inserts_only_finishable(other, @work) {
       edit_count(result) < edit_count(other) or inserts_only_finishable(result, @work)
     }
@@ -153,209 +149,151 @@ pub fn Repairer.shortest(self, children: [Text]) -> List<Step> {
   claim terminates
 
   plan = @plan(children)
-  spec costs: List<List<Cost>> = plan.costs
-  var steps = List<Step>(), at: Size = 0, state: Size = 0
+  var steps = List<Step>(), at: Size = 0, state = @automaton.graph.start, visited = Visited()
   loop {
-    invariant at <= children.size and state < @automaton.states.size
-    invariant original(steps) == children[..at]
-
-    // Whatever fits this state completes the repair so far.
-    invariant can_reach(@automaton, repaired(steps), state)
-    invariant plus(score(steps, @work), costs[at][state].score()) <= costs[0][0].score()
-    decreases (children.size - at, costs[at][state].edits)
-
-    here = @automaton.states[state]
-    match plan.actions[at][state] {
-      :keep(move) => {
-        proof reach_further(@automaton, repaired(steps), state, move, children[at])
-        steps.push(:keep(children[at]))
-        state = here.targets[move]
-        at += 1
-      }
-      :insert(move, name_at) => {
-        name = here.moves[move].names[name_at]
-        proof reach_further(@automaton, repaired(steps), state, move, name)
-        steps.push(:insert(name))
-        state = here.targets[move]
-      }
-      :remove => {
-        steps.push(:remove(children[at]))
-        at += 1
-      }
-      :stop => break
+    actions = plan.actions[at]
+    chosen = @choose(state, actions, edit visited)
+    if actions[chosen] is :remove {
+      if at == children.size { break }
+      steps.push(:remove(children[at]))
+      at += 1
+      continue
     }
-  }
 
-  prove every other: List<Step> {
-    if original(other) == children and fits(@automaton.pattern(), repaired(other)) {
-      costs[0][0].score() <= score(other, @work)
+    :move(names, target) = @automaton.graph.states[chosen].way else panic("it takes a child")
+    state = target
+    if actions[chosen] is :keep {
+      steps.push(:keep(children[at]))
+      at += 1
+    } else {
+      insertion = @insertions[chosen] else panic("it's a move")
+      steps.push(:insert(names[insertion.name]))
     }
-  } by {
-    no_cheaper(self, children, costs, plan.actions, other, 0, 0)
   }
 
   steps
 }
 
-// Costs take far more room than actions, so each row's are dropped once the row before it is made.
-data Plan { actions: List<List<Action>>, costs: ProofOnly<List<List<Cost>>> }
+// Of the moves that begin the cheapest repairs from a state, the one to go by. It may be the end.
+fn Repairer.choose(self, from: Size, actions: [Action], edit visited: Visited) -> Size {
+  var tied = List<Size>()
+  visited.clear(actions.size)
+  @gather_tied(from, actions, edit visited, edit tied)
+  tied.first_where(move => actions[move] is :keep)
+    else tied.first_where(move => actions[move] is :insert)
+    else tied[0]
+}
+
+fn Repairer.gather_tied(
+  self,
+  from: Size,
+  actions: [Action],
+  edit visited: Visited,
+  edit tied: List<Size>,
+) {
+  if visited.has(from) { return }
+  visited.add(from)
+  if @automaton.graph.states[from].way is :fork(first, second) {
+    if actions[from] is :first | :both { @gather_tied(first, actions, edit visited, edit tied) }
+    if actions[from] is :second | :both { @gather_tied(second, actions, edit visited, edit tied) }
+  } else {
+    tied.push(from)
+  }
+}
+
+// Costs take far more room than actions, so only the latest row's are kept.
+data Plan { actions: List<List<Action>> }
 
 fn Repairer.plan(self, children: [Text]) -> Plan {
-  claim @is_plan(children, result.costs, result.actions)
-
-  last = @last_row()
-  var actions = List.filled(children.size + 1, List<Action>())
-  spec var costs = range_list(0, children.size + 1).map(_ => last.costs)
-  actions[children.size] = last.actions
-
-  var next = last.costs, keeps_by_name = Map<Str, List<Keep>>()
-  for at, child in reverse children {
-    invariant every name, keeps in keeps_by_name { @are_keeps(keeps, name) }
-    invariant costs.size == children.size + 1 and actions.size == costs.size
-    invariant costs[at] == next and next.size == @automaton.states.size
-
-    // Each finished row is right for the one after it.
-    invariant every i in at..children.size {
-      @is_row(children[i], costs[i + 1], costs[i], actions[i])
-    }
-
-    keeps = keeps_by_name.get_or_insert_by(child, () => @keeps(child))
-    row = @row_before(child, keeps, next)
-    actions[at] = row.actions
-    next = row.costs
-    spec costs = costs.with_item_at(at, next)
-  }
-
-  Plan { actions, costs: proof_only(costs) }
+  var row = @last_row(children.size), actions = List.filled(children.size + 1, List<Action>())
+  actions[children.size] = row.actions
+  for at, child in reverse children { actions[at] = @add_child(child, edit row) }
+  Plan { actions }
 }
 
-// With no children left, all that can be done is to insert some. So a state that isn't final starts
-// at a cost that insertions are sure to beat.
-fn Repairer.last_row(self) -> Row {
-  claim @is_last_row(result.costs, result.actions)
+// With no children left, all that can be done is to insert some. This begins with one way to the
+// end from each state.
+fn Repairer.last_row(self, removals: Size) -> Row {
+  var row = Row { costs: [], actions: [] }
+  for from, state in @automaton.graph.states {
+    (cost, action) = match state.way {
+      :end => (Cost { edits: removals, removals }, Action.remove)
+      :move(_, target) => (row.costs[target].with_insertion(@insertions[from]?.work), Action.insert)
+      :fork(_, second) => (row.costs[second], Action.second)
+    }
 
-  costs = @automaton.states.map(state => Cost {
-    edits: if state.is_final { 0 } else { state.pattern.fewest_children() + 1 },
-  })
-
-  var row = Row { costs, actions: List.filled(costs.size, Action.stop) }
-  @allow_insertions(edit row)
-  prove every from, state in @automaton.states {
-    row.costs[from].edits <= shortest_fit(state.pattern).size
-  } by {
-    patterns.shortest_fits(state.pattern)
-    no_more_than_inserting(self, row.costs, from, shortest_fit(state.pattern))
+    row.costs.push(cost)
+    row.actions.push(action)
   }
 
+  @settle(edit row, 0)
   row
 }
 
-// A move that can take a child of some name. Comparing names is slow, so these are found just once.
-data Keep { from: Size, move: u32, target: Size }
+// Goes back to the row before this child, and returns its actions. Only those say to keep the
+// child, since in `row` they'd be taken for those of earlier children too.
+fn Repairer.add_child(self, child: Text, edit row: Row) -> List<Action> {
+  keeps = @keeps.get(child) else return row.actions
+  offers = keeps.map(keep => row.costs[keep.target].without_removal())
+  for at, keep in keeps {
+    if offers[at] < row.costs[keep.from] {
+      row.costs[keep.from] = offers[at]
+      row.actions[keep.from] = :remove
+    }
+  }
 
-fn Repairer.keeps(self, child: Text) -> List<Keep> {
-  claim @are_keeps(result, child)
+  @settle(edit row, keeps[0].from)
+  var actions = copy row.actions
+  for at, keep in keeps {
+    if offers[at] == row.costs[keep.from] { actions[keep.from] = :keep }
+  }
 
-  var keeps = List<Keep>()
-  for from, state in @automaton.states {
-    for at, move in state.moves {
-      if move.names.has(child) {
-        keeps.push(Keep { from, move: u32(at), target: state.targets[at] })
+  actions
+}
+
+// Lowers each cost that an insertion or a fork would beat, given that none has changed below
+// `lowest`. Only a loop leads to a later state, so this takes few passes.
+fn Repairer.settle(self, edit row: Row, lowest: Size) {
+  states = @automaton.graph.states
+  var start = lowest
+  while start < states.size {
+    for from in start..states.size {
+      match states[from].way {
+        :end => {}
+        :move(_, target) => row.try_insertion(from, target, @insertions[from]?.work)
+        :fork(first, second) => row.take_cheaper(from, first, second)
       }
     }
-  }
 
-  keeps
-}
-
-fn Repairer.row_before(self, child: Text, keeps: [Keep], next: [Cost]) -> Row {
-  proved require @are_keeps(keeps, child) and next.size == @automaton.states.size
-  claim @is_row(child, next, result.costs, result.actions)
-
-  var row = Row {
-    costs: next.map(cost => cost.with_removal()),
-    actions: List.filled(next.size, Action.remove),
-  }
-
-  // Going backward leaves each state with the first of its moves that are tied.
-  for at, keep in reverse keeps {
-    invariant every i in at..keeps.size { row.costs[keeps[i].from] <= next[keeps[i].target] }
-    invariant every from in 0..next.size {
-      row.costs[from].score() <= plus(next[from].score(), removal())
-        and @pays_for_child(from, child, next, row.costs[from], row.actions[from])
-    }
-
-    if next[keep.target] <= row.costs[keep.from] {
-      row.costs[keep.from] = next[keep.target]
-      row.actions[keep.from] = :keep(keep.move)
-    }
-  }
-
-  @allow_insertions(edit row)
-  row
-}
-
-// Lowers each cost that an insertion would beat, until there's none. Most moves lead to a later
-// state, so going backward takes few passes.
-fn Repairer.allow_insertions(self, edit row: Row) {
-  proved require row.costs.size == @automaton.states.size and row.actions.size == row.costs.size
-  claim @is_settled(row.costs) and @is_lowered(old row, row)
-  claim terminates
-
-  var is_pending = List.filled(row.costs.size, true)  // the moves to it have yet to be tried
-  while is_pending.has(true) {
-    invariant @is_lowered(old row, row) and is_pending.size == row.costs.size
-    invariant every i, moves in @insertions { is_pending[i] or are_tried(moves, i, row.costs) }
-    decreases (
-      left_to_do(row.costs, is_pending).0,
-      left_to_do(row.costs, is_pending).1,
-      left_to_do(row.costs, is_pending).2,
-      left_to_do(row.costs, is_pending).3,
-      left_to_do(row.costs, is_pending).4,
-    )
-
-    spec before = left_to_do(row.costs, is_pending)
-    for target in reverse 0..is_pending.size {
-      invariant @is_lowered(old row, row) and is_pending.size == row.costs.size
-      invariant every i, moves in @insertions { is_pending[i] or are_tried(moves, i, row.costs) }
-      invariant left_to_do(row.costs, is_pending) < before
-        or (left_to_do(row.costs, is_pending) == before and is_pending[..target].has(true))
-
-      if not is_pending[target] { continue }
-      is_pending[target] = false
-      rest = row.costs[target]
-      for at, insertion in @insertions[target] {
-        invariant @is_lowered(old row, row) and is_pending.size == row.costs.size
-        invariant every i, moves in @insertions {
-          i == target or is_pending[i] or are_tried(moves, i, row.costs)
-        }
-
-        invariant row.costs[target] == rest
-          and are_tried(@insertions[target][..at], target, row.costs)
-        invariant left_to_do(row.costs, is_pending) < before
-
-        from = insertion.from
-        if rest.edits >= row.costs[from].edits { continue }
-        cost = rest.with_insertion(insertion.work)
-        if cost == row.costs[from] {
-          if row.actions[from].yields_to(insertion) {
-            row.actions[from] = :insert(insertion.move, insertion.name)
-          }
-        } else if cost < row.costs[from] {
-          row.costs[from] = cost
-          row.actions[from] = :insert(insertion.move, insertion.name)
-          is_pending[from] = true
-        }
-      }
+    start = states.size
+    for from in @loops {
+      :fork(first, second) = states[from].way else panic("it's a fork")
+      if row.costs[first] < row.costs[from] { start = min(start, from) }
+      row.take_cheaper(from, first, second)
     }
   }
 }
 
-// Whether an insertion that costs the same is preferred.
-fn Action.yields_to(self, insertion: Insertion) -> Bool {
-  match self {
-    :keep(_) | :stop => false
-    :insert(move, _) => insertion.move < move
-    :remove => true
+fn Row.try_insertion(edit self, from: Size, target: Size, work: Work?) {
+  if @costs[target].edits >= @costs[from].edits { return }
+  cost = @costs[target].with_insertion(work)
+  if cost <= @costs[from] {
+    @costs[from] = cost
+    @actions[from] = :insert
+  }
+}
+
+fn Row.take_cheaper(edit self, from: Size, first: Size, second: Size) {
+  a = @costs[first]
+  b = @costs[second]
+  if a == b {
+    @costs[from] = a
+    @actions[from] = :both
+  } else if a < b {
+    @costs[from] = a
+    @actions[from] = :first
+  } else {
+    @costs[from] = b
+    @actions[from] = :second
   }
 }
