@@ -888,3 +888,32 @@ test "a new ID has an underscore for each colon, and is still new" with scenario
     ])
   })
 }
+
+const tied_letters = "<!ELEMENT a EMPTY><!ELEMENT b EMPTY><!ELEMENT c EMPTY><!ELEMENT t EMPTY>"
+
+test "a tie between two branches that can keep a child goes to the first" with scenarios {
+  with_tool(() => {
+    write_file("d.dtd", "<!ELEMENT r (((a, c) | a), b?)>{tied_letters}")
+    write_file("d.xml", "<!DOCTYPE r SYSTEM \"d.dtd\">\n<r><a/><b/><c/></r>\n")
+    found = run_command("check d.xml")
+    expect found.exit_code == 1
+    expect found.stdout.lines() == [
+      "d.xml:2:1: the children of <r> don't fit (((a, c) | a), b?); the shortest repair is 1 edit:",
+      "  d.xml:2:8: remove child 2, <b>",
+      "d.xml: 1 problem",
+    ]
+  })
+}
+
+test "later ties are settled within the first branch that inserts an element" with scenarios {
+  with_tool(() => {
+    dtd = """
+      <!ELEMENT r (s, u, v)><!ELEMENT s ((t, b) | (t, a))><!ELEMENT u (((t, c) | t), b?)>
+      <!ELEMENT v ((a | (a, c)), b?)>{tied_letters}
+      """
+    start = "<!DOCTYPE r SYSTEM \"d.dtd\">\n<r>\n"
+    found = repair_of(dtd, "{start}<s><a/><b/></s>\n<u><b/><c/></u>\n<v><a/><b/><c/></v>\n</r>\n")
+    expect found.stdout == "{start}<s><t/><b/></s>\n<u><t/><c/></u>\n<v><a/><b/></v>\n</r>\n"
+    expect found.exit_code == 0 and found.stderr.ends_with("d.xml: 5 edits made, 0 problems left\n")
+  })
+}
