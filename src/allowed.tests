@@ -20,6 +20,11 @@ test "each position lists the elements, the text and the end tag that may come t
   expect listing("EMPTY", "")[1] == "  f:2:4: at the end: </r>"
 }
 
+test "a choice's plain names are listed first, and so is what may follow them" {
+  expect listing("(((a, c) | b | a), r?)", "<a/>")[1..]
+    == ["  f:2:4: before child 1, <a>: <b>, <a>", "  f:2:8: at the end: <r>, <c>, </r>"]
+}
+
 test "after a child that nothing could follow, the list supposes the repair" {
   // The repair inserts <b> before <x>, and removes <x>.
   expect listing("(a, b, c)", "<a/><x/><c/>")[1..] == [

@@ -1,4 +1,5 @@
-import ./model { Alphabet, Letter, Score, Shape, Word }
+import ./messages { Change }
+import ./model { Alphabet, Beginning, Letter, Score, Shape, Word }
 import ./samples { followed, letters }
 
 fn report_for(pattern: Str, body: Str) -> List<Text> {
@@ -30,6 +31,74 @@ test "repairs that are tied on everything else are chosen in the pattern's order
   // Of elements that can't be finished, a declared one comes first.
   expect report_for("(x | r)", "<r/>")[1] == "  f:2:1: insert <r> at the end"
   expect report_for("(y | x)", "<r/>")[1].starts_with("  f:2:1: insert <y> at the end")
+}
+
+test "between different elements, a choice's plain names come before its other branches" {
+  expect report_for("(b+ | a)", "<r/>")[1] == "  f:2:1: insert <a> at the end"
+  expect report_for("((a, c?) | b | a)", "<r/>")[1] == "  f:2:1: insert <b> at the end"
+  expect report_for("((a, c?) | a | b)", "<r/>")[1] == "  f:2:1: insert <a> at the end"
+}
+
+// The fourth rule for ties, a step at a time. Where several elements could be inserted, it goes by
+// the one that was `suggested`. Without a shape, no child is allowed.
+fn tie_winner(shape: Shape?, children: [Text], at: Size, suggested: [Change]) -> List<Change> {
+  best = best_score(shape, children[at..])
+  ways: List<Beginning> = if shape is some(rest) { rest.beginnings() } else { [] }
+  for way in ways {
+    if children.get(at) == "{way.letter}" and best_score(way.rest, children[at + 1..]) == best {
+      return tie_winner(way.rest, children, at + 1, suggested)
+    }
+  }
+
+  insertions =
+    ways.filter(way => model.sum((1, 0, 0, 1), best_score(way.rest, children[at..])) == best)
+  way = insertions.first_where(each => suggested.first() == :insert("{each.letter}", at))
+    else insertions.first()
+  later = suggested[min(1, suggested.size)..]
+  if way is some(taken) {
+    [Change.insert("{taken.letter}", at)] + tie_winner(taken.rest, children, at, later)
+  } else if at < children.size {
+    [Change.remove(at)] + tie_winner(shape, children, at + 1, later)
+  } else {
+    []
+  }
+}
+
+// Each letter is 1 of work.
+fn best_score(shape: Shape?, children: [Text]) -> Score {
+  rest = shape else return (children.size, 0, children.size, 0)
+  rest.best_score(children, Map.of(model.names(Letter.all), name => (name, 1)))
+}
+
+// A branch of a choice. These often begin alike, and are often plain names.
+type Branch = plain(Letter) | pair(Letter, Letter) | any_shape(Shape)
+
+fn Branch.shape(self) -> Shape {
+  match self {
+    :plain(letter) => :letter(letter)
+    :pair(first, second) => :then(:letter(first), :letter(second))
+    :any_shape(shape) => shape
+  }
+}
+
+fn words_of(size: Size) -> List<List<Letter>> {
+  if size == 0 { return [[]] }
+  words_of(size - 1).flat_map(word => Letter.all.map(letter => word + [letter]))
+}
+
+test "a child or an element that suits two branches goes to the first as written" (
+  branches: [Branch; 3],
+  after: Branch,
+) {
+  choice = Shape.either(branches[0].shape(), :either(branches[1].shape(), branches[2].shape()))
+  shape = Shape.then(each(choice, Shape.plus(choice)), :maybe(after.shape()))
+  for word in words_of(2) + words_of(3) {
+    children = model.names(word)
+    body = "<r>{children.map(name => "<{name}/>").join("")}</r>"
+    found = check(samples.parsed("<!ELEMENT r {shape.group()}>{letters}", body))
+    suggested = found.flat_map(problem => problem.suggestions.map(each => each.change))
+    expect suggested == tie_winner(shape, children, 0, suggested)
+  }
 }
 
 test "text is only allowed in mixed content and ANY" {

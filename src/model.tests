@@ -210,3 +210,25 @@ fn Shape.scores(self, children: [Text], work: Map<Text, Int>, before: List<Score
 }
 
 fn better(a: [Score], b: [Score]) -> List<Score> { List.filled_by(a.size, at => min(a[at], b[at])) }
+
+// One way for children to begin: with this letter, and then with what fits `rest`, if there's any.
+pub data Beginning { letter: Letter, rest: Shape? }
+
+// In the order that they're written.
+pub fn Shape.beginnings(self) -> List<Beginning> {
+  match self {
+    :letter(letter) => [Beginning { letter, rest: none }]
+    :then(first, second) => followed_by(first.beginnings(), second)
+      + if first.accepts([]) { second.beginnings() } else { [] }
+    :either(left, right) => left.beginnings() + right.beginnings()
+    :maybe(item) => item.beginnings()
+    :star(item) | :plus(item) => followed_by(item.beginnings(), :star(item))
+  }
+}
+
+fn followed_by(beginnings: [Beginning], next: Shape) -> List<Beginning> {
+  beginnings.map(each => Beginning {
+    letter: each.letter,
+    rest: if each.rest is some(rest) { Shape.then(rest, next) } else { next },
+  })
+}
