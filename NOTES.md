@@ -48,9 +48,6 @@
   or used before it's declared, gets the document refused, with no chain.
 - After children that break the pattern, `allowed` lists what could come next once the suggested edits
   before that position are made. The children after a position don't narrow its list.
-- README.md gives the rule for ties between repairs. Where its last step could keep a child in two
-  branches of an ambiguous pattern, it takes the first branch, and settles later ties within that.
-  So `((a, x, b) | (a, b, y))` gives `<a/><b/>` an `<x>`, if that's no more work than a `<y>`.
 - A suggestion to insert an element says so if that element isn't declared.
 - An edit inside an entity is meant for that one use of it.
 - Text where none is allowed is a problem of its own, and doesn't count as an edit.

@@ -15,7 +15,9 @@ fn Automaton.advance(self, edit active: List<Size>, name: Text, edit search: Sea
   @graph.find_moves(active, name_bit(name), edit search)
   active.clear()
   for move in search.moves {
-    if @graph.states[move].way is :move(names, target) and names.has(name) { active.push(target) }
+    if @graph.states[move].way is :move(names, target, _) and names.has(name) {
+      active.push(target)
+    }
   }
 }
 
@@ -50,7 +52,7 @@ pub spec fn is_next_after(pattern: Pattern, names: [Text], next: Next) -> Bool {
 
 fn Automaton.next(self, active: [Size], edit search: Search) -> Next {
   @graph.find_moves(active, all_names, edit search)
-  choices = search.moves.filter_map(move => if @graph.states[move].way is :move(names, _) {
+  choices = search.moves.filter_map(move => if @graph.states[move].way is :move(names, _, _) {
     some(names)
   } else {
     none

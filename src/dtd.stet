@@ -94,7 +94,8 @@ fn Dtd.with_declared_first(self, pattern: Pattern) -> Pattern {
 
   match pattern {
     :empty => :empty
-    :one_of(names) => patterns.one_of(names.sorted_by(name => not @elements.has(name)))
+    :one_of(names, is_summary) =>
+      patterns.one_of(names.sorted_by(name => not @elements.has(name)), is_summary)
     :sequence(a, b) => patterns.sequence(@with_declared_first(a), @with_declared_first(b))
     :choice(a, b) => patterns.choice(@with_declared_first(a), @with_declared_first(b))
     :one_or_more(item) => {

@@ -8,7 +8,10 @@ import ./patterns { Names, Pattern }
 import ./visited { Visited }
 
 // A move takes one child. A fork takes none, and offers all that either of its states does.
-pub type Way = end | move(names: Frozen<Names>, target: Size) | fork(first: Size, second: Size)
+pub type Way =
+  | end
+  | move(names: Frozen<Names>, target: Size, is_summary: Bool)
+  | fork(first: Size, second: Size)
 
 pub data State {
   way: Way,
@@ -36,7 +39,7 @@ pub fn Graph.new(pattern: Pattern) -> Graph {
 fn add_moves(edit states: List<State>, pattern: Pattern, next: Size) -> Size? {
   match pattern {
     :empty => none
-    :one_of(names) => add_move(edit states, names, next)
+    :one_of(names, is_summary) => add_move(edit states, names, next, is_summary)
     :sequence(first, second) => {
       in_second = add_moves(edit states, second, next)
       middle = add_start(edit states, second, in_second, next)
@@ -85,10 +88,15 @@ fn add_fork(edit states: List<State>, first: Size, second: Size) -> Size {
   states.size - 1
 }
 
-fn add_move(edit states: List<State>, names: Frozen<Names>, target: Size) -> Size {
+fn add_move(
+  edit states: List<State>,
+  names: Frozen<Names>,
+  target: Size,
+  is_summary: Bool,
+) -> Size {
   var name_bits: u64 = 0
   for name in names.value { name_bits |= name_bit(name) }
-  states.push(State { way: :move(names, target), is_final: false, name_bits })
+  states.push(State { way: :move(names, target, is_summary), is_final: false, name_bits })
   states.size - 1
 }
 
@@ -109,7 +117,7 @@ fn Graph.gather(self, from: Size, wanted: u64, edit search: Search) {
   if (@states[from].name_bits & wanted) == 0 or search.visited.has(from) { return }
   match @states[from].way {
     :end => {}
-    :move(_, _) => search.moves.push(from)
+    :move(_, _, _) => search.moves.push(from)
     :fork(first, second) => {
       @gather(first, wanted, edit search)
       @gather(second, wanted, edit search)

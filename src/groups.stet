@@ -30,11 +30,12 @@ pub fn pattern(connector: Connector, items: [Pattern]) -> Pattern {
 
   match connector {
     :sequence => balanced(connector, items)
-    :choice => balanced(connector, with_names_merged(items))
+    :choice => balanced(connector, with_summary(with_names_merged(items)))
   }
 }
 
-// Real DTDs choose among a hundred names or more. As one `one_of`, they make a single move.
+// Real DTDs choose among a hundred names or more. As one `one_of`, each run of them makes a
+// single move.
 fn with_names_merged(choices: [Pattern]) -> List<Pattern> {
   claim every children: Children {
     fits_group(:choice, result, children.names) == fits_group(:choice, choices, children.names)
@@ -48,11 +49,33 @@ fn with_names_merged(choices: [Pattern]) -> List<Pattern> {
           or (children.names.size == 1 and names.has(children.names[0])))
     }
 
-    if choice is :one_of(more) { names.extend(more) } else { merged.push(choice) }
+    if choice is :one_of(more, _) {
+      names.extend(more)
+    } else {
+      if Names.of(replace(edit names, [])) is some(run) { merged.push(patterns.one_of(run)) }
+      merged.push(choice)
+    }
   }
 
-  if Names.of(names) is some(listed) { merged.insert(0, patterns.one_of(listed)) }
+  if Names.of(names) is some(run) { merged.push(patterns.one_of(run)) }
   merged
+}
+
+// Puts a summary of the plain names before the branches, unless those names come first already.
+fn with_summary(take choices: List<Pattern>) -> List<Pattern> {
+  claim every children: Children {
+    fits_group(:choice, result, children.names) == fits_group(:choice, old choices, children.names)
+  }
+
+  if choices.find_last_where(choice => choice is :one_of(_, _)) is none | some(0) { return choices }
+  var names = List<Text>()
+  for choice in choices {
+    if choice is :one_of(more, _) { names.extend(more) }
+  }
+
+  listed = Names.of(names) else panic("a branch is a plain name")
+  choices.insert(0, patterns.one_of(listed, is_summary: true))
+  choices
 }
 
 // Joins the items into a tree that's shallow however many there are.

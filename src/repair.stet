@@ -80,7 +80,7 @@ fn easiest(names: Names, work: WorkByElement) -> Size {
 }
 
 // The easiest of a move's names, and that element's work.
-data Insertion { name: u32, work: Work? }
+data Insertion { name: Text, work: Work? }
 
 // Repairs children for one pattern. It's worth keeping, since making one looks up every name.
 pub type Repairer {
@@ -102,9 +102,9 @@ pub fn Repairer.new(take automaton: Frozen<Automaton>, work: WorkByElement) -> R
     insertions.push(none)
     match state.way {
       :end => {}
-      :move(names, target) => {
-        at = easiest(names, work)
-        insertions[from] = Insertion { name: u32(at), work: work.get(names[at]) }
+      :move(names, target, _) => {
+        best = names[easiest(names, work)]
+        insertions[from] = Insertion { name: best, work: work.get(best) }
         for name in names.value { keeps.get_or_insert(name, []).push(Keep { from, target }) }
       }
       :fork(first, _) => if first > from { loops.push(from) }
@@ -151,37 +151,66 @@ pub fn Repairer.shortest(self, children: [Text]) -> List<Step> {
   plan = @plan(children)
   var steps = List<Step>(), at: Size = 0, state = @automaton.graph.start, visited = Visited()
   loop {
-    actions = plan.actions[at]
-    chosen = @choose(state, actions, edit visited)
-    if actions[chosen] is :remove {
-      if at == children.size { break }
-      steps.push(:remove(children[at]))
-      at += 1
-      continue
-    }
-
-    :move(names, target) = @automaton.graph.states[chosen].way else panic("it takes a child")
-    state = target
-    if actions[chosen] is :keep {
-      steps.push(:keep(children[at]))
-      at += 1
-    } else {
-      insertion = @insertions[chosen] else panic("it's a move")
-      steps.push(:insert(names[insertion.name]))
+    match @choose(state, plan.actions[at], edit visited) {
+      :keep(target) => {
+        steps.push(:keep(children[at]))
+        state = target
+        at += 1
+      }
+      :insert(name, target) => {
+        steps.push(:insert(name))
+        state = target
+      }
+      :remove => {
+        if at == children.size { break }
+        steps.push(:remove(children[at]))
+        at += 1
+      }
     }
   }
 
   steps
 }
 
-// Of the moves that begin the cheapest repairs from a state, the one to go by. It may be the end.
-fn Repairer.choose(self, from: Size, actions: [Action], edit visited: Visited) -> Size {
+// What to do next, and the state that it leads to. With no child left to remove, the repair is
+// over.
+type Choice = keep(target: Size) | insert(name: Text, target: Size) | remove
+
+// Settles a tie between the cheapest repairs from a state. The first move that inserts an element
+// decides which one, and the first branch as written that keeps or inserts it decides what follows.
+fn Repairer.choose(self, from: Size, actions: [Action], edit visited: Visited) -> Choice {
   var tied = List<Size>()
   visited.clear(actions.size)
   @gather_tied(from, actions, edit visited, edit tied)
-  tied.first_where(move => actions[move] is :keep)
-    else tied.first_where(move => actions[move] is :insert)
-    else tied[0]
+  if tied.first_where(move => actions[move] is :keep) is some(first) {
+    return :keep(@target_as_written(first, tied, move => actions[move] is :keep))
+  }
+
+  first = tied.first_where(move => actions[move] is :insert) else return :remove
+  insertion = @insertions[first] else panic("only a move inserts")
+  name = insertion.name
+  :insert(
+    name,
+    @target_as_written(
+      first,
+      tied,
+      move => actions[move] is :insert
+        and @insertions[move]?.work == insertion.work
+        and @automaton.graph.states[move].way is :move(names, _, _)
+        and names.has(name),
+    ),
+  )
+}
+
+// Where a move leads. A summary gives way to the first of the tied branches that does as it does.
+fn Repairer.target_as_written(self, move: Size, tied: [Size], is_alike: fn(Size) -> Bool) -> Size {
+  states = @automaton.graph.states
+  if states[move].way is :move(_, target, false) { return target }
+  for other in tied {
+    if states[other].way is :move(_, target, false) and is_alike(other) { return target }
+  }
+
+  panic("each of a summary's names is in a branch")
 }
 
 fn Repairer.gather_tied(
@@ -218,7 +247,8 @@ fn Repairer.last_row(self, removals: Size) -> Row {
   for from, state in @automaton.graph.states {
     (cost, action) = match state.way {
       :end => (Cost { edits: removals, removals }, Action.remove)
-      :move(_, target) => (row.costs[target].with_insertion(@insertions[from]?.work), Action.insert)
+      :move(_, target, _) =>
+        (row.costs[target].with_insertion(@insertions[from]?.work), Action.insert)
       :fork(_, second) => (row.costs[second], Action.second)
     }
 
@@ -260,7 +290,7 @@ fn Repairer.settle(self, edit row: Row, lowest: Size) {
     for from in start..states.size {
       match states[from].way {
         :end => {}
-        :move(_, target) => row.try_insertion(from, target, @insertions[from]?.work)
+        :move(_, target, _) => row.try_insertion(from, target, @insertions[from]?.work)
         :fork(first, second) => row.take_cheaper(from, first, second)
       }
     }
