@@ -3,11 +3,14 @@
 
 // A state is in the set if it was added in this round.
 pub type Visited { rounds: List<Size> = [], round: Size = 1 }
+  claim every added in @rounds { added <= @round }
 
 pub fn Visited.new() -> Visited { Visited {} }
 
 // Empties it, and makes room for the states below `size`.
 pub fn Visited.clear(edit self, size: Size) {
+  claim every state: Size { not @has(state) }
+
   if @rounds.size < size { @rounds.grow_to(size, 0) }
   @round += 1
 }
