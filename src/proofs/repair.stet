@@ -14,11 +14,329 @@ spec fn plus(a: Score, b: Score) -> Score {
   }
 }
 
-spec fn removal() -> Score { Score { edits: 1, unfinishable: 0, removals: 1, work: 0 } }
+// This goes down whenever a cost does.
+spec fn total(costs: [Cost]) -> (Int, Int, Int, Int) {
+  claim result.0 >= 0 and result.1 >= 0 and result.2 >= 0 and result.3 >= 0
+
+  (
+    costs.sum(cost => cost.edits),
+    costs.sum(cost => cost.unfinishable),
+    costs.sum(cost => cost.removals),
+    costs.sum(cost => cost.work),
+  )
+}
+
+spec fn removals(count: Int) -> Score {
+  Score { edits: count, unfinishable: 0, removals: count, work: 0 }
+}
 
 // The score of one insertion.
 spec fn price(work: Work?) -> Score {
   Score { edits: 1, unfinishable: if work is none { 1 } else { 0 }, removals: 0, work: work else 0 }
+}
+
+// Each move has one of its names, which is as easy as any.
+spec fn are_insertions(insertions: [Insertion?], states: [State], work: WorkByElement) -> Bool {
+  insertions.size == states.size and every from, state in states {
+    if state.way is :move(names, _, _) {
+      insertions[from] is some(insertion)
+        and names.has(insertion.name)
+        and insertion.work == work.get(insertion.name)
+        and every name in names.value { price(insertion.work) <= price(work.get(name)) }
+    }
+  }
+}
+
+spec fn has_keep(keeps: Map<Text, List<Keep>>, from: Int, name: Text) -> Bool {
+  keeps.get(name) is some(listed) and any keep in listed { keep.from == from }
+}
+
+// Each is a real move, the first for a name is the lowest, and none below `done` is missing.
+spec fn are_keeps(keeps: Map<Text, List<Keep>>, graph: Graph, done: Int) -> Bool {
+  (every name, listed in keeps {
+    listed.size > 0 and every keep in listed {
+      graph.takes(keep.from, name, keep.target) and listed[0].from <= keep.from <= done
+    }
+  })
+    and every from, state in graph.states {
+      if from < done and state.way is :move(names, _, _) {
+        every name in names.value { has_keep(keeps, from, name) }
+      }
+    }
+}
+
+spec fn are_loops(loops: [Size], states: [State]) -> Bool {
+  every from, state in states {
+    if state.way is :fork(first, _) and first > from { loops.has(from) }
+  }
+}
+
+// The score of the move's insertion, and of what's left after it.
+spec fn Repairer.by_insertion(self, from: Int, rest: Cost) -> Score {
+  plus(
+    rest.score(),
+    price(if @insertions.get(from) is some(some(found)) { found.work } else { none }),
+  )
+}
+
+// Neither an insertion nor a fork would lower this cost.
+spec fn Repairer.is_settled_at(self, from: Int, costs: [Cost]) -> Bool {
+  0 <= from < costs.size and costs.size == @states().size and match @states()[from].way {
+    :end => true
+    :move(_, target, _) => costs[from].score() <= @by_insertion(from, costs[target])
+    :fork(first, second) => costs[from] <= costs[first] and costs[from] <= costs[second]
+  }
+}
+
+spec fn Repairer.is_settled(self, costs: [Cost]) -> Bool {
+  costs.size == @states().size and every from in 0..costs.size { @is_settled_at(from, costs) }
+}
+
+// The same for the states below `end`, leaving aside the ways that loop back.
+spec fn Repairer.is_settled_below(self, end: Int, costs: [Cost]) -> Bool {
+  costs.size == @states().size and every from in 0..costs.size {
+    from >= end
+      or if @states()[from].way is :fork(first, second) and first > from {
+        costs[from] <= costs[second]
+      } else {
+        @is_settled_at(from, costs)
+      }
+  }
+}
+
+// The action stays in this row, and the state's cost covers it and what's left after it.
+spec fn Repairer.pays(self, from: Int, costs: [Cost], action: Action) -> Bool {
+  0 <= from < costs.size and from < @states().size and match @states()[from].way {
+    :end => false
+    :move(_, target, _) =>
+      action is :insert and @by_insertion(from, costs[target]) <= costs[from].score()
+    :fork(first, second) => action is :first | :second | :both
+      and (action is :second or (first < costs.size and costs[first] <= costs[from]))
+      and (action is :first or costs[second] <= costs[from])
+  }
+}
+
+// The same for an action that keeps or removes the child.
+spec fn Repairer.pays_for_child(
+  self,
+  from: Int,
+  child: Text,
+  next: [Cost],
+  costs: [Cost],
+  action: Action,
+) -> Bool {
+  0 <= from < costs.size
+    and costs.size == @states().size
+    and next.size == costs.size
+    and match action {
+      :keep => @states()[from].way is :move(names, target, _)
+        and names.has(child)
+        and next[target].score() <= plus(costs[from].score(), removals(1))
+      :remove => @states()[from].way is not :fork(_, _) and next[from] <= costs[from]
+      else => false
+    }
+}
+
+spec fn Repairer.is_paid(self, row: Row) -> Bool {
+  row.costs.size == @states().size
+    and row.actions.size == row.costs.size
+    and every from, action in row.actions {
+      @pays(from, row.costs, action)
+        or (action is :remove and @states()[from].way is not :fork(_, _))
+    }
+}
+
+// No state costs more than it did, and the end and those that still remove the child are unchanged.
+spec fn Repairer.is_lowered(self, before: Row, row: Row) -> Bool {
+  row.costs.size == before.costs.size
+    and row.actions.size == row.costs.size
+    and before.actions.size == row.costs.size
+    and every from, cost in row.costs {
+      cost <= before.costs[from]
+        and (row.actions[from] is not :remove
+          or (cost == before.costs[from] and before.actions[from] is :remove))
+    }
+}
+
+// From each state, no step beats the cost, and the action meets it.
+spec fn Repairer.is_row(self, child: Text, next: [Cost], costs: [Cost], actions: [Action]) -> Bool {
+  @is_settled(costs)
+    and next.size == costs.size
+    and actions.size == costs.size
+    and every from, state in @states() {
+      costs[from] <= next[from]
+        and (if state.way is :move(names, target, _) and names.has(child) {
+          plus(costs[from].score(), removals(1)) <= next[target].score()
+        })
+        and (@pays_for_child(from, child, next, costs, actions[from])
+          or @pays(from, costs, actions[from]))
+    }
+}
+
+spec fn Repairer.is_last_row(self, count: Int, costs: [Cost], actions: [Action]) -> Bool {
+  @is_settled(costs) and actions.size == costs.size and every from, state in @states() {
+    if state.way is :end {
+      costs[from].score() == removals(count) and actions[from] is :remove
+    } else {
+      @pays(from, costs, actions[from])
+    }
+  }
+}
+
+spec fn Repairer.is_plan(
+  self,
+  children: [Text],
+  costs: [List<Cost>],
+  actions: [List<Action>],
+) -> Bool {
+  costs.size == children.size + 1
+    and actions.size == costs.size
+    and @is_last_row(children.size, costs[children.size], actions[children.size])
+    and every at, child in children { @is_row(child, costs[at + 1], costs[at], actions[at]) }
+}
+
+// The forks' actions lead from one state to the other, which is a move or the end.
+spec fn Repairer.is_tied(self, from: Int, to: Int, actions: [Action]) -> Bool {
+  decreases @automaton.graph.rank(from)
+  claim if result { 0 <= to < actions.size and @automaton.graph.offers(from, to) }
+
+  if not (0 <= from < actions.size and from < @states().size) { return false }
+  if @states()[from].way is :fork(first, second) {
+    (actions[from] is :first | :both and @is_tied(first, to, actions))
+      or (actions[from] is :second | :both and @is_tied(second, to, actions))
+  } else {
+    from == to
+  }
+}
+
+spec fn Repairer.is_choice_of(self, move: Int, action: Action, choice: Choice) -> Bool {
+  0 <= move < @states().size and match choice {
+    :keep(target) => action is :keep and @states()[move].way is :move(_, to, _) and to == target
+    :insert(name, target) => action is :insert
+      and @automaton.graph.takes(move, name, target)
+      and @insertions[move] is some(insertion)
+      and insertion.work == @work.get(name)
+    :remove => action is not :keep | :insert
+  }
+}
+
+proof fn tied_costs_no_more(
+  repairer: Repairer,
+  costs: [Cost],
+  actions: [Action],
+  from: Int,
+  to: Int,
+) {
+  require costs.size == repairer.states().size, actions.size == costs.size
+  require every at, state in repairer.states() {
+    if state.way is :fork(_, _) { repairer.pays(at, costs, actions[at]) }
+  }
+
+  require 0 <= from < costs.size
+  claim if repairer.is_tied(from, to, actions) { costs[to] <= costs[from] }
+  decreases repairer.automaton.graph.rank(from)
+
+  if repairer.states()[from].way is :fork(first, second) {
+    tied_costs_no_more(repairer, costs, actions, first, to)
+    tied_costs_no_more(repairer, costs, actions, second, to)
+  }
+}
+
+proof fn offered_costs_no_less(repairer: Repairer, costs: [Cost], from: Int, to: Int) {
+  require repairer.is_settled(costs), 0 <= from < costs.size
+  claim if repairer.automaton.graph.offers(from, to) { costs[from] <= costs[to] }
+  decreases repairer.automaton.graph.rank(from)
+
+  if repairer.states()[from].way is :fork(first, second) {
+    offered_costs_no_less(repairer, costs, first, to)
+    offered_costs_no_less(repairer, costs, second, to)
+  }
+}
+
+// The state can take this step, and its cost covers the step and what's left after it.
+spec fn Repairer.pays_for_choice(
+  self,
+  children: [Text],
+  costs: [List<Cost>],
+  at: Int,
+  from: Int,
+  choice: Choice,
+) -> Bool {
+  if not (0 <= at <= children.size and costs.size == children.size + 1) { return false }
+  found = costs[at].get(from) else return false
+  cost = found.score()
+  match choice {
+    :keep(target) => at < children.size
+      and @automaton.graph.leads_to(from, children[at], target)
+      and costs[at + 1].get(target) is some(rest)
+      and rest.score() <= plus(cost, removals(1))
+    :insert(name, target) => @automaton.graph.leads_to(from, name, target)
+      and costs[at].get(target) is some(rest)
+      and plus(rest.score(), price(@work.get(name))) <= cost
+    :remove => if at < children.size {
+      costs[at + 1].get(from) is some(rest) and rest.score() <= cost
+    } else {
+      @states().get(from) is some(state) and fits(state.pattern, []) and removals(at) <= cost
+    }
+  }
+}
+
+proof fn choice_pays(
+  repairer: Repairer,
+  children: [Text],
+  costs: [List<Cost>],
+  actions: [List<Action>],
+  at: Int,
+  from: Int,
+  choice: Choice,
+) {
+  require repairer.is_plan(children, costs, actions), 0 <= at <= children.size
+  require 0 <= from < repairer.states().size
+  require any move in 0..actions[at].size {
+    repairer.is_tied(from, move, actions[at])
+      and repairer.is_choice_of(move, actions[at][move], choice)
+  }
+
+  claim repairer.pays_for_choice(children, costs, at, from, choice)
+
+  prove every move in 0..actions[at].size {
+    if repairer.is_tied(from, move, actions[at])
+        and repairer.is_choice_of(move, actions[at][move], choice) {
+      repairer.pays_for_choice(children, costs, at, from, choice)
+    }
+  } by {
+    tied_costs_no_more(repairer, costs[at], actions[at], from, move)
+    if at < children.size {
+      offered_costs_no_less(repairer, costs[at + 1], from, move)
+    } else {
+      unfold_forks(repairer.automaton.graph, from, [])
+    }
+  }
+}
+
+// Whatever fits the state completes these children.
+spec fn can_reach(automaton: Automaton, names: [Text], state: Int) -> Bool {
+  0 <= state < automaton.graph.states.size and every rest: Children {
+    if fits(automaton.graph.states[state].pattern, rest.names) {
+      fits(automaton.pattern, names + rest.names)
+    }
+  }
+}
+
+proof fn reach_further(automaton: Automaton, names: [Text], from: Int, name: Text, target: Int) {
+  require can_reach(automaton, names, from), automaton.graph.leads_to(from, name, target)
+  claim can_reach(automaton, names + [name], target)
+
+  prove every rest: Children {
+    if fits(automaton.graph.states[target].pattern, rest.names) {
+      fits(automaton.pattern, names + [name] + rest.names)
+    }
+  } by {
+    longer = Children { names: [name] + rest.names }
+    prove names + [name] + rest.names == names + longer.names
+    unfold_state(automaton.graph, from, name, rest.names)
+    prove fits(automaton.graph.states[from].pattern, longer.names)
+  }
 }
 
 proof fn first_step(steps: [Step]) {
@@ -42,7 +360,44 @@ proof fn first_score(steps: [Step], work: WorkByElement) {
   require steps.size > 0
   claim score(steps, work) == match steps[0] {
     :keep(_) => score(steps[1..], work)
-    :remove(_) => plus(score(steps[1..], work), removal())
+    :remove(_) => plus(score(steps[1..], work), removals(1))
     :insert(name) => plus(score(steps[1..], work), price(work.get(name)))
+  }
+}
+
+// Any repair of the children from `at` on costs at least as much as the table says.
+proof fn no_cheaper(
+  repairer: Repairer,
+  children: [Text],
+  costs: [List<Cost>],
+  actions: [List<Action>],
+  steps: [Step],
+  at: Int,
+  from: Int,
+) {
+  require repairer.is_plan(children, costs, actions),
+    0 <= at <= children.size,
+    0 <= from < repairer.states().size
+  require original(steps) == children[at..], fits(repairer.states()[from].pattern, repaired(steps))
+  claim costs[at][from].score() <= plus(score(steps, repairer.work), removals(at))
+  decreases (steps.size, repairer.automaton.graph.rank(from))
+
+  states = repairer.states()
+  unfold_way(repairer.automaton.graph, from, repaired(steps))
+  if states[from].way is :fork(first, second) {
+    branch = if fits(states[first].pattern, repaired(steps)) { first } else { second }
+    no_cheaper(repairer, children, costs, actions, steps, at, branch)
+    return
+  }
+
+  if steps.size == 0 { return }
+  later = steps[1..]
+  first_step(steps)
+  first_score(steps, repairer.work)
+  if steps[0] is :remove(_) {
+    no_cheaper(repairer, children, costs, actions, later, at + 1, from)
+  } else if states[from].way is :move(_, target, _) {
+    passed = if steps[0] is :keep(_) { at + 1 } else { at }
+    no_cheaper(repairer, children, costs, actions, later, passed, target)
   }
 }
