@@ -216,11 +216,7 @@ fn bits_of(names: [Text]) -> u64 {
   claim has_bit_of_each(result, names)
 
   var bits: u64 = 0
-  for done, name in names {
-    invariant every i in 0..done { (bits & name_bit(names[i])) != 0 }
-
-    bits |= name_bit(name)
-  }
+  for name in names { bits |= name_bit(name) }
 
   bits
 }
@@ -281,15 +277,7 @@ pub fn Graph.find_moves(self, active: [Size], wanted: u64, edit search: Search) 
 
   search.moves.clear()
   search.visited.clear(@states.size)
-  for done, from in active {
-    invariant @is_gathered(wanted, search)
-    invariant every i in 0..done { @has_moves_of(active[i], wanted, search.moves) }
-    invariant every move in search.moves {
-      any i in 0..done { @offers(active[i], move) }
-    }
-
-    @gather(from, wanted, edit search)
-  }
+  for from in active { @gather(from, wanted, edit search) }
 }
 
 spec fn Graph.is_gathered(self, wanted: u64, search: Search) -> Bool {

@@ -292,7 +292,6 @@ fn Repairer.plan(self, children: [Text]) -> Plan {
   for at, child in reverse children {
     invariant costs.size == children.size + 1 and actions.size == costs.size
     invariant costs[at] == row.costs and @is_settled(row.costs) and @is_paid(row)
-    invariant @is_last_row(children.size, costs[children.size], actions[children.size])
 
     // Each finished row is right for the one after it.
     invariant every i in at..children.size {

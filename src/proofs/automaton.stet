@@ -35,9 +35,6 @@ proof fn advanced(
   prove every rest: Children {
     fits(automaton.pattern, names + [name] + rest.names) == automaton.any_fits(reached, rest.names)
   } by {
-    longer = Children { names: [name] + rest.names }
-    prove names + [name] + rest.names == names + longer.names
-    prove fits(automaton.pattern, names + longer.names) == automaton.any_fits(active, longer.names)
     unfold_active(automaton, active, name, rest.names)
   }
 }
@@ -65,12 +62,8 @@ proof fn taken_begins(automaton: Automaton, active: [Size], names: [Text], name:
   } by {
     after: Pattern = automaton.graph.states[target].pattern
     rest = Children { names: patterns.shortest_fit(after) }
-    longer = Children { names: [name] + rest.names }
     patterns.shortest_fits(after)
     unfold_active(automaton, active, name, rest.names)
-    prove automaton.any_fits(active, longer.names)
-    prove names + [name] + rest.names == names + longer.names
-    prove fits(automaton.pattern, names + [name] + rest.names)
   }
 }
 
@@ -81,8 +74,6 @@ proof fn beginning_is_taken(automaton: Automaton, active: [Size], names: [Text],
   prove every rest: Children {
     if fits(automaton.pattern, names + [name] + rest.names) { automaton.can_take(active, name) }
   } by {
-    longer = Children { names: [name] + rest.names }
-    prove automaton.any_fits(active, longer.names)
     unfold_active(automaton, active, name, rest.names)
   }
 }

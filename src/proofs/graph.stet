@@ -109,11 +109,6 @@ spec fn is_joined(whole: Pattern, pattern: Pattern, next: Pattern) -> Bool {
   }
 }
 
-proof fn use_moves(moves: Pattern?, pattern: Pattern, next: Pattern, names: [Text]) {
-  require are_moves_of(moves, pattern, next)
-  claim fits_some(moves, names) == starts_in(pattern, next, names)
-}
-
 proof fn use_joined(whole: Pattern, pattern: Pattern, next: Pattern, names: [Text]) {
   require is_joined(whole, pattern, next)
   claim fits(whole, names) == any cut in 0..=names.size { splits_at(pattern, next, names, cut) }
@@ -122,14 +117,6 @@ proof fn use_joined(whole: Pattern, pattern: Pattern, next: Pattern, names: [Tex
 proof fn joined_to_nothing(whole: Pattern, pattern: Pattern) {
   require is_joined(whole, pattern, :empty)
   claim are_equivalent(whole, pattern)
-
-  prove every children: Children {
-    fits(whole, children.names) == fits(pattern, children.names)
-  } by {
-    use_joined(whole, pattern, :empty, children.names)
-    prove splits_at(pattern, :empty, children.names, children.names.size)
-      == fits(pattern, children.names)
-  }
 }
 
 proof fn start_of(start: Pattern, pattern: Pattern, next: Pattern, moves: Pattern?) {
@@ -148,19 +135,12 @@ proof fn start_of(start: Pattern, pattern: Pattern, next: Pattern, moves: Patter
   own = patterns.shortest_fit(pattern)
   later = patterns.shortest_fit(next)
   patterns.shortest_fits(pattern)
-  patterns.shortest_fits(next)
   prove splits_at(pattern, next, own + later, own.size)
-  use_moves(moves, pattern, next, own + later)
-  prove moves is not none or fits(pattern, [])
 }
 
 proof fn moves_of_names(move: Pattern, pattern: Pattern, next: Pattern) {
   require pattern is :one_of(names, _) and is_move(move, names, next)
   claim are_moves_of(move, pattern, next)
-
-  prove every children: Children {
-    starts_in(pattern, next, children.names) == splits_at(pattern, next, children.names, 1)
-  }
 }
 
 proof fn moves_of_choice(
@@ -177,19 +157,6 @@ proof fn moves_of_choice(
   claim are_moves_of(moves, pattern, next)
 }
 
-// The children fit the three patterns in turn, and are cut at these two places.
-spec fn splits_twice(a: Pattern, b: Pattern, c: Pattern, names: [Text], i: Int, j: Int) -> Bool {
-  0 <= i <= j <= names.size and fits(a, names[..i]) and fits(b, names[i..j]) and fits(c, names[j..])
-}
-
-proof fn regroup(a: Pattern, b: Pattern, c: Pattern, names: [Text], i: Int, j: Int) {
-  require 0 <= i <= j <= names.size
-  claim splits_twice(a, b, c, names, i, j)
-    == (splits_at(a, b, names[..j], i) and fits(c, names[j..]))
-  claim splits_twice(a, b, c, names, i, j)
-    == (fits(a, names[..i]) and splits_at(b, c, names[i..], j - i))
-}
-
 proof fn sequence_starts(
   pattern: Pattern,
   first: Pattern,
@@ -203,36 +170,10 @@ proof fn sequence_starts(
   claim starts_in(pattern, next, names)
     == (starts_in(first, middle, names) or (fits(first, []) and starts_in(second, next, names)))
 
-  prove every j in 1..=names.size {
-    if splits_at(pattern, next, names, j) {
-      starts_in(first, middle, names) or (fits(first, []) and starts_in(second, next, names))
-    }
-  } by {
-    prove every i in 0..=j {
-      if splits_at(first, second, names[..j], i) {
-        splits_at(first, middle, names, i) and splits_at(second, next, names[i..], j - i)
-      }
-    } by {
-      regroup(first, second, next, names, i, j)
-      use_joined(middle, second, next, names[i..])
-    }
-  }
-
   prove every i in 1..=names.size {
     if splits_at(first, middle, names, i) { starts_in(pattern, next, names) }
   } by {
     use_joined(middle, second, next, names[i..])
-    prove every more in 0..=names.size - i {
-      if splits_at(second, next, names[i..], more) { splits_at(pattern, next, names, i + more) }
-    } by {
-      regroup(first, second, next, names, i, i + more)
-    }
-  }
-
-  prove every j in 1..=names.size {
-    if fits(first, []) and splits_at(second, next, names, j) { splits_at(pattern, next, names, j) }
-  } by {
-    regroup(first, second, next, names, 0, j)
   }
 }
 
@@ -266,29 +207,11 @@ proof fn repeat_starts(pattern: Pattern, item: Pattern, next: Pattern, names: [T
   claim starts_in(pattern, next, names) == starts_in(item, again_or(pattern, next), names)
 
   again = again_or(pattern, next)
-  prove every j in 1..=names.size {
-    if splits_at(pattern, next, names, j) { starts_in(item, again, names) }
-  } by {
-    use_again(pattern, next, names[j..])
-    prove if fits(item, names[..j]) { splits_at(item, again, names, j) }
-    prove every i in 1..j {
-      if splits_at(item, pattern, names[..j], i) { splits_at(item, again, names, i) }
-    } by {
-      regroup(item, pattern, next, names, i, j)
-      use_again(pattern, next, names[i..])
-    }
-  }
 
   prove every i in 1..=names.size {
     if splits_at(item, again, names, i) { starts_in(pattern, next, names) }
   } by {
     use_again(pattern, next, names[i..])
-    prove if fits(next, names[i..]) { splits_at(pattern, next, names, i) }
-    prove every more in 1..=names.size - i {
-      if splits_at(pattern, next, names[i..], more) { splits_at(pattern, next, names, i + more) }
-    } by {
-      regroup(item, pattern, next, names, i, i + more)
-    }
   }
 }
 
@@ -309,7 +232,6 @@ proof fn moves_of_repeat(moves: Pattern?, pattern: Pattern, next: Pattern) {
           == (fits_some(moves, children.names) or fits(next, children.names))
     } by {
       repeat_starts(pattern, item, next, children.names)
-      use_again(pattern, next, children.names)
     }
   }
 }
@@ -347,12 +269,9 @@ pub proof fn unfold_forks(graph: Graph, from: Int, names: [Text]) {
 
   decreases graph.rank(from)
 
-  unfold_way(graph, from, names)
   if graph.states[from].way is :fork(first, second) {
     unfold_forks(graph, first, names)
     unfold_forks(graph, second, names)
-  } else {
-    prove graph.offers(from, from)
   }
 }
 
@@ -364,18 +283,7 @@ pub proof fn unfold_state(graph: Graph, from: Int, name: Text, rest: [Text]) {
   }
 
   names = [name] + rest
-  prove names[1..] == rest
   unfold_forks(graph, from, names)
-  prove every move in 0..graph.states.size {
-    if graph.offers(from, move) {
-      fits(graph.states[move].pattern, names)
-        == (graph.states[move].way is :move(_, target, _)
-          and graph.takes(move, name, target)
-          and fits(graph.states[target].pattern, rest))
-    }
-  } by {
-    unfold_way(graph, move, names)
-  }
 }
 
 // A search for a name's bit, or for every name, finds each move that takes it.

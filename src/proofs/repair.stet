@@ -332,10 +332,7 @@ proof fn reach_further(automaton: Automaton, names: [Text], from: Int, name: Tex
       fits(automaton.pattern, names + [name] + rest.names)
     }
   } by {
-    longer = Children { names: [name] + rest.names }
-    prove names + [name] + rest.names == names + longer.names
     unfold_state(automaton.graph, from, name, rest.names)
-    prove fits(automaton.graph.states[from].pattern, longer.names)
   }
 }
 
