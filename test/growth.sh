@@ -60,8 +60,7 @@ many_uses "$(numbered 50000 "b& IDREF 'n'")" '<r id="n"/>' '<a/>' |
 echo "<!DOCTYPE r [<!ELEMENT r ($(numbered 2500 'n&?' | paste -sd,))>]><r/>" |
   check 'many optional names' valid
 
-# Each kind of group, with each mark on its items and on itself. Where an item can be followed by
-# any of the others, the moves alone grow with the square of the items, so there are fewer.
+# Each kind of group, with each mark on its items and on itself.
 while read -r count connector item mark; do
   group="($(numbered "$count" "$item" | paste -sd "$connector"))$mark"
   echo "<!DOCTYPE r [<!ELEMENT r ($group)?>]><r/>" |
@@ -70,9 +69,9 @@ done <<END
 100000 , n&
 100000 , n&+ *
 100000 | n&+
-2000 , n&?
-2000 , n&*
-1500 | n&+ *
+100000 , n&?
+100000 , n&*
+100000 | n&+ *
 END
 
 # Each element's work depends on the one before or after it, and one more element needs them all.

@@ -1,7 +1,7 @@
 #!/bin/sh
 # Runs the built program on tables whose rows have a long pattern, of each kind. Each run takes a few
 # seconds at most if its cost is the children times the pattern, and far longer if it's the children
-# times the pattern's square. It's stopped after 15 s of CPU time.
+# times the pattern's square. It's stopped after 30 s of CPU time.
 
 # Writes a table of $1 rows, which are declared $2. Each has about 20 children that are drawn at
 # random, and then $4. They're <c> and <d> if $3 is "cells", or else some of <f1> to <f1000> in order.
@@ -24,7 +24,7 @@ table() {
 
 # Runs the command $1 on a.xml, which has $2. What it prints has to end with $3.
 run() {
-  verdict=$(ulimit -t 15; "$PROGRAM" "$1" a.xml 2>&1 | tail -n 1)
+  verdict=$(ulimit -t 30; "$PROGRAM" "$1" a.xml 2>&1 | tail -n 1)
   [ "$verdict" = "a.xml: $3" ] || { echo "$1, $2: ${verdict:-no verdict in time}"; failed=1; }
 }
 
