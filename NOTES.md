@@ -20,7 +20,8 @@
    I was told that it was left as it is. A reference to an undeclared entity is the one exception to
    well-formed output: it's copied, and counts as a problem left.
 10. `repair` changes no byte outside the edits that it reports, so a valid document comes out identical.
-11. Every ID that `repair` writes is new and has no colon, and it never removes one that's still referred to.
+11. Every ID that `repair` writes is new and has no colon, and it never removes one that's still
+    referred to.
 12. With `--keep-removed`, nothing that I wrote is lost: each child that's reported as removed is in the
     output, byte for byte, in its place.
 13. `repair` never edits an element's children when an undeclared entity among them could have made
