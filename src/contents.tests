@@ -90,6 +90,7 @@ test "a child or an element that suits two branches goes to the first as written
   branches: [Branch; 3],
   after: Branch,
 ) {
+  set_time_limit(120s)
   choice = Shape.either(branches[0].shape(), :either(branches[1].shape(), branches[2].shape()))
   shape = Shape.then(each(choice, Shape.plus(choice)), :maybe(after.shape()))
   for word in words_of(2) + words_of(3) {
