@@ -89,6 +89,7 @@ fn identifier_problems(document: Document) -> List<Problem> {
     == range_list(0, found.size).count(index => is_duplicate(found, index))
       + attributes.missing_references(document, found).size
   claim reports_duplicates(result, document) and reports_missing(result, document)
+  claim messages.suggest_nothing(result)
   claim every index, identifier in found {
     if is_duplicate(found, index) { is_reported_duplicate(identifier, result) }
   }
