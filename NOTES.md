@@ -1,11 +1,5 @@
 # Notes
 
-## Open questions about the spec
-- Is `<r>&haed;<p>Body</p></r>` left with one problem or two, once its repair is held back? The ticket's
-  first case says `1 problem left`. But `check` finds two there, the entity and the children that don't
-  fit, and the ticket's second and third cases count both. So the 1 is taken for a slip, and `repair`
-  says `2 problems left`.
-
 ## Rules that must always hold
 1. If I make the suggested edits, the element's children fit its pattern.
 2. No shorter list of insertions and removals would have done, so children that fit are left alone.
