@@ -1,0 +1,46 @@
+// The `allowed` command.
+import server/scenarios { CommandResult, run_command, write_file }
+import ./harness { parts, refused, run_on, with_tool }
+
+test "the allowed command answers for an invalid document too" with scenarios {
+  with_tool(() => {
+    expect run_command("allowed --dtd list.dtd bad.xml /list") == CommandResult {
+      stdout: "bad.xml:1:1: <list> is (item+)\n  bad.xml:1:1: at the end: <item>\n",
+    }
+
+    expect run_command("allowed --dtd list.dtd bad.xml /list/item")
+      == refused("bad.xml: there's no /list/item")
+    write_file("a.xml", "<other/>")
+    expect run_command("allowed --dtd list.dtd a.xml /other")
+      == refused("a.xml:1:1: <other> isn't declared")
+  })
+}
+
+test "a cursor may be in an entity's file, or on either side of its reference" with scenarios {
+  with_tool(() => {
+    write_file("e.xml", "<item/> ")
+    write_file(
+      "a.xml",
+      "<!DOCTYPE list SYSTEM 'list.dtd' [<!ENTITY e SYSTEM 'e.xml'>]>\n<list> &e; </list>",
+    )
+    for cursor in ["2:7", "e.xml:1:1"] {
+      expect run_command("allowed a.xml {cursor}").stdout.lines()[1]
+        == "  e.xml:1:1: before child 1, <item>: <item>"
+    }
+
+    for cursor in ["2:11", "e.xml:1:8"] {
+      expect run_command("allowed a.xml {cursor}").stdout.lines()[1]
+        == "  a.xml:2:12: at the end: <item>, </list>"
+    }
+  })
+}
+
+test "what's allowed after a break goes by the repair with the least work" with scenarios {
+  with_tool(() => {
+    dtd = "<!ELEMENT box ((list, para, img?) | (title, para, code?))>{parts}"
+    expect run_on("allowed d.xml 4:1", dtd, "box", "<para/>\n", 0) == [
+      "d.xml:2:1: <box> is ((list, para, img?) | (title, para, code?))",
+      "  d.xml:4:1: at the end, once what's before is repaired: <code>, </box>",
+    ]
+  })
+}
