@@ -32,10 +32,10 @@ test "a document that can't be read doesn't stop the others" with scenarios {
   })
 }
 
-test "both commands refuse a file that can't be decoded" with scenarios {
+test "every command refuses a file that can't be decoded" with scenarios {
   with_tool(() => {
     write_file("a.xml", ['<', 0xE9])
-    for command in ["check a.xml", "allowed a.xml /a"] {
+    for command in ["check a.xml", "allowed a.xml /a", "repair a.xml"] {
       expect run_command(command) == refused("a.xml:1:2: this isn't valid UTF-8")
     }
   })

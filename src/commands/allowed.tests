@@ -1,6 +1,6 @@
 // The `allowed` command.
 import server/scenarios { CommandResult, run_command, write_file }
-import ./harness { parts, refused, run_on, with_tool }
+import ./harness { parts, printed, refused, run_on, with_tool, xml }
 
 test "the allowed command answers for an invalid document too" with scenarios {
   with_tool(() => {
@@ -38,7 +38,7 @@ test "a cursor may be in an entity's file, or on either side of its reference" w
 test "what's allowed after a break goes by the repair with the least work" with scenarios {
   with_tool(() => {
     dtd = "<!ELEMENT box ((list, para, img?) | (title, para, code?))>{parts}"
-    expect run_on("allowed d.xml 4:1", dtd, "box", "<para/>\n", 0) == [
+    expect printed(run_on("allowed d.xml 4:1", dtd, xml("box", "\n<para/>\n")), exit_code: 0) == [
       "d.xml:2:1: <box> is ((list, para, img?) | (title, para, code?))",
       "  d.xml:4:1: at the end, once what's before is repaired: <code>, </box>",
     ]

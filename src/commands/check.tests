@@ -1,6 +1,7 @@
 // The `check` command: its report, and which repair it suggests.
-import server/scenarios { CommandResult, run_command, write_file }
-import ./harness { parts, run_on, tied_letters, with_tool }
+import server/scenarios { run_command, write_file }
+import ../samples { letters }
+import ./harness { parts, printed, run_on, with_tool, xml }
 
 test "a quoted value can't add a line to the report, or act on the terminal" with scenarios {
   with_tool(() => {
@@ -15,8 +16,9 @@ test "a quoted value can't add a line to the report, or act on the terminal" wit
   })
 }
 
+// The children begin on line 3.
 fn advice(dtd: Str, root: Str, children: Str = "") -> List<Text> {
-  run_on("check d.xml", dtd, root, children, 1)
+  printed(run_on("check d.xml", dtd, xml(root, "\n{children}")), exit_code: 1)
 }
 
 test "a repair doesn't insert an element that needs it again, if another would do" with scenarios {
@@ -87,11 +89,8 @@ test "a removal beats an insertion only if that couldn't be finished" with scena
 
 test "a tie between two branches that can keep a child goes to the first" with scenarios {
   with_tool(() => {
-    write_file("d.dtd", "<!ELEMENT r (((a, c) | a), b?)>{tied_letters}")
-    write_file("d.xml", "<!DOCTYPE r SYSTEM \"d.dtd\">\n<r><a/><b/><c/></r>\n")
-    found = run_command("check d.xml")
-    expect found.exit_code == 1
-    expect found.stdout.lines() == [
+    dtd = "<!ELEMENT r (((a, c) | a), b?)>{letters}"
+    expect printed(run_on("check d.xml", dtd, xml("r", "<a/><b/><c/>")), exit_code: 1) == [
       "d.xml:2:1: the children of <r> don't fit (((a, c) | a), b?); the shortest repair is 1 edit:",
       "  d.xml:2:8: remove child 2, <b>",
       "d.xml: 1 problem",

@@ -17,16 +17,13 @@ pub fn refused(message: Str) -> CommandResult {
   CommandResult { exit_code: 2, stderr: "dtd-adviser: {message}\n" }
 }
 
-// Runs a command on d.xml, whose root begins on line 2, and returns the lines that it prints.
-pub fn run_on(command: Str, dtd: Str, root: Str, children: Str, exit_code: Int) -> List<Text> {
-  write_file("d.dtd", dtd)
-  write_file("d.xml", "<!DOCTYPE {root} SYSTEM \"d.dtd\">\n<{root}>\n{children}</{root}>\n")
-  outcome = run_command(command)
-  expect outcome.exit_code == exit_code and outcome.stderr == ""
-  outcome.stdout.lines().map(line => "{line}")
+// A document whose DTD is d.dtd. Its root's start tag begins line 2.
+pub fn xml(root: Str, content: Str, subset: Str = "") -> Text {
+  "<!DOCTYPE {root} SYSTEM \"d.dtd\"{subset}>\n<{root}>{content}</{root}>\n"
 }
 
-pub fn repair_of(dtd: Str, text: Str, command: Str = "repair d.xml") -> CommandResult {
+// Saves d.dtd and d.xml, and runs a command, which mustn't change the document.
+pub fn run_on(command: Str, dtd: Str, text: Str) -> CommandResult {
   write_file("d.dtd", dtd)
   write_file("d.xml", text)
   outcome = run_command(command)
@@ -34,11 +31,17 @@ pub fn repair_of(dtd: Str, text: Str, command: Str = "repair d.xml") -> CommandR
   outcome
 }
 
+// The lines that a command printed, which has to have ended with this code and no message.
+pub fn printed(outcome: CommandResult, exit_code: Int) -> List<Text> {
+  expect outcome.exit_code == exit_code and outcome.stderr == ""
+  outcome.stdout.lines().map(line => "{line}")
+}
+
+pub fn repair_of(dtd: Str, text: Str) -> CommandResult { run_on("repair d.xml", dtd, text) }
+
 pub fn repaired_as(text: Str, report: [Str], exit_code: Int = 0) -> CommandResult {
   CommandResult { exit_code, stdout: text, stderr: report.map(line => "{line}\n").join("") }
 }
-
-pub fn doc(content: Str) -> Text { "<!DOCTYPE doc SYSTEM \"d.dtd\">\n<doc>\n{content}</doc>\n" }
 
 pub const parts = """
   <!ELEMENT title (#PCDATA)><!ELEMENT para (#PCDATA)><!ELEMENT code (#PCDATA)>
@@ -48,11 +51,10 @@ pub const parts = """
 
 pub const manual = """
   <!ELEMENT manual (title, chapter+)>
-  <!ELEMENT chapter (title, (para | list)+, section*)>
+  <!ELEMENT chapter (title, (para | list)+, note?, section*)>
   <!ELEMENT section (title, (para | list)+)><!ATTLIST section id ID #IMPLIED>
+  <!ELEMENT note (title, para+)><!ATTLIST note id ID #IMPLIED kind CDATA #IMPLIED>
   <!ELEMENT title (#PCDATA)><!ELEMENT para (#PCDATA | xref)*>
   <!ELEMENT list (item+)><!ATTLIST list kind CDATA #IMPLIED><!ELEMENT item (para+)>
   <!ELEMENT xref EMPTY><!ATTLIST xref to IDREF #REQUIRED>
   """
-
-pub const tied_letters = "<!ELEMENT a EMPTY><!ELEMENT b EMPTY><!ELEMENT c EMPTY><!ELEMENT t EMPTY>"

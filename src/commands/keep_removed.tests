@@ -1,27 +1,21 @@
 // The `repair` command with --keep-removed.
 import server/scenarios { CommandResult, run_command, write_file }
 import ../encoding
-import ./harness { doc, repair_of, repaired_as, with_tool }
+import ./harness { manual, repair_of, repaired_as, run_on, with_tool, xml }
 
-const manual_with_notes = """
-  <!ELEMENT manual (title, chapter+)><!ELEMENT chapter (title, (para | list)+, note?)>
-  <!ELEMENT title (#PCDATA)><!ELEMENT para (#PCDATA | xref)*>
-  <!ELEMENT list (item+)><!ELEMENT item (para+)>
-  <!ELEMENT note (title, para+)><!ATTLIST note id ID #IMPLIED kind CDATA #IMPLIED>
-  <!ELEMENT xref EMPTY><!ATTLIST xref to IDREF #REQUIRED>
-  """
-
-// The content begins on line 3.
-fn pump_manual(content: Str, subset: Str = "") -> Text {
-  "<!DOCTYPE manual SYSTEM \"d.dtd\"{subset}>\n<manual><title>Pump</title>\n{content}\n</manual>\n"
+fn keeping(dtd: Str, text: Str) -> CommandResult {
+  run_on("--keep-removed repair d.xml", dtd, text)
 }
 
-const keep_command = "--keep-removed repair d.xml"
+// The chapters begin on line 3.
+fn manual_of(chapters: Str, subset: Str = "") -> Text {
+  xml("manual", "<title>Pump</title>\n{chapters}\n", subset)
+}
 
 test "a removed child is kept as a comment, wherever the option is given" with scenarios {
   with_tool(() => {
     note = "<note><title>Take care</title><para>Mind the spring.</para></note>"
-    text = pump_manual("""
+    text = manual_of("""
       <chapter>
         <title>Seals</title>
         <para>Lift the cover.</para>
@@ -30,13 +24,15 @@ test "a removed child is kept as a comment, wherever the option is given" with s
         <para>Refit the cover.</para>
       </chapter>
       """)
-    command =
-      each(keep_command, "repair d.xml --keep-removed", "--dtd d.dtd repair --keep-removed d.xml")
-    expect repair_of(manual_with_notes, text, command)
-      == repaired_as(text.replace(note, "<!--{note}-->"), [
-        "d.xml:6:3: remove child 3, <note> (kept as a comment)",
-        "d.xml: 1 edit made, 0 problems left",
-      ])
+    command = each(
+      "--keep-removed repair d.xml",
+      "repair d.xml --keep-removed",
+      "--dtd d.dtd repair --keep-removed d.xml",
+    )
+    expect run_on(command, manual, text) == repaired_as(text.replace(note, "<!--{note}-->"), [
+      "d.xml:6:3: remove child 3, <note> (kept as a comment)",
+      "d.xml: 1 edit made, 0 problems left",
+    ])
   })
 }
 
@@ -48,7 +44,7 @@ test "a kept child has its own line ends and references, and isn't repaired" wit
       + "<manual><title>Pump</title>\r\n{note}\r\n"
       + "<chapter><title>One</title><list></list></chapter>\r\n</manual>\r\n"
     expected = text.replace(note, "<!--{note}-->").replace("<list>", "<list><item><para/></item>")
-    expect repair_of(manual_with_notes, text, keep_command) == repaired_as(expected, [
+    expect keeping(manual, text) == repaired_as(expected, [
       "d.xml:3:1: remove child 2, <note> (kept as a comment)",
       "d.xml:7:34: insert <item> at the end",
       "d.xml: 2 edits made, 0 problems left",
@@ -77,21 +73,20 @@ test "a child is kept byte for byte in any encoding" with scenarios {
 
 test "each child gets its own comment, after any insertion, and only once" with scenarios {
   with_tool(() => {
-    text = pump_manual(
-      "<chapter><titel>Seals</titel><para>Do <b>not</b><br/> force it.</para></chapter>"
-    )
-    expected = pump_manual(
+    text =
+      manual_of("<chapter><titel>Seals</titel><para>Do <b>not</b><br/> force it.</para></chapter>")
+    expected = manual_of(
       "<chapter><title/><!--<titel>Seals</titel>-->"
         + "<para>Do <!--<b>not</b>--><!--<br/>--> force it.</para></chapter>"
     )
-    expect repair_of(manual_with_notes, text, keep_command) == repaired_as(expected, [
+    expect keeping(manual, text) == repaired_as(expected, [
       "d.xml:3:10: insert <title> before child 1, <titel>",
       "d.xml:3:10: remove child 1, <titel> (kept as a comment)",
       "d.xml:3:39: remove child 1, <b> (kept as a comment)",
       "d.xml:3:49: remove child 2, <br> (kept as a comment)",
       "d.xml: 4 edits made, 0 problems left",
     ])
-    expect repair_of(manual_with_notes, expected, keep_command)
+    expect keeping(manual, expected)
       == repaired_as(expected, ["d.xml: 0 edits made, 0 problems left"])
   })
 }
@@ -106,30 +101,29 @@ test "IDs and references in comments are no problem, and aren't used again" with
     first = `<figure key="a"/>`
     extra = [`<figure key="figure-1"/>`, first, `<see to="nowhere"/>`]
     kept = extra.map(child => "<!--{child}-->").join("")
-    expect repair_of(
-      dtd,
-      doc("<step>{first}{extra.join("")}</step>\n<step></step>\n"),
-      keep_command,
-    )
-      == repaired_as(doc("<step>{first}{kept}</step>\n<step><figure key=\"figure-2\"/></step>\n"), [
-        "d.xml:3:24: remove child 2, <figure> (kept as a comment)",
-        "d.xml:3:48: remove child 3, <figure> (kept as a comment)",
-        "d.xml:3:65: remove child 4, <see> (kept as a comment)",
-        "d.xml:4:7: insert <figure> at the end",
-        "d.xml: 4 edits made, 0 problems left",
-      ])
+    expect keeping(dtd, xml("doc", "\n<step>{first}{extra.join("")}</step>\n<step></step>\n"))
+      == repaired_as(
+        xml("doc", "\n<step>{first}{kept}</step>\n<step><figure key=\"figure-2\"/></step>\n"),
+        [
+          "d.xml:3:24: remove child 2, <figure> (kept as a comment)",
+          "d.xml:3:48: remove child 3, <figure> (kept as a comment)",
+          "d.xml:3:65: remove child 4, <see> (kept as a comment)",
+          "d.xml:4:7: insert <figure> at the end",
+          "d.xml: 4 edits made, 0 problems left",
+        ],
+      )
   })
 }
 
 test "a child whose ID is referred to isn't put in a comment" with scenarios {
   with_tool(() => {
-    text = pump_manual("""
+    text = manual_of("""
       <chapter><title>One</title>
       <note id="n1"><title>Care</title><title>Twice</title><para>Hot</para></note>
       <para>See <xref to="n1"/>.</para>
       </chapter>
       """)
-    expect repair_of(manual_with_notes, text, keep_command) == repaired_as(
+    expect keeping(manual, text) == repaired_as(
       text.replace("<title>Twice</title>", "<!--<title>Twice</title>-->"),
       [
         `d.xml:3:1: <chapter> is left as it is: the ID "n1" is referred to`,
@@ -143,11 +137,11 @@ test "a child whose ID is referred to isn't put in a comment" with scenarios {
 
 test "a child that an entity gives isn't put in a comment, but one that uses it is" with scenarios {
   with_tool(() => {
-    text = pump_manual(
+    text = manual_of(
       "<chapter><title>One</title>\n<list><item>&hot;</item>&hot;</list>\n<item>&hot;</item>\n</chapter>",
       subset: ` [<!ENTITY hot "<para>Hot</para>">]`,
     )
-    expect repair_of(manual_with_notes, text, keep_command) == repaired_as(
+    expect keeping(manual, text) == repaired_as(
       text.replace("\n<item>&hot;</item>", "\n<!--<item>&hot;</item>-->"),
       [
         "d.xml:5:1: remove child 3, <item> (kept as a comment)",
@@ -162,11 +156,11 @@ test "a child that an entity gives isn't put in a comment, but one that uses it 
 test "a child with two hyphens stays, and a comment in an EMPTY element is a problem"
     with scenarios {
   with_tool(() => {
-    text = pump_manual("""
+    text = manual_of("""
       <chapter><title>One<para><!-- why? --></para></title>
       <para><xref to="n1"><i/></xref></para><note id="n1"><title/><para/></note></chapter>
       """)
-    expect repair_of(manual_with_notes, text, keep_command) == repaired_as(
+    expect keeping(manual, text) == repaired_as(
       text.replace("<i/>", "<!--<i/>-->"),
       [
         "d.xml:3:10: <title> is left as it is: it can't be written",
@@ -175,7 +169,7 @@ test "a child with two hyphens stays, and a comment in an EMPTY element is a pro
       ],
       exit_code: 1,
     )
-    expect repair_of(manual_with_notes, text).exit_code == 0
+    expect repair_of(manual, text).exit_code == 0
   })
 }
 
@@ -186,17 +180,18 @@ test "an undeclared entity in an attribute, a child or mixed content holds nothi
       <!ELEMENT r (s+)><!ELEMENT s (h, p+, s*)><!ATTLIST s k CDATA #IMPLIED>
       <!ELEMENT h (#PCDATA)><!ELEMENT p (#PCDATA)><!ELEMENT b (#PCDATA)>
       """
-    text = """
-      <!DOCTYPE r SYSTEM "d.dtd">
-      <r>
-      <s k="&u;"><p>One</p></s>
-      <s><p>Two&nbsp;<b>x</b></p></s>
-      <s>&haed;<p>Three</p>
-      <s><h>Four</h></s></s>
-      </r>
-
+    text = xml(
+      "r",
       """
-    expect repair_of(dtd, text, keep_command) == repaired_as(
+
+        <s k="&u;"><p>One</p></s>
+        <s><p>Two&nbsp;<b>x</b></p></s>
+        <s>&haed;<p>Three</p>
+        <s><h>Four</h></s></s>
+
+        """,
+    )
+    expect keeping(dtd, text) == repaired_as(
       text
         .replace("<p>One", "<h/><p>One")
         .replace("<p>Two&nbsp;<b>x</b>", "<h/><p>Two&nbsp;<!--<b>x</b>-->")

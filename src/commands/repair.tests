@@ -1,7 +1,8 @@
 // The `repair` command.
 import server/scenarios { CommandResult, run_command, write_file }
 import ../encoding
-import ./harness { doc, manual, refused, repair_of, repaired_as, tied_letters, with_tool }
+import ../samples { letters }
+import ./harness { manual, refused, repair_of, repaired_as, run_on, with_tool, xml }
 
 test "repair makes the edits, and copies everything else" with scenarios {
   with_tool(() => {
@@ -37,7 +38,7 @@ test "a valid document comes out identical" with scenarios {
     text = "<?xml version=\"1.0\"?>\r\n<?page wide?>\n<manual ><title>A&#x20;&lt;b&gt;</title>\r"
       + "<chapter>\t<title></title><list kind = 'a&quot;'><item><para/></item></list></chapter>"
       + "</manual>\n<!-- end -->"
-    expect repair_of(manual, text, "--dtd d.dtd repair d.xml")
+    expect run_on("--dtd d.dtd repair d.xml", manual, text)
       == repaired_as(text, ["d.xml: 0 edits made, 0 problems left"])
   })
 }
@@ -46,11 +47,10 @@ test "later ties are settled within the first branch that inserts an element" wi
   with_tool(() => {
     dtd = """
       <!ELEMENT r (s, u, v)><!ELEMENT s ((t, b) | (t, a))><!ELEMENT u (((t, c) | t), b?)>
-      <!ELEMENT v ((a | (a, c)), b?)>{tied_letters}
+      <!ELEMENT v ((a | (a, c)), b?)><!ELEMENT t EMPTY>{letters}
       """
-    start = "<!DOCTYPE r SYSTEM \"d.dtd\">\n<r>\n"
-    found = repair_of(dtd, "{start}<s><a/><b/></s>\n<u><b/><c/></u>\n<v><a/><b/><c/></v>\n</r>\n")
-    expect found.stdout == "{start}<s><t/><b/></s>\n<u><t/><c/></u>\n<v><a/><b/></v>\n</r>\n"
+    found = repair_of(dtd, xml("r", "\n<s><a/><b/></s>\n<u><b/><c/></u>\n<v><a/><b/><c/></v>\n"))
+    expect found.stdout == xml("r", "\n<s><t/><b/></s>\n<u><t/><c/></u>\n<v><a/><b/></v>\n")
     expect found.exit_code == 0 and found.stderr.ends_with("d.xml: 5 edits made, 0 problems left\n")
   })
 }
@@ -59,9 +59,9 @@ test "repair refuses too much work, and whatever check refuses" with scenarios {
   with_tool(() => {
     var dtd = "<!ELEMENT doc (e18, e18)><!ELEMENT e0 EMPTY><!ENTITY e '12'>"
     for level in 1..=18 { dtd.add("<!ELEMENT e{level} (e{level - 1}, e{level - 1})>") }
-    expect repair_of(dtd, doc("")) == refused("d.xml: too much to insert")
-    for text in [doc("<a>"), doc("&e;"), "<doc/>", "\u{1}"] {
-      outcome = repair_of(dtd, text, "repair --max-expansion 1 d.xml")
+    expect repair_of(dtd, xml("doc", "\n")) == refused("d.xml: too much to insert")
+    for text in [xml("doc", "\n<a>"), xml("doc", "\n&e;"), "<doc/>", "\u{1}"] {
+      outcome = run_on("repair --max-expansion 1 d.xml", dtd, text)
       expect outcome.exit_code == 2 and outcome == run_command("check --max-expansion 1 d.xml")
     }
 
@@ -80,9 +80,12 @@ test "an inserted element gets the children of least work" with scenarios {
       <!ELEMENT title (#PCDATA)><!ELEMENT para (#PCDATA)><!ELEMENT code (#PCDATA)>
       <!ELEMENT img EMPTY><!ATTLIST img src CDATA #REQUIRED alt CDATA #REQUIRED>
       """
-    expect repair_of(dtd, doc("<section/>\n"))
+    expect repair_of(dtd, xml("doc", "\n<section/>\n"))
       == repaired_as(
-        doc("<section><section><title/><para/></section></section>\n<box><para/><code/></box>"),
+        xml(
+          "doc",
+          "\n<section><section><title/><para/></section></section>\n<box><para/><code/></box>",
+        ),
         [
           "d.xml:4:1: insert <box> at the end",
           "d.xml:3:1: insert <section> at the end",
@@ -101,9 +104,10 @@ test "a new ID is neither an ID nor a reference of the original" with scenarios 
       <!ELEMENT see EMPTY><!ATTLIST see to IDREF #REQUIRED>
       """
     rest = "<see to=\"figure-3\"/></step>\n<step><figure key=\"figure-1\"><img src=\"a.png\"/></figure></step>\n"
-    expect repair_of(dtd, doc("<step>{rest}")) == repaired_as(
-      doc(
-        "<step><figure key=\"figure-2\"><img/></figure>{rest}<figure key=\"figure-4\"><img/></figure>"
+    expect repair_of(dtd, xml("doc", "\n<step>{rest}")) == repaired_as(
+      xml(
+        "doc",
+        "\n<step><figure key=\"figure-2\"><img/></figure>{rest}<figure key=\"figure-4\"><img/></figure>",
       ),
       [
         "d.xml:5:1: insert <figure> at the end",
@@ -123,9 +127,9 @@ test "a new ID has an underscore for each colon, and is still new" with scenario
       <!ELEMENT x_f EMPTY><!ATTLIST x_f id ID #REQUIRED>
       <!ELEMENT x:g (x:f)><!ATTLIST x:g id ID #REQUIRED>
       """
-    start = "<!DOCTYPE r SYSTEM \"d.dtd\">\n<r id=\"x_f-2\">"
+    text = xml("r", "").replace("<r>", `<r id="x_f-2">`)
     inserted = `<x:f xml:id="x_f-1"/><x_f id="x_f-3"/><x:g id="x_g-1"><x:f xml:id="x_f-4"/></x:g>`
-    expect repair_of(dtd, "{start}</r>\n") == repaired_as("{start}{inserted}</r>\n", [
+    expect repair_of(dtd, text) == repaired_as(text.replace("</r>", "{inserted}</r>"), [
       "d.xml:2:15: insert <x:f> at the end",
       "d.xml:2:15: insert <x_f> at the end",
       "d.xml:2:15: insert <x:g> at the end",
@@ -176,7 +180,7 @@ test "a misspelled entity doesn't cost the paragraph beside it" with scenarios {
 test "the first undeclared entity is named, even if another entity leads to it" with scenarios {
   with_tool(() => {
     dtd = "<!ELEMENT r (h, x)><!ELEMENT h EMPTY><!ENTITY front \"<h/>&one;\">"
-    text = "<!DOCTYPE r SYSTEM \"d.dtd\">\n<r>&front;&two;</r>\n"
+    text = xml("r", "&front;&two;")
     expect repair_of(dtd, text) == repaired_as(
       text,
       [
@@ -191,17 +195,13 @@ test "the first undeclared entity is named, even if another entity leads to it" 
 test "edits go beside an entity's reference, and never inside the entity" with scenarios {
   with_tool(() => {
     write_file("one.xml", "<!-- one -->\n<chapter><para>No title</para></chapter>\n")
-    text = """
-      <!DOCTYPE manual SYSTEM "d.dtd" [
+    subset = """
+       [
       <!ENTITY one SYSTEM "one.xml">
       <!ENTITY head "<title>Two</title>">
-      ]>
-      <manual>
-      &one;
-      <chapter>&head;</chapter>
-      </manual>
-
+      ]
       """
+    text = xml("manual", "\n&one;\n<chapter>&head;</chapter>\n", subset)
     expect repair_of(manual, text) == repaired_as(
       text.replace("&one;", "<title/>&one;").replace("&head;", "&head;<para/>"),
       [
@@ -218,8 +218,8 @@ test "edits go beside an entity's reference, and never inside the entity" with s
 test "a repair that can't be finished isn't begun" with scenarios {
   with_tool(() => {
     dtd = "<!ELEMENT doc (r, s)><!ELEMENT r (a, x)><!ELEMENT s (a)><!ELEMENT a (#PCDATA)>"
-    expect repair_of(dtd, doc("<r></r>\n<s>text</s>\n")) == repaired_as(
-      doc("<r></r>\n<s>text<a/></s>\n"),
+    expect repair_of(dtd, xml("doc", "\n<r></r>\n<s>text</s>\n")) == repaired_as(
+      xml("doc", "\n<r></r>\n<s>text<a/></s>\n"),
       [
         "d.xml:3:1: <r> is left as it is: <x> can't be finished",
         "d.xml:4:8: insert <a> at the end",
@@ -232,21 +232,22 @@ test "a repair that can't be finished isn't begun" with scenarios {
 
 test "an ID that's referred to from outside stays, and repairs inside go ahead" with scenarios {
   with_tool(() => {
-    text = """
-      <!DOCTYPE manual SYSTEM "d.dtd">
-      <manual><title>Pump</title>
-      <chapter>
-      <section id="s1"><para>Kept</para></section>
-      <para>See <xref to="s1"/>.</para>
-      <para>More</para>
-      </chapter>
-      <chapter><title>Two</title><para>One</para>
-      <section id="s2"><para>Here: <xref to="s2"/></para></section>
-      <para>Two</para><para>Three</para>
-      </chapter>
-      </manual>
-
+    text = xml(
+      "manual",
       """
+        <title>Pump</title>
+        <chapter>
+        <section id="s1"><para>Kept</para></section>
+        <para>See <xref to="s1"/>.</para>
+        <para>More</para>
+        </chapter>
+        <chapter><title>Two</title><para>One</para>
+        <section id="s2"><para>Here: <xref to="s2"/></para></section>
+        <para>Two</para><para>Three</para>
+        </chapter>
+
+        """,
+    )
     expected = text
       .replace("<para>Kept", "<title/><para>Kept")
       .replace(`<section id="s2"><para>Here: <xref to="s2"/></para></section>`, "")
@@ -269,8 +270,8 @@ test "an inserted element's default reference holds no removal back" with scenar
       <!ELEMENT doc (see)><!ELEMENT see EMPTY><!ATTLIST see to IDREF 'n1'>
       <!ELEMENT note EMPTY><!ATTLIST note id ID #IMPLIED>
       """
-    expect repair_of(dtd, doc("<note id='n1'/>")) == repaired_as(
-      doc("<see/>"),
+    expect repair_of(dtd, xml("doc", "\n<note id='n1'/>")) == repaired_as(
+      xml("doc", "\n<see/>"),
       [
         "d.xml:3:1: insert <see> before child 1, <note>",
         "d.xml:3:1: remove child 1, <note>",
@@ -285,7 +286,7 @@ test "an ID in repair's report can't add a line, or be of any length" with scena
   with_tool(() => {
     dtd = "<!ELEMENT doc EMPTY><!ATTLIST a id ID #IMPLIED to IDREF #IMPLIED>"
     id = "&#10;{"x".repeat(159)}"
-    outcome = repair_of(dtd, doc("<a id='{id}x'/><a to='{id}x'/>"))
+    outcome = repair_of(dtd, xml("doc", "\n<a id='{id}x'/><a to='{id}x'/>"))
     expect outcome.stderr.lines()[0]
       == "d.xml:2:1: <doc> is left as it is: the ID \"{id}...\" is referred to"
   })
