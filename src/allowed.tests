@@ -1,6 +1,6 @@
 import ./contents
 import ./model { Alphabet, Letter, Shape, Word }
-import ./samples { followed, letters }
+import ./samples { followed, letters, tags }
 
 fn listing(pattern: Str, children: Str) -> List<Text> {
   document = samples.parsed("<!ELEMENT r {pattern}>{letters}", "<r>{children}</r>")
@@ -49,7 +49,7 @@ fn beginnings(shape: Shape) -> Shape {
 test "the printed lists agree with the model" (shape: Shape, word: Word) {
   children = model.names(word)
   starts = beginnings(shape)
-  lines = listing(shape.group(), children.map(name => "<{name}/>").join(""))
+  lines = listing(shape.group(), tags(children))
   for at in 0..=children.size {
     line = lines[at + 1]
     listed = line.cut_last(':').1 else panic("no list")
@@ -70,7 +70,7 @@ test "after a break, the lists go by the edits that check suggests" (
 ) {
   // Each child has a line of its own, from line 3 on.
   children = model.names(word)
-  body = "<r>\n{children.map(name => "<{name}/>\n").join("")}</r>"
+  body = "<r>\n{tags(children, after: "\n")}</r>"
   document = samples.parsed("<!ELEMENT r {shape.group()}>{alphabet.written()}", body)
   edits = contents.check(document)
     .filter(problem => problem.at.line == 2)
@@ -81,8 +81,7 @@ test "after a break, the lists go by the edits that check suggests" (
   starts = beginnings(shape)
   for at in 0..=children.size {
     if starts.accepts(children[..at]) { continue }
-    earlier =
-      edits.filter(each => each.at.line < at + 3).map(each => "place: {each.message.cut('(').0}")
+    earlier = edits.filter(each => each.at.line < at + 3).map(each => each.message)
     mended = followed(children[..at], earlier)
     listed = lines[at + 1].cut_text("once what's before is repaired:").1 else panic("no repair")
     expect listed.contains("</r>") == shape.accepts(mended)

@@ -1,6 +1,6 @@
 import ./messages { Change }
 import ./model { Alphabet, Beginning, Letter, Score, Shape, Word }
-import ./samples { followed, letters }
+import ./samples { followed, letters, tags }
 
 fn report_for(pattern: Str, body: Str) -> List<Text> {
   samples.report("<!ELEMENT r {pattern}>{letters}<!ENTITY two '<a/><a/>'>", body)
@@ -95,7 +95,7 @@ test "a child or an element that suits two branches goes to the first as written
   shape = Shape.then(each(choice, Shape.plus(choice)), :maybe(after.shape()))
   for word in words_of(2) + words_of(3) {
     children = model.names(word)
-    body = "<r>{children.map(name => "<{name}/>").join("")}</r>"
+    body = "<r>{tags(children)}</r>"
     found = check(samples.parsed("<!ELEMENT r {shape.group()}>{letters}", body))
     suggested = found.flat_map(problem => problem.suggestions.map(each => each.change))
     expect suggested == tie_winner(shape, children, 0, suggested)
@@ -124,11 +124,11 @@ test "following the printed suggestions mends the children, and none is to spare
   word: Word,
 ) {
   children = model.names(word)
-  lines = report_for(shape.group(), "<r>{children.map(name => "<{name}/>").join("")}</r>")
+  lines = report_for(shape.group(), "<r>{tags(children)}</r>")
   expect lines.is_empty() == shape.accepts(children)
   if lines.is_empty() { return }
 
-  suggestions = lines[1..]
+  suggestions = lines[1..].map(line => "{line.cut_text(": ").1 else panic("it has a place")}")
   expect shape.accepts(followed(children, suggestions))
   for skipped in 0..suggestions.size {
     expect not shape.accepts(
@@ -143,17 +143,17 @@ test "no repair is better than the suggested one, whatever is declared" (
   word: Word,
 ) {
   children = model.names(word)
-  body = "<r>{children.map(name => "<{name}/>").join("")}</r>"
+  body = "<r>{tags(children)}</r>"
   found = check(samples.parsed("<!ELEMENT r {shape.group()}>{alphabet.written()}", body))
   suggested = found
     .filter(problem => problem.at.column == 1)
-    .flat_map(problem => problem.suggestions.map(each => "place: {each.message.cut('(').0}"))
+    .flat_map(problem => problem.suggestions.map(each => each.message))
   expect shape.accepts(followed(children, suggested))
 
   work = alphabet.work()
   var score: Score = (0, 0, 0, 0)
-  for line in suggested {
-    score = model.sum(score, match line.words().list()[1..] {
+  for message in suggested {
+    score = model.sum(score, match message.words().list() {
       ["insert", tag, ..] => model.insertion(tag[1..2], work)
       else => model.removal
     })
@@ -206,7 +206,7 @@ test "in a nested document, just the elements that break their own patterns get 
   broken = nodes.filter(node => not shapes[Int(node.letter)].accepts(node.children))
   expect found.map(problem => Int(problem.at.line)) == broken.map(node => node.line_number)
   for index, node in broken {
-    suggested = found[index].suggestions.map(suggestion => "place: {suggestion.message}")
+    suggested = found[index].suggestions.map(suggestion => suggestion.message)
     expect shapes[Int(node.letter)].accepts(followed(node.children, suggested))
   }
 }

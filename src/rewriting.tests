@@ -171,7 +171,7 @@ test "children that would fit but for misspelled entities are never edited" (
   }
 }
 
-// A plain model of the whole job, from the ticket's words. It takes `check`'s edits as given.
+// A plain model of the whole job, from the rules in README.md. It takes `check`'s edits as given.
 
 type Filler = none_at_all | bracket | brackets | angle | hyphen | hyphens | unknown | misspelled
 

@@ -17,11 +17,18 @@ pub fn report(declarations: Str, body: Str) -> List<Text> {
 
 pub const letters = "<!ELEMENT a EMPTY><!ELEMENT b EMPTY><!ELEMENT c EMPTY>"
 
-// Does as a reader would, from the words alone. Going backward keeps the numbers right.
-pub fn followed(children: [Text], suggestions: [Text]) -> List<Text> {
+// Writes each child as an empty tag, with `after` after it.
+pub fn tags(children: [Text], after: Str = "") -> Text {
+  children.map(name => "<{name}/>{after}").join("")
+}
+
+// Does as a reader would, from the suggestions' words alone. Going backward keeps the numbers
+// right.
+pub fn followed(children: [Text], messages: [Text]) -> List<Text> {
   var edited = copy children
-  for _, line in reverse suggestions {
-    match line.words().list()[1..] {
+  for _, message in reverse messages {
+    // A caution may follow, in parentheses.
+    match message.cut('(').0.words().list() {
       ["remove", "child", number, _] => _ = edited.remove(child_index(number))
       ["insert", tag, "before", "child", number, _] => edited.insert(child_index(number), tag[1..2])
       ["insert", tag, "at", "the", "end"] => edited.insert(children.size, tag[1..2])
