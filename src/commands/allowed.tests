@@ -1,5 +1,6 @@
 // The `allowed` command.
 import server/scenarios { CommandResult, run_command, write_file }
+import ../samples { letters }
 import ./harness { parts, printed, refused, run_on, with_tool, xml }
 
 test "the allowed command answers for an invalid document too" with scenarios {
@@ -41,6 +42,24 @@ test "what's allowed after a break goes by the repair with the least work" with 
     expect printed(run_on("allowed d.xml 4:1", dtd, xml("box", "\n<para/>\n")), exit_code: 0) == [
       "d.xml:2:1: <box> is ((list, para, img?) | (title, para, code?))",
       "  d.xml:4:1: at the end, once what's before is repaired: <code>, </box>",
+    ]
+  })
+}
+
+test "plain names are listed first, before and after a break in an entity's file" with scenarios {
+  with_tool(() => {
+    dtd = """
+      <!ELEMENT r (s+)><!ELEMENT s (((a, c) | b | a), s?)>{letters}
+      <!ENTITY two SYSTEM "two.xml">
+      """
+    write_file("two.xml", "<s>\n<a/>\n<b/>\n<c/>\n</s>\n")
+    outcome = run_on("allowed d.xml /r/s[2]", dtd, xml("r", "<s><b/></s>&two;"))
+    expect printed(outcome, exit_code: 0) == [
+      "two.xml:1:1: <s> is (((a, c) | b | a), s?)",
+      "  two.xml:2:1: before child 1, <a>: <b>, <a>",
+      "  two.xml:3:1: before child 2, <b>: <s>, <c>, </s>",
+      "  two.xml:4:1: before child 3, <c>, once what's before is repaired: <s>, <c>, </s>",
+      "  two.xml:5:1: at the end, once what's before is repaired: <s>, </s>",
     ]
   })
 }

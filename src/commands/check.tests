@@ -1,7 +1,7 @@
 // The `check` command: its report, and which repair it suggests.
-import server/scenarios { run_command, write_file }
+import server/scenarios { CommandResult, run_command, write_file }
 import ../samples { letters }
-import ./harness { parts, printed, run_on, with_tool, xml }
+import ./harness { parts, printed, refused, run_on, with_tool, xml }
 
 test "a quoted value can't add a line to the report, or act on the terminal" with scenarios {
   with_tool(() => {
@@ -12,6 +12,51 @@ test "a quoted value can't add a line to the report, or act on the terminal" wit
     expect run_command("check a.xml").stdout.lines() == [
       `a.xml:2:4: the attribute b of <a> is "&#10;a.xml: valid&#155;", but is fixed as ""`,
       "a.xml: 1 problem",
+    ]
+  })
+}
+
+test "each duplicate ID and missing name is reported, even two IDs on one element" with scenarios {
+  with_tool(() => {
+    write_file(
+      "bad.xml",
+      """
+        <!DOCTYPE r [<!ELEMENT r (s*)><!ELEMENT s EMPTY>
+        <!ATTLIST s id ID #IMPLIED to IDREFS "home"
+        key ID #IMPLIED>]>
+        <r>
+        <s id="x" key="x" to="x"/>
+        <s id=" x " to="y x y"/>
+        <s/>
+        </r>
+
+        """,
+    )
+    write_file("good.xml", "<!DOCTYPE r [<!ELEMENT r EMPTY>]>\n<r/>\n")
+    report = """
+      bad.xml:3:1: <s> can have only one ID attribute, and key is another
+      bad.xml:5:11: the attribute key of <s> is "x", which is already the ID of <s> at bad.xml:5:4
+      bad.xml:6:4: the attribute id of <s> is "x", which is already the ID of <s> at bad.xml:5:4
+      bad.xml:6:13: the attribute to of <s> is "y", which no element has as its ID
+      bad.xml:7:1: the attribute to of <s> is "home", which no element has as its ID
+      bad.xml: 5 problems
+      good.xml: valid
+
+      """
+    expect run_command("check bad.xml none.xml good.xml")
+      == CommandResult { ..refused("none.xml: no such file or folder"), stdout: report }
+  })
+}
+
+test "the declarations that --dtd names are external, even with no DOCTYPE" with scenarios {
+  with_tool(() => {
+    dtd = `<!ELEMENT r (a)><!ATTLIST a kind (x | y) "x">` + letters
+    text = "<?xml version=\"1.0\" standalone=\"yes\"?>\n<r>\n<a/>\n</r>\n"
+    complaint = "the document says that it's standalone, but needs an external declaration"
+    expect printed(run_on("--dtd d.dtd check d.xml", dtd, text), exit_code: 1) == [
+      "d.xml:2:1: {complaint} to ignore the spaces in <r>",
+      "d.xml:3:1: {complaint} for the default of kind",
+      "d.xml: 2 problems",
     ]
   })
 }

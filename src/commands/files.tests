@@ -37,6 +37,20 @@ test "the limit on expansion can be chosen" with scenarios {
   })
 }
 
+test "each document has the whole limit to itself" with scenarios {
+  with_tool(() => {
+    for (file, text) in [("over.xml", "12345"), ("at.xml", "1234")] {
+      entities = "<!ENTITY b \"{text}\"><!ENTITY c \"&b;&b;\">"
+      write_file(file, "<!DOCTYPE r [<!ELEMENT r (#PCDATA)>{entities}]>\n<r>&c;</r>\n")
+    }
+
+    expect run_command("--max-expansion 14 check over.xml at.xml") == CommandResult {
+      ..refused("over.xml:2:4: entities expand beyond the limit of 14 bytes: &c; -> &b;"),
+      stdout: "at.xml: valid\n",
+    }
+  })
+}
+
 // The body is on line 2, and `&e;` stands for the file e.xml.
 fn check_with_entity(body: Str) -> CommandResult {
   entities = `<!ENTITY e SYSTEM "e.xml"><!ENTITY via "&e;"><!ENTITY folder SYSTEM ".">`

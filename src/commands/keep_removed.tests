@@ -1,6 +1,7 @@
 // The `repair` command with --keep-removed.
 import server/scenarios { CommandResult, run_command, write_file }
 import ../encoding
+import ../samples { letters }
 import ./harness { manual, repair_of, repaired_as, run_on, with_tool, xml }
 
 fn keeping(dtd: Str, text: Str) -> CommandResult {
@@ -170,6 +171,25 @@ test "a child with two hyphens stays, and a comment in an EMPTY element is a pro
       exit_code: 1,
     )
     expect repair_of(manual, text).exit_code == 0
+  })
+}
+
+test "a repair goes ahead inside a child that stays, and a comment keeps text apart"
+    with scenarios {
+  with_tool(() => {
+    dtd = "<!ELEMENT r (t*, a)><!ELEMENT t (#PCDATA)>{letters}"
+    text = xml("r", "\n<t><b/><t>x--y<c/></t></t>\n<t>]]<b/>></t>\n<a><c/></a>\n")
+    expect keeping(dtd, text) == repaired_as(
+      text.replace("<c/>", "<!--<c/>-->").replace("]]<b/>", "]]<!--<b/>-->"),
+      [
+        "d.xml:3:1: <t> is left as it is: it can't be written",
+        "d.xml:3:15: remove child 1, <c> (kept as a comment)",
+        "d.xml:4:6: remove child 1, <b> (kept as a comment)",
+        "d.xml:5:4: remove child 1, <c> (kept as a comment)",
+        "d.xml: 3 edits made, 2 problems left",
+      ],
+      exit_code: 1,
+    )
   })
 }
 

@@ -69,6 +69,22 @@ test "repair refuses too much work, and whatever check refuses" with scenarios {
   })
 }
 
+test "repair refuses a recursive entity, even one that isn't used" with scenarios {
+  with_tool(() => {
+    dtd = """
+      <!ELEMENT r (a)>
+      <!ELEMENT a EMPTY>
+      <!ELEMENT b EMPTY>
+      <!ELEMENT c EMPTY>
+      <!ENTITY x "&y;">
+      <!ENTITY y "<a/>&z;">
+      <!ENTITY z "&y;">
+      """
+    expect repair_of(dtd, xml("r", ""))
+      == refused("d.dtd:5:10: an entity refers to itself: &x; -> &y; -> &z; -> &y;")
+  })
+}
+
 // What an insertion is filled with.
 
 test "an inserted element gets the children of least work" with scenarios {
@@ -92,6 +108,22 @@ test "an inserted element gets the children of least work" with scenarios {
           "d.xml: 2 edits made, 0 problems left",
         ],
       )
+  })
+}
+
+test "a suggestion prefers a plain name, but a filling takes the first as written" with scenarios {
+  with_tool(() => {
+    dtd = """
+      <!ELEMENT r (s, s, u)><!ELEMENT s (b+ | a)>
+      <!ELEMENT u ((a | b?), (x | (c, b) | s))>{letters}
+      """
+    expect repair_of(dtd, xml("r", "\n<s />\n"))
+      == repaired_as(xml("r", "\n<s ><a/></s>\n<s><b/></s><u><c/><b/></u>"), [
+        "d.xml:4:1: insert <s> at the end",
+        "d.xml:4:1: insert <u> at the end",
+        "d.xml:3:1: insert <a> at the end",
+        "d.xml: 3 edits made, 0 problems left",
+      ])
   })
 }
 
@@ -160,6 +192,36 @@ test "a name is written in the document's encoding, if that has its characters" 
 }
 
 // Which repairs are held back, in the order of the reasons.
+
+test "each repair is held back for the first of its reasons" with scenarios {
+  with_tool(() => {
+    dtd = """
+      <!ELEMENT r (s*, t*)><!ATTLIST r to IDREFS #IMPLIED>
+      <!ELEMENT s (a, x)><!ELEMENT t (#PCDATA)>{letters}
+      <!ATTLIST b id ID #IMPLIED><!ENTITY c "<c/>">
+      """
+    children = """
+      <s>]]<b id="p"/>><a/>&c;&no;</s>
+      <s>]]<b id="q"/>><a/>&c;</s>
+      <s>]]<b id="u"/>><a/></s>
+      <t>]]<b id="v"/>></t>
+      <t>]]<b/>></t>
+      """
+    text = xml("r", "\n{children}\n").replace("<r>", `<r to="p q u v">`)
+    expect repair_of(dtd, text) == repaired_as(
+      text,
+      [
+        "d.xml:3:1: <s> is left as it is: the entity &no; isn't declared",
+        "d.xml:4:1: <s> is left as it is: an edit is inside an entity",
+        "d.xml:5:1: <s> is left as it is: <x> can't be finished",
+        `d.xml:6:1: <t> is left as it is: the ID "v" is referred to`,
+        "d.xml:7:1: <t> is left as it is: it can't be written",
+        "d.xml: 0 edits made, 9 problems left",
+      ],
+      exit_code: 1,
+    )
+  })
+}
 
 test "a misspelled entity doesn't cost the paragraph beside it" with scenarios {
   with_tool(() => {
