@@ -72,6 +72,16 @@ pub fn Document.child_names(self, element: Element) -> List<Text> {
   element.children.map(child => @elements[child].name)
 }
 
+pub fn Document.child_span(self, parent: Element, position: Size) -> Span {
+  @elements[parent.children[position]].span
+}
+
+// Where the child at this position begins in the text, or else the parent's end tag or "/>".
+pub fn Document.offset_before(self, parent: Element, position: Size) -> Size {
+  child = parent.children.get(position) else return parent.span.closing
+  @elements[child].span.start
+}
+
 // The position of the element whose start tag has this place in it.
 pub fn Document.element_at(self, at: Location) -> Size {
   @elements.partition_point(element => element.at.order <= at.order) - 1

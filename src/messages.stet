@@ -46,6 +46,12 @@ pub data Suggestion { at: Location, message: Text, change: Change }
 // `position` children come before the change, as they are before any is made.
 pub type Change = insert(name: Text, position: Size) | remove(position: Size)
 
+pub fn Change.position(self) -> Size {
+  match self {
+    :insert(_, position) | :remove(position) => position
+  }
+}
+
 pub spec fn suggest_nothing(problems: [Problem]) -> Bool {
   every problem in problems { problem.suggestions.is_empty() }
 }

@@ -1,5 +1,6 @@
 import ./document { Source }
 import ./encoding
+import ./messages { Change }
 import ./model { Alphabet, Letter, Shape }
 import ./samples
 
