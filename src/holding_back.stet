@@ -33,20 +33,26 @@ pub data Judge {
   removal: Removal,
 }
 
-// The harm that a repair must never do, whichever reason rules it out.
+// The repair does none of the harm that the reasons are there to prevent.
 pub spec fn Judge.is_harmless(self, parent: Element, changes: [Change]) -> Bool {
   // Nobody knows what an undeclared entity gives, so the children may be right as they are.
-  (if @document.dtd.elements.get(parent.name)?.content is some(:elements(_)) {
-    parent.undeclared_entity is none
-  })
-    and every change in changes {
-      match change {
-        :insert(name, _) => @fillings.has(name) and not @unwritable.has(name)
-        :remove(position) => parent.children.get(position) is some(child)
-          and @needed_ids.get(child) is some(none)
-          and if @removal is :comment_out(can_hold) { can_hold.get(child) == true }
-      }
+  has_pattern = @document.dtd.elements.get(parent.name)?.content is some(:elements(_))
+  if has_pattern and parent.undeclared_entity is not none { return false }
+  every change in changes { @spares_ids(parent, change) and @is_writable(parent, change) }
+}
+
+spec fn Judge.spares_ids(self, parent: Element, change: Change) -> Bool {
+  :remove(position) = change else return true
+  parent.children.get(position) is some(child) and @needed_ids.get(child) is some(none)
+}
+
+spec fn Judge.is_writable(self, parent: Element, change: Change) -> Bool {
+  match change {
+    :insert(name, _) => @fillings.has(name) and not @unwritable.has(name)
+    :remove(position) => if @removal is :comment_out(can_hold) {
+      parent.children.get(position) is some(child) and can_hold.get(child) == true
     }
+  }
 }
 
 // Returns none if the repair can be made.
@@ -79,7 +85,17 @@ fn Judge.is_in_entity(self, parent: Element, change: Change) -> Bool {
 }
 
 fn Judge.first_unfinishable(self, changes: [Change]) -> Text? {
-  for change in changes {
+  claim if result is none {
+    every change in changes {
+      if change is :insert(name, _) { @fillings.has(name) }
+    }
+  }
+
+  for done, change in changes {
+    invariant every i in 0..done {
+      if changes[i] is :insert(name, _) { @fillings.has(name) }
+    }
+
     if change is :insert(name, _) and not @fillings.has(name) { return name }
   }
 
@@ -87,7 +103,13 @@ fn Judge.first_unfinishable(self, changes: [Change]) -> Text? {
 }
 
 fn Judge.first_needed_id(self, parent: Element, changes: [Change]) -> Frozen<Text>? {
-  for change in changes {
+  claim if result is none {
+    every change in changes { @spares_ids(parent, change) }
+  }
+
+  for done, change in changes {
+    invariant every i in 0..done { @spares_ids(parent, changes[i]) }
+
     if change is :remove(position) and @needed_ids[parent.children[position]] is some(id) {
       return id
     }

@@ -153,7 +153,7 @@ fn problems_left(file: cli.File, rewritten: Rewritten, reader: Reader) -> Size {
   problems = validation.problems(reader.parse(decode(file, rewritten.bytes)))
 
   // What was held back still doesn't fit, so this leaves no room for anything else.
-  if problems.count(problem => not problem.suggestions.is_empty()) != rewritten.held_back {
+  if problems.count(problem => not problem.suggestions.is_empty()) != rewritten.held_back_count() {
     panic("a repair left children that don't fit")
   }
 

@@ -23,24 +23,27 @@ spec fn adds(pieces: [Piece], at: Int, markup: Str) -> Bool {
   }
 }
 
-// No change can be inside an entity.
+// If the change removes a child, that gets both of a comment's marks.
+spec fn is_kept(pieces: [Piece], document: Document, parent: Element, change: Change) -> Bool {
+  :remove(position) = change else return true
+  parent.children.get(position) is some(index)
+    and document.elements.get(index) is some(child)
+    and adds(pieces, child.span.start, "<!--")
+    and adds(pieces, child.span.end, "-->")
+}
+
+// None of the changes may be inside an entity.
 pub fn for_repair(
   document: Document,
   parent: Element,
   changes: [Change],
   removal: Removal,
 ) -> List<Piece> {
-  // A child that's kept gets both of a comment's marks.
   claim if removal is :comment_out(_) {
-    every change in changes {
-      if change is :remove(position) {
-        span = document.elements[parent.children[position]].span
-        adds(result, span.start, "<!--") and adds(result, span.end, "-->")
-      }
-    }
+    every change in changes { is_kept(result, document, parent, change) }
   }
 
-  // Nothing is then taken out but the parent's "/>".
+  // With comments, nothing is taken out but the parent's "/>".
   claim if removal is :comment_out(_) {
     every piece in result {
       piece.start == piece.end
@@ -51,7 +54,11 @@ pub fn for_repair(
   }
 
   var pieces = List<Piece>()
-  for change in changes {
+  for done, change in changes {
+    invariant if removal is :comment_out(_) {
+      every earlier in changes[..done] { is_kept(pieces, document, parent, earlier) }
+    }
+
     match change {
       :insert(name, position) => {
         at = document.offset_before(parent, position)

@@ -6,23 +6,45 @@ import ./document { Document }
 import ./filling
 import ./finishing
 import ./holding_back { Judge }
-import ./messages { Location, Problem }
+import ./messages { Location, Problem, Suggestion }
 import ./new_ids { NewIds }
 import ./patches { Original }
-import ./pieces { Piece }
+import ./pieces { Piece, Removal }
 import ./references
 
-// An edit that was made, or a repair that was held back.
+// A line of the report.
 pub data Note { at: Location, message: Text }
 
-pub data Rewritten { bytes: List<u8>, notes: List<Note> = [], held_back: Size = 0 }
+// What became of one element's repair.
+pub type Decision = made(edits: List<Note>) | held_back(Note)
+
+// The decisions are in the order of their elements.
+pub data Rewritten { bytes: List<u8>, decisions: List<Decision> = [] }
+
+pub fn Rewritten.edit_count(self) -> Size {
+  @decisions.sum(decision => if decision is :made(edits) { edits.size } else { 0 })
+}
+
+pub fn Rewritten.held_back_count(self) -> Size {
+  @decisions.count(decision => decision is :held_back(_))
+}
 
 pub fn Rewritten.report(self, file: Str, problems_left: Size) -> Text {
-  made = (@notes.size - @held_back).with_noun("edit", "edits")
-  count = "{file}: {made} made, {problems_left.with_noun("problem", "problems")} left"
-  lines = @notes.map(note => "{note.at}: {note.message}") + [count]
-  lines.map(line => messages.printable(line) + "\n").join("")
+  var lines = ""
+  for decision in @decisions {
+    match decision {
+      :made(edits) => for note in edits { lines.add(note.line()) }
+      :held_back(note) => lines.add(note.line())
+    }
+  }
+
+  made = @edit_count().with_noun("edit", "edits")
+  left = problems_left.with_noun("problem", "problems")
+  lines.add(messages.printable("{file}: {made} made, {left} left") + "\n")
+  lines
 }
+
+fn Note.line(self) -> Text { messages.printable("{@at}: {@message}") + "\n" }
 
 pub data TooMuchToInsert {}
 
@@ -31,11 +53,11 @@ pub data TooMuchToInsert {}
 pub fn rewrite(document: Document, original: Original, keep_removed: Bool = false) -> Rewritten {
   // Where all children fit, nothing is changed or refused.
   claim if every element in document.elements { not contents.needs_repair(document, element) } {
-    succeeds and result.bytes == original.bytes and result.notes.is_empty()
+    succeeds and result.bytes == original.bytes and result.decisions.is_empty()
   }
 
   // Nothing is changed without a word.
-  claim if succeeds and result.notes.size == result.held_back { result.bytes == original.bytes }
+  claim if succeeds and makes_no_edit(result.decisions) { result.bytes == original.bytes }
 
   // With `keep_removed`, nothing that was written is taken out.
   claim before patches.apply(_, made) {
@@ -52,7 +74,8 @@ pub fn rewrite(document: Document, original: Original, keep_removed: Bool = fals
     }
   }
 
-  repairs = contents.check(document).filter(problem => not problem.suggestions.is_empty())
+  var repairs = contents.check(document)
+  repairs.retain(problem => not problem.suggestions.is_empty())
   if repairs.is_empty() { return Rewritten { bytes: copy original.bytes } }
 
   fillings = filling.by_element(document.dtd)
@@ -73,11 +96,7 @@ pub fn rewrite(document: Document, original: Original, keep_removed: Bool = fals
   plan = plan_for(repairs, judge)
   if plan.work >= finishing.max_work { fail TooMuchToInsert {} }
   changes = pieces.written(plan.pieces, fillings, NewIds(found.names_in_use))
-  Rewritten {
-    bytes: patches.apply(original, changes),
-    notes: plan.notes,
-    held_back: plan.held_back,
-  }
+  Rewritten { bytes: patches.apply(original, changes), decisions: take plan.decisions }
 }
 
 // The range is empty, or is just the "/>" of an element that has no end tag.
@@ -87,14 +106,19 @@ spec fn loses_nothing(document: Document, start: Int, end: Int) -> Bool {
   }
 }
 
-data Plan { pieces: List<Piece> = [], notes: List<Note> = [], held_back: Size = 0, work: Size = 0 }
+data Plan { pieces: List<Piece> = [], decisions: List<Decision> = [], work: Size = 0 }
+
+spec fn makes_no_edit(decisions: [Decision]) -> Bool {
+  every decision in decisions {
+    if decision is :made(edits) { edits.is_empty() }
+  }
+}
 
 // The repairs are in the order of their elements, so each comes before those inside it.
 fn plan_for(repairs: [Problem], judge: Judge) -> Plan {
   proved require every repair in repairs { repair.suggestions.size > 0 }
   claim before pieces.for_repair(_, parent, changes, _) { judge.is_harmless(parent, changes) }
-  claim result.held_back <= result.notes.size
-  claim if result.notes.size == result.held_back { result.pieces.is_empty() }
+  claim if makes_no_edit(result.decisions) { result.pieces.is_empty() }
   claim if judge.removal is :comment_out(_) {
     every piece in result.pieces { loses_nothing(judge.document, piece.start, piece.end) }
   }
@@ -107,17 +131,15 @@ fn plan_for(repairs: [Problem], judge: Judge) -> Plan {
     parent = judge.document.elements[index]
     changes = repair.suggestions.map(suggestion => suggestion.change)
     if judge.first_reason(parent, changes) is some(reason) {
-      plan.notes.push(Note { at: parent.at, message: "<{parent.name}> is left as it is: {reason}" })
-      plan.held_back += 1
+      message = "<{parent.name}> is left as it is: {reason}"
+      plan.decisions.push(:held_back(Note { at: parent.at, message }))
       continue
     }
 
     plan.pieces.append(pieces.for_repair(judge.document, parent, changes, judge.removal))
-    for suggestion in repair.suggestions {
-      is_kept = suggestion.change is :remove(_) and judge.removal is :comment_out(_)
-      ending = if is_kept { " (kept as a comment)" } else { "" }
-      plan.notes.push(Note { at: suggestion.at, message: suggestion.message + ending })
-      match suggestion.change {
+    plan.decisions.push(:made(repair.suggestions.map(each => note_for(each, judge.removal))))
+    for change in changes {
+      match change {
         :insert(name, _) => plan.work += judge.fillings[name].work
         :remove(position) => {
           child = parent.children[position]
@@ -128,4 +150,10 @@ fn plan_for(repairs: [Problem], judge: Judge) -> Plan {
   }
 
   plan
+}
+
+fn note_for(suggestion: Suggestion, removal: Removal) -> Note {
+  is_kept = suggestion.change is :remove(_) and removal is :comment_out(_)
+  ending = if is_kept { " (kept as a comment)" } else { "" }
+  Note { at: suggestion.at, message: suggestion.message + ending }
 }

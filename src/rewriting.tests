@@ -4,6 +4,13 @@ import ./messages { Change }
 import ./model { Alphabet, Letter, Shape }
 import ./samples
 
+fn Rewritten.notes(self) -> List<Note> {
+  @decisions.flat_map(decision => match decision {
+    :made(edits) => edits
+    :held_back(note) => [note]
+  })
+}
+
 // The body is on line 2. Returns what it becomes, and then the notes.
 fn rewritten(declarations: Str, body: Str, keep_removed: Bool = false) -> List<Text> {
   text = "<!DOCTYPE r [{declarations}{samples.letters}]>\n{body}"
@@ -12,7 +19,7 @@ fn rewritten(declarations: Str, body: Str, keep_removed: Bool = false) -> List<T
   found =
     rewrite(parsed, Original { bytes: text, encoding: :utf8, text: source.text }, keep_removed)
   output = found.bytes.utf8_lossy()
-  ["{output[text.size - body.size..]}"] + found.notes.map(note => "{note.at}: {note.message}")
+  ["{output[text.size - body.size..]}"] + found.notes().map(note => "{note.at}: {note.message}")
 }
 
 test "edits are noted parent first, and IDs are numbered in the order of the output" {
@@ -380,13 +387,14 @@ test "the output and the report are the model's" (
   original = Original { bytes: text, encoding: :utf8, text: encoding.decode("f", text) }
   found = rewrite(parsed, original, keep_removed)
   expect found.bytes.utf8_lossy() == "{start}]>{expected.written(0)}"
-  expect found.notes.map(note => note.message).filter(line => line.starts_with("<"))
+  expect found.notes().map(note => note.message).filter(line => line.starts_with("<"))
     == expected.held
-  expect found.held_back == expected.held.size
-    and found.notes.size == found.held_back + expected.made
-  expect found.notes.count(note => note.message.ends_with(" (kept as a comment)")) == expected.kept
+  expect found.held_back_count() == expected.held.size and found.edit_count() == expected.made
+  expect found.notes().count(note => note.message.ends_with(" (kept as a comment)"))
+    == expected.kept
 
   // It's well-formed, and only what was held back still doesn't fit.
   again = document.read(Source.decode("f", found.bytes), none, 100_000)
-  expect contents.check(again).count(problem => problem.suggestions.size > 0) == found.held_back
+  expect contents.check(again).count(problem => problem.suggestions.size > 0)
+    == found.held_back_count()
 }
