@@ -4,9 +4,9 @@ import ./content_model { ContentModel }
 import ./contents
 import ./document { Document, Element }
 import ./dtd { Dtd }
+import ./edit_steps { Step, original, repaired }
 import ./messages { Refusal }
 import ./patterns { Pattern, fits }
-import ./repair { Step, original, repaired }
 import ./selection { Selection }
 
 // Passes `print` one line at a time.

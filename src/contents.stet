@@ -3,11 +3,12 @@ import ./automaton { Automaton }
 import ./content_model { ContentModel }
 import ./document { Document, Element }
 import ./dtd { Dtd }
+import ./edit_search { Repairer }
+import ./edit_steps { Step, edit_count, original, repaired, score }
 import ./finishing { WorkByElement }
 import ./graph { Search }
 import ./messages { Problem }
 import ./patterns { Children, fits }
-import ./repair { Repairer, Step, edit_count, original, repaired, score }
 import ./suggestions { describe_steps }
 
 // The steps make the children fit the declaration, and no others do that with fewer edits.

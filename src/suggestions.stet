@@ -1,7 +1,7 @@
 // Puts a repair's steps into words, each with its place.
 import ./document { Document, Element }
+import ./edit_steps { Step, edit_count, original }
 import ./messages { Suggestion }
-import ./repair { Step, edit_count, original }
 
 // There's one suggestion for each edit, in order, and no other.
 pub spec fn describe_steps(

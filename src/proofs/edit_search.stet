@@ -1,5 +1,5 @@
 // Why the table of actions gives a repair, and why none is better.
-part of repair
+part of edit_search
 
 spec fn Cost.score(self) -> Score {
   Score { edits: @edits, unfinishable: @unfinishable, removals: @removals, work: @work }
