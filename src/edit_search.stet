@@ -4,6 +4,7 @@
 // edit_search/table.stet works out what's cheapest for each child and state. `shortest` then walks
 // through that table from the first child, and edit_search/ties.stet chooses each step.
 import ./automaton { Automaton }
+import ./edit_search/answers { Answer, Cell }
 import ./edit_steps { Score, Step, edit_count, inserts_only_finishable, original, repaired, score }
 import ./finishing { Work, WorkByElement }
 import ./graph { Graph, State, unfold_forks, unfold_state, unfold_way }
@@ -67,7 +68,6 @@ pub fn Repairer.new(take automaton: Frozen<Automaton>, work: WorkByElement) -> R
   Repairer { automaton, work: proof_only(work), insertions, keeps, loops }
 }
 
-// Where costs are tied, this prefers to keep a child, and then to insert one before it.
 pub fn Repairer.shortest(self, children: [Text]) -> List<Step> {
   claim original(result) == children
   claim fits(@automaton.pattern, repaired(result))
@@ -92,8 +92,9 @@ pub fn Repairer.shortest(self, children: [Text]) -> List<Step> {
 
   claim terminates
 
-  plan = @plan(children)
-  spec costs: List<List<Cost>> = plan.costs
+  filled = @table_for(children)
+  cells = filled.cells
+  spec costs: List<List<Cost>> = filled.costs
   spec best = costs[0][@automaton.graph.start].score()
   var steps = List<Step>(), at: Size = 0, state = @automaton.graph.start, visited = Visited()
   loop {
@@ -105,26 +106,16 @@ pub fn Repairer.shortest(self, children: [Text]) -> List<Step> {
     invariant plus(score(steps, @work), costs[at][state].score()) <= plus(best, removals(at))
     decreases (children.size - at, costs[at][state].edits)
 
-    choice = @choose(state, plan.actions[at], edit visited)
-    proof choice_pays(self, children, costs, plan.actions, at, state, choice)
-    match choice {
-      :keep(target) => {
-        proof reach_further(@automaton, repaired(steps), state, children[at], target)
-        steps.push(:keep(children[at]))
-        state = target
-        at += 1
-      }
-      :insert(name, target) => {
-        proof reach_further(@automaton, repaired(steps), state, name, target)
-        steps.push(:insert(name))
-        state = target
-      }
-      :remove => {
-        if at == children.size { break }
-        steps.push(:remove(children[at]))
-        at += 1
-      }
+    found = @next_step(state, children[at..], cells[at], edit visited)
+    proof step_pays(self, children, costs, cells, at, state, found)
+    some(Next { step, state: target }) = take found else break
+    if step is :keep(name) | :insert(name) {
+      proof reach_further(@automaton, repaired(steps), state, name, target)
     }
+
+    if step is not :insert(_) { at += 1 }
+    steps.push(step)
+    state = target
   }
 
   prove every other: List<Step> {
@@ -132,7 +123,7 @@ pub fn Repairer.shortest(self, children: [Text]) -> List<Step> {
       best <= score(other, @work)
     }
   } by {
-    no_cheaper(self, children, costs, plan.actions, other, 0, @automaton.graph.start)
+    no_cheaper(self, children, costs, cells, other, 0, @automaton.graph.start)
   }
 
   steps

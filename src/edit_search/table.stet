@@ -1,5 +1,5 @@
-// Fills in the table, from the last child to the first. `actions[at][state]` begins the cheapest
-// ways to make the children from `at` on fit that state.
+// Fills in the table, from the last child to the first. `cells[at][state]` says how the
+// cheapest ways begin that make the children from `at` on fit that state.
 part of edit_search
 
 // A score, as the search keeps it.
@@ -18,78 +18,76 @@ fn Cost.with_insertion(self, work: Work?) -> Cost {
   }
 }
 
-// How the cheapest repairs from a state begin. A fork says which of its two states they go by, and
-// a move prefers to keep the child, and then to insert one before it. There's an action for every
-// child and state, so they're kept small.
-type Action = keep | insert | remove | first | second | both
-
 // For each state, the least that the remaining children cost, and how to begin. Each cost includes
 // the removal of all earlier children, so it only changes where it's better to keep one.
-data Row { costs: List<Cost>, actions: List<Action> }
+data Row { costs: List<Cost>, cells: List<Cell> }
 
-// Costs take far more room than actions, so only the latest row's are kept.
-data Plan { actions: List<List<Action>>, costs: ProofOnly<List<List<Cost>>> }
+// Costs take far more room than cells, so only the latest row's are kept.
+data Table { cells: List<List<Cell>>, costs: ProofOnly<List<List<Cost>>> }
 
-fn Repairer.plan(self, children: [Text]) -> Plan {
-  claim @is_plan(children, result.costs, result.actions)
+fn Repairer.table_for(self, children: [Text]) -> Table {
+  claim @is_table(children, result.costs, result.cells)
 
-  var row = @last_row(children.size), actions = List.filled(children.size + 1, List<Action>())
+  var row = @last_row(children.size), cells = List.filled(children.size + 1, List<Cell>())
   spec var costs = range_list(0, children.size + 1).map(_ => row.costs)
-  actions[children.size] = row.actions
+  cells[children.size] = row.cells
   for at, child in reverse children {
-    invariant costs.size == children.size + 1 and actions.size == costs.size
+    invariant costs.size == children.size + 1 and cells.size == costs.size
     invariant costs[at] == row.costs and @is_settled(row.costs) and @is_paid(row)
 
     // Each finished row is right for the one after it.
     invariant every i in at..children.size {
-      @is_row(children[i], costs[i + 1], costs[i], actions[i])
+      @is_row(children[i], costs[i + 1], costs[i], cells[i])
     }
 
-    actions[at] = @add_child(child, edit row)
+    cells[at] = @add_child(child, edit row)
     spec costs = costs.with_item_at(at, row.costs)
   }
 
-  Plan { actions, costs: proof_only(costs) }
+  Table { cells, costs: proof_only(costs) }
 }
 
 // With no children left, all that can be done is to insert some. This begins with one way to the
 // end from each state.
 fn Repairer.last_row(self, removals: Size) -> Row {
-  claim @is_last_row(removals, result.costs, result.actions) and @is_paid(result)
+  claim @is_last_row(removals, result.costs, result.cells) and @is_paid(result)
 
-  var row = Row { costs: [], actions: [] }
+  var row = Row { costs: [], cells: [] }
   for from, state in @states() {
-    invariant row.costs.size == from and row.actions.size == from
+    invariant row.costs.size == from and row.cells.size == from
     invariant every i in 0..from {
       match @states()[i].way {
-        :end => row.actions[i] is :remove and row.costs[i] == Cost { edits: removals, removals }
-        :move(_, _, _) => row.actions[i] is :insert and @pays(i, row.costs, :insert)
-        :fork(_, _) => row.actions[i] is :second and @pays(i, row.costs, :second)
+        :end => row.cells[i].answer() is :no_move
+          and row.costs[i] == Cost { edits: removals, removals }
+        :move(_, _, _) =>
+          row.cells[i].answer() is :move(:new_child) and @pays(i, row.costs, :move(:new_child))
+        :fork(_, _) =>
+          row.cells[i].answer() is :fork(:second) and @pays(i, row.costs, :fork(:second))
       }
     }
 
-    (cost, action) = match state.way {
-      :end => (Cost { edits: removals, removals }, Action.remove)
+    (cost, cell) = match state.way {
+      :end => (Cost { edits: removals, removals }, Cell(:no_move))
       :move(_, target, _) =>
-        (row.costs[target].with_insertion(@insertion(from).work), Action.insert)
-      :fork(_, second) => (row.costs[second], Action.second)
+        (row.costs[target].with_insertion(@insertion(from).work), Cell(:move(:new_child)))
+      :fork(_, second) => (row.costs[second], Cell(:fork(:second)))
     }
 
     row.costs.push(cost)
-    row.actions.push(action)
+    row.cells.push(cell)
   }
 
   @settle(edit row, 0)
   row
 }
 
-// Goes back to the row before this child, and returns its actions. Only those say to keep the
+// Goes back to the row before this child, and returns its cells. Only those say to keep the
 // child, since in `row` they'd be taken for those of earlier children too.
-fn Repairer.add_child(self, child: Text, edit row: Row) -> List<Action> {
+fn Repairer.add_child(self, child: Text, edit row: Row) -> List<Cell> {
   proved require @is_settled(row.costs) and @is_paid(row)
   claim @is_paid(row) and @is_row(child, old row.costs, row.costs, result)
 
-  keeps = @keeps.get(child) else return row.actions
+  keeps = @keeps.get(child) else return row.cells
   offers = keeps.map(keep => row.costs[keep.target].without_removal())
   for at, keep in keeps {
     invariant @is_paid(row)
@@ -102,27 +100,28 @@ fn Repairer.add_child(self, child: Text, edit row: Row) -> List<Action> {
 
     if offers[at] < row.costs[keep.from] {
       row.costs[keep.from] = offers[at]
-      row.actions[keep.from] = :remove
+      row.cells[keep.from] = Cell(:no_move)
     }
   }
 
   @settle(edit row, keeps[0].from)
-  var actions = copy row.actions
+  var cells = copy row.cells
   for at, keep in keeps {
-    invariant actions.size == row.actions.size
+    invariant cells.size == row.cells.size
     invariant every i in 0..at {
-      offers[i] != row.costs[keeps[i].from] or actions[keeps[i].from] is :keep
+      offers[i] != row.costs[keeps[i].from] or cells[keeps[i].from].answer() is :move(:kept_child)
     }
 
-    invariant every from, action in actions {
-      action == row.actions[from]
-        or (action is :keep and @pays_for_child(from, child, old row.costs, row.costs, :keep))
+    invariant every from, cell in cells {
+      cell == row.cells[from]
+        or (cell.answer() is :move(:kept_child)
+          and @pays_for_child(from, child, old row.costs, row.costs, :move(:kept_child)))
     }
 
-    if offers[at] == row.costs[keep.from] { actions[keep.from] = :keep }
+    if offers[at] == row.costs[keep.from] { cells[keep.from] = Cell(:move(:kept_child)) }
   }
 
-  actions
+  cells
 }
 
 // Lowers each cost that an insertion or a fork would beat, given that none has changed below
@@ -179,7 +178,7 @@ fn Row.try_insertion(edit self, from: Size, target: Size, work: Work?) {
   cost = @costs[target].with_insertion(work)
   if cost <= @costs[from] {
     @costs[from] = cost
-    @actions[from] = :insert
+    @cells[from] = Cell(:move(:new_child))
   }
 }
 
@@ -188,12 +187,12 @@ fn Row.take_cheaper(edit self, from: Size, first: Size, second: Size) {
   b = @costs[second]
   if a == b {
     @costs[from] = a
-    @actions[from] = :both
+    @cells[from] = Cell(:fork(:both))
   } else if a < b {
     @costs[from] = a
-    @actions[from] = :first
+    @cells[from] = Cell(:fork(:first))
   } else {
     @costs[from] = b
-    @actions[from] = :second
+    @cells[from] = Cell(:fork(:second))
   }
 }

@@ -1,45 +1,55 @@
 // Reads the next step from the table, and settles the ties that the costs leave.
 part of edit_search
 
-// What to do next, and the state that it leads to. With no child left to remove, the repair is
-// over.
-type Choice = keep(target: Size) | insert(name: Text, target: Size) | remove
+// A step, and the state that it leads to.
+data Next { step: Step, state: Size }
 
-// Settles a tie between the cheapest repairs from a state. The first move that inserts an element
-// decides which one, and the first branch as written that keeps or inserts it decides what follows.
-fn Repairer.choose(self, from: Size, actions: [Action], edit visited: Visited) -> Choice {
-  proved require from < @states().size and actions.size == @states().size
-  claim any move in 0..actions.size {
-    @is_tied(from, move, actions) and @is_choice_of(move, actions[move], result)
-  }
+// Of the cheapest repairs from a state, this prefers to keep the child, and then to insert one
+// before it. The first move that inserts an element decides which one, and the first branch as
+// written that keeps or inserts it decides what follows. Returns none once the repair is finished.
+fn Repairer.next_step(
+  self,
+  from: Size,
+  remaining: [Text],
+  cells: [Cell],
+  edit visited: Visited,
+) -> Next? {
+  proved require from < @states().size and cells.size == @states().size
+  claim @is_next(from, remaining, cells, result)
 
   var tied = List<Size>()
-  visited.clear(actions.size)
-  @gather_tied(from, actions, edit visited, edit tied)
-  first = tied.first_where(move => actions[move] is :keep)
-    else tied.first_where(move => actions[move] is :insert)
+  visited.clear(cells.size)
+  @gather_tied(from, cells, edit visited, edit tied)
+  first = tied.first_where(move => cells[move].answer() is :move(:kept_child))
+    else tied.first_where(move => cells[move].answer() is :move(:new_child))
     else tied[0]
-  if actions[first] is not :keep | :insert { return :remove }
+  :move(taken) = cells[first].answer() else {
+    child = try remaining.first()
+    return Next { step: :remove(child), state: from }
+  }
 
   // A summary gives way to a branch.
   move = if @is_summary(first) {
-    tied.first_where(other => not @is_summary(other) and @can_stand_in(other, first, actions))
+    tied.first_where(other => not @is_summary(other) and @can_stand_in(other, first, cells))
       else panic("each of a summary's names is in a branch")
   } else {
     first
   }
 
   :move(_, target, _) = @states()[move].way else panic("only a move takes a child")
-  if actions[first] is :keep { :keep(target) } else { :insert(@insertion(first).name, target) }
+  match taken {
+    :kept_child => Next { step: :keep(remaining[0]), state: target }
+    :new_child => Next { step: :insert(@insertion(first).name), state: target }
+  }
 }
 
 fn Repairer.is_summary(self, move: Size) -> Bool { @states()[move].way is :move(_, _, true) }
 
 // Whether one tied move keeps the child as the other does, or is tied for the element that the
 // other inserts.
-fn Repairer.can_stand_in(self, move: Size, other: Size, actions: [Action]) -> Bool {
-  if actions[move] != actions[other] { return false }
-  if actions[move] is :keep { return true }
+fn Repairer.can_stand_in(self, move: Size, other: Size, cells: [Cell]) -> Bool {
+  if cells[move].answer() != cells[other].answer() { return false }
+  if cells[move].answer() is :move(:kept_child) { return true }
   @insertion(move).work == @insertion(other).work
     and @states()[move].way is :move(names, _, _)
     and names.has(@insertion(other).name)
@@ -49,20 +59,21 @@ fn Repairer.can_stand_in(self, move: Size, other: Size, actions: [Action]) -> Bo
 fn Repairer.gather_tied(
   self,
   from: Size,
-  actions: [Action],
+  cells: [Cell],
   edit visited: Visited,
   edit tied: List<Size>,
 ) {
-  proved require from < @states().size and actions.size == @states().size
+  proved require from < @states().size and cells.size == @states().size
   claim (old tied).is_prefix_of(tied)
-  claim every at in (old tied).size..tied.size { @is_tied(from, tied[at], actions) }
+  claim every at in (old tied).size..tied.size { @is_tied(from, tied[at], cells) }
   decreases @automaton.graph.rank(from)
 
   if visited.has(from) { return }
   visited.add(from)
   if @states()[from].way is :fork(first, second) {
-    if actions[from] is :first | :both { @gather_tied(first, actions, edit visited, edit tied) }
-    if actions[from] is :second | :both { @gather_tied(second, actions, edit visited, edit tied) }
+    :fork(branches) = cells[from].answer() else panic("a fork's answer is its branches")
+    if branches is :first | :both { @gather_tied(first, cells, edit visited, edit tied) }
+    if branches is :second | :both { @gather_tied(second, cells, edit visited, edit tied) }
   } else {
     tied.push(from)
   }

@@ -1,4 +1,4 @@
-// Why the table of actions gives a repair, and why none is better.
+// Why the table gives a repair, and why none is better.
 part of edit_search
 
 spec fn Cost.score(self) -> Score {
@@ -104,141 +104,153 @@ spec fn Repairer.is_settled_below(self, end: Int, costs: [Cost]) -> Bool {
   }
 }
 
-// The action stays in this row, and the state's cost covers it and what's left after it.
-spec fn Repairer.pays(self, from: Int, costs: [Cost], action: Action) -> Bool {
+// The answer stays in this row, and the state's cost covers it and what's left after it.
+spec fn Repairer.pays(self, from: Int, costs: [Cost], answer: Answer) -> Bool {
   0 <= from < costs.size and from < @states().size and match @states()[from].way {
     :end => false
     :move(_, target, _) =>
-      action is :insert and @by_insertion(from, costs[target]) <= costs[from].score()
-    :fork(first, second) => action is :first | :second | :both
-      and (action is :second or (first < costs.size and costs[first] <= costs[from]))
-      and (action is :first or costs[second] <= costs[from])
+      answer is :move(:new_child) and @by_insertion(from, costs[target]) <= costs[from].score()
+    :fork(first, second) => answer is :fork(_)
+      and (answer is :fork(:second) or (first < costs.size and costs[first] <= costs[from]))
+      and (answer is :fork(:first) or costs[second] <= costs[from])
   }
 }
 
-// The same for an action that keeps or removes the child.
+// The same for an answer that keeps or removes the child.
 spec fn Repairer.pays_for_child(
   self,
   from: Int,
   child: Text,
   next: [Cost],
   costs: [Cost],
-  action: Action,
+  answer: Answer,
 ) -> Bool {
   0 <= from < costs.size
     and costs.size == @states().size
     and next.size == costs.size
-    and match action {
-      :keep => @states()[from].way is :move(names, target, _)
+    and match answer {
+      :move(:kept_child) => @states()[from].way is :move(names, target, _)
         and names.has(child)
         and next[target].score() <= plus(costs[from].score(), removals(1))
-      :remove => @states()[from].way is not :fork(_, _) and next[from] <= costs[from]
+      :no_move => @states()[from].way is not :fork(_, _) and next[from] <= costs[from]
       else => false
     }
 }
 
 spec fn Repairer.is_paid(self, row: Row) -> Bool {
   row.costs.size == @states().size
-    and row.actions.size == row.costs.size
-    and every from, action in row.actions {
-      @pays(from, row.costs, action)
-        or (action is :remove and @states()[from].way is not :fork(_, _))
+    and row.cells.size == row.costs.size
+    and every from, cell in row.cells {
+      @pays(from, row.costs, cell.answer())
+        or (cell.answer() is :no_move and @states()[from].way is not :fork(_, _))
     }
 }
 
 // No state costs more than it did, and the end and those that still remove the child are unchanged.
 spec fn Repairer.is_lowered(self, before: Row, row: Row) -> Bool {
   row.costs.size == before.costs.size
-    and row.actions.size == row.costs.size
-    and before.actions.size == row.costs.size
+    and row.cells.size == row.costs.size
+    and before.cells.size == row.costs.size
     and every from, cost in row.costs {
       cost <= before.costs[from]
-        and (row.actions[from] is not :remove
-          or (cost == before.costs[from] and before.actions[from] is :remove))
+        and (row.cells[from].answer() is not :no_move
+          or (cost == before.costs[from] and before.cells[from].answer() is :no_move))
     }
 }
 
-// From each state, no step beats the cost, and the action meets it.
-spec fn Repairer.is_row(self, child: Text, next: [Cost], costs: [Cost], actions: [Action]) -> Bool {
+// From each state, no step beats the cost, and the answer meets it.
+spec fn Repairer.is_row(self, child: Text, next: [Cost], costs: [Cost], cells: [Cell]) -> Bool {
   @is_settled(costs)
     and next.size == costs.size
-    and actions.size == costs.size
+    and cells.size == costs.size
     and every from, state in @states() {
       costs[from] <= next[from]
         and (if state.way is :move(names, target, _) and names.has(child) {
           plus(costs[from].score(), removals(1)) <= next[target].score()
         })
-        and (@pays_for_child(from, child, next, costs, actions[from])
-          or @pays(from, costs, actions[from]))
+        and (@pays_for_child(from, child, next, costs, cells[from].answer())
+          or @pays(from, costs, cells[from].answer()))
     }
 }
 
-spec fn Repairer.is_last_row(self, count: Int, costs: [Cost], actions: [Action]) -> Bool {
-  @is_settled(costs) and actions.size == costs.size and every from, state in @states() {
+spec fn Repairer.is_last_row(self, count: Int, costs: [Cost], cells: [Cell]) -> Bool {
+  @is_settled(costs) and cells.size == costs.size and every from, state in @states() {
     if state.way is :end {
-      costs[from].score() == removals(count) and actions[from] is :remove
+      costs[from].score() == removals(count) and cells[from].answer() is :no_move
     } else {
-      @pays(from, costs, actions[from])
+      @pays(from, costs, cells[from].answer())
     }
   }
 }
 
-spec fn Repairer.is_plan(
+spec fn Repairer.is_table(
   self,
   children: [Text],
   costs: [List<Cost>],
-  actions: [List<Action>],
+  cells: [List<Cell>],
 ) -> Bool {
   costs.size == children.size + 1
-    and actions.size == costs.size
-    and @is_last_row(children.size, costs[children.size], actions[children.size])
-    and every at, child in children { @is_row(child, costs[at + 1], costs[at], actions[at]) }
+    and cells.size == costs.size
+    and @is_last_row(children.size, costs[children.size], cells[children.size])
+    and every at, child in children { @is_row(child, costs[at + 1], costs[at], cells[at]) }
 }
 
-// The forks' actions lead from one state to the other, which is a move or the end.
-spec fn Repairer.is_tied(self, from: Int, to: Int, actions: [Action]) -> Bool {
+// The forks' answers lead from one state to the other, which is a move or the end.
+spec fn Repairer.is_tied(self, from: Int, to: Int, cells: [Cell]) -> Bool {
   decreases @automaton.graph.rank(from)
-  claim if result { 0 <= to < actions.size and @automaton.graph.offers(from, to) }
+  claim if result { 0 <= to < cells.size and @automaton.graph.offers(from, to) }
 
-  if not (0 <= from < actions.size and from < @states().size) { return false }
+  if not (0 <= from < cells.size and from < @states().size) { return false }
   if @states()[from].way is :fork(first, second) {
-    (actions[from] is :first | :both and @is_tied(first, to, actions))
-      or (actions[from] is :second | :both and @is_tied(second, to, actions))
+    (cells[from].answer() is :fork(:first | :both) and @is_tied(first, to, cells))
+      or (cells[from].answer() is :fork(:second | :both) and @is_tied(second, to, cells))
   } else {
     from == to
   }
 }
 
-spec fn Repairer.is_choice_of(self, move: Int, action: Action, choice: Choice) -> Bool {
-  0 <= move < @states().size and match choice {
-    :keep(target) => action is :keep and @states()[move].way is :move(_, to, _) and to == target
-    :insert(name, target) => action is :insert
-      and @automaton.graph.takes(move, name, target)
-      and @insertions[move] is some(insertion)
-      and insertion.work == @work.get(name)
-    :remove => action is not :keep | :insert
+// The step does what the table says of a move, or the end, that's tied for the state `from`.
+spec fn Repairer.is_next(self, from: Int, remaining: [Text], cells: [Cell], next: Next?) -> Bool {
+  any move in 0..cells.size {
+    @is_tied(from, move, cells) and @follows(from, move, remaining, cells[move].answer(), next)
   }
 }
 
-proof fn tied_costs_no_more(
-  repairer: Repairer,
-  costs: [Cost],
-  actions: [Action],
+spec fn Repairer.follows(
+  self,
   from: Int,
-  to: Int,
-) {
-  require costs.size == repairer.states().size, actions.size == costs.size
+  move: Int,
+  remaining: [Text],
+  answer: Answer,
+  next: Next?,
+) -> Bool {
+  found = next else return answer is not :move(_) and remaining.size == 0
+  0 <= move < @states().size and match found.step {
+    :keep(name) => answer is :move(:kept_child)
+      and remaining.first() == name
+      and @states()[move].way is :move(_, target, _)
+      and target == found.state
+    :insert(name) => answer is :move(:new_child)
+      and @automaton.graph.takes(move, name, found.state)
+      and @insertions[move] is some(insertion)
+      and insertion.work == @work.get(name)
+    :remove(name) => answer is not :move(_) and remaining.first() == name and found.state == from
+  }
+}
+
+proof fn tied_costs_no_more(repairer: Repairer, costs: [Cost], cells: [Cell], from: Int, to: Int) {
+  require costs.size == repairer.states().size, cells.size == costs.size
   require every at, state in repairer.states() {
-    if state.way is :fork(_, _) { repairer.pays(at, costs, actions[at]) }
+    if state.way is :fork(_, _) { repairer.pays(at, costs, cells[at].answer()) }
   }
 
   require 0 <= from < costs.size
-  claim if repairer.is_tied(from, to, actions) { costs[to] <= costs[from] }
+  claim if repairer.is_tied(from, to, cells) { costs[to] <= costs[from] }
   decreases repairer.automaton.graph.rank(from)
 
   if repairer.states()[from].way is :fork(first, second) {
-    tied_costs_no_more(repairer, costs, actions, first, to)
-    tied_costs_no_more(repairer, costs, actions, second, to)
+    tied_costs_no_more(repairer, costs, cells, first, to)
+    tied_costs_no_more(repairer, costs, cells, second, to)
   }
 }
 
@@ -253,59 +265,61 @@ proof fn offered_costs_no_less(repairer: Repairer, costs: [Cost], from: Int, to:
   }
 }
 
-// The state can take this step, and its cost covers the step and what's left after it.
-spec fn Repairer.pays_for_choice(
+// The state can take this step, and its cost covers the step and what's left after it. With no
+// step, the children can end here.
+spec fn Repairer.pays_for_step(
   self,
   children: [Text],
   costs: [List<Cost>],
   at: Int,
   from: Int,
-  choice: Choice,
+  next: Next?,
 ) -> Bool {
   if not (0 <= at <= children.size and costs.size == children.size + 1) { return false }
-  found = costs[at].get(from) else return false
-  cost = found.score()
-  match choice {
-    :keep(target) => at < children.size
-      and @automaton.graph.leads_to(from, children[at], target)
-      and costs[at + 1].get(target) is some(rest)
-      and rest.score() <= plus(cost, removals(1))
-    :insert(name, target) => @automaton.graph.leads_to(from, name, target)
-      and costs[at].get(target) is some(rest)
-      and plus(rest.score(), price(@work.get(name))) <= cost
-    :remove => if at < children.size {
-      costs[at + 1].get(from) is some(rest) and rest.score() <= cost
-    } else {
-      @states().get(from) is some(state) and fits(state.pattern, []) and removals(at) <= cost
-    }
+  cost = costs[at].get(from) else return false
+  found = next
+    else return at == children.size
+      and @states().get(from) is some(state)
+      and fits(state.pattern, [])
+      and removals(at) <= cost.score()
+  match found.step {
+    :keep(name) => at < children.size
+      and name == children[at]
+      and @automaton.graph.leads_to(from, name, found.state)
+      and costs[at + 1].get(found.state) is some(rest)
+      and rest.score() <= plus(cost.score(), removals(1))
+    :insert(name) => @automaton.graph.leads_to(from, name, found.state)
+      and costs[at].get(found.state) is some(rest)
+      and plus(rest.score(), price(@work.get(name))) <= cost.score()
+    :remove(name) => at < children.size
+      and name == children[at]
+      and found.state == from
+      and costs[at + 1].get(from) is some(rest)
+      and rest.score() <= cost.score()
   }
 }
 
-proof fn choice_pays(
+proof fn step_pays(
   repairer: Repairer,
   children: [Text],
   costs: [List<Cost>],
-  actions: [List<Action>],
+  cells: [List<Cell>],
   at: Int,
   from: Int,
-  choice: Choice,
+  next: Next?,
 ) {
-  require repairer.is_plan(children, costs, actions), 0 <= at <= children.size
+  require repairer.is_table(children, costs, cells), 0 <= at <= children.size
   require 0 <= from < repairer.states().size
-  require any move in 0..actions[at].size {
-    repairer.is_tied(from, move, actions[at])
-      and repairer.is_choice_of(move, actions[at][move], choice)
-  }
+  require repairer.is_next(from, children[at..], cells[at], next)
+  claim repairer.pays_for_step(children, costs, at, from, next)
 
-  claim repairer.pays_for_choice(children, costs, at, from, choice)
-
-  prove every move in 0..actions[at].size {
-    if repairer.is_tied(from, move, actions[at])
-        and repairer.is_choice_of(move, actions[at][move], choice) {
-      repairer.pays_for_choice(children, costs, at, from, choice)
+  prove every move in 0..cells[at].size {
+    if repairer.is_tied(from, move, cells[at])
+        and repairer.follows(from, move, children[at..], cells[at][move].answer(), next) {
+      repairer.pays_for_step(children, costs, at, from, next)
     }
   } by {
-    tied_costs_no_more(repairer, costs[at], actions[at], from, move)
+    tied_costs_no_more(repairer, costs[at], cells[at], from, move)
     if at < children.size {
       offered_costs_no_less(repairer, costs[at + 1], from, move)
     } else {
@@ -367,12 +381,12 @@ proof fn no_cheaper(
   repairer: Repairer,
   children: [Text],
   costs: [List<Cost>],
-  actions: [List<Action>],
+  cells: [List<Cell>],
   steps: [Step],
   at: Int,
   from: Int,
 ) {
-  require repairer.is_plan(children, costs, actions),
+  require repairer.is_table(children, costs, cells),
     0 <= at <= children.size,
     0 <= from < repairer.states().size
   require original(steps) == children[at..], fits(repairer.states()[from].pattern, repaired(steps))
@@ -383,7 +397,7 @@ proof fn no_cheaper(
   unfold_way(repairer.automaton.graph, from, repaired(steps))
   if states[from].way is :fork(first, second) {
     branch = if fits(states[first].pattern, repaired(steps)) { first } else { second }
-    no_cheaper(repairer, children, costs, actions, steps, at, branch)
+    no_cheaper(repairer, children, costs, cells, steps, at, branch)
     return
   }
 
@@ -392,9 +406,9 @@ proof fn no_cheaper(
   first_step(steps)
   first_score(steps, repairer.work)
   if steps[0] is :remove(_) {
-    no_cheaper(repairer, children, costs, actions, later, at + 1, from)
+    no_cheaper(repairer, children, costs, cells, later, at + 1, from)
   } else if states[from].way is :move(_, target, _) {
     passed = if steps[0] is :keep(_) { at + 1 } else { at }
-    no_cheaper(repairer, children, costs, actions, later, passed, target)
+    no_cheaper(repairer, children, costs, cells, later, passed, target)
   }
 }
