@@ -125,22 +125,22 @@ fn options_for(element: Element, model: ContentModel, next: Next) -> Set<Text> {
     result.has(option)
       == ((model.allows_text() and option == "text")
         or (next.can_end and option == "</{element.name}>")
-        or any names in next.choices {
-          any name in names.value { option == "<{name}>" }
+        or any plain in next.choices {
+          any name in plain.names { option == "<{name}>" }
         })
   }
 
   var options = Set<Text>()
   if model.allows_text() { options.add("text") }
-  for done, names in next.choices {
+  for done, plain in next.choices {
     invariant every option: Text {
       options.has(option)
         == ((model.allows_text() and option == "text") or any i in 0..done {
-          any name in next.choices[i].value { option == "<{name}>" }
+          any name in next.choices[i].names { option == "<{name}>" }
         })
     }
 
-    options.extend(names.map(name => "<{name}>"))
+    options.extend(plain.names.map(name => "<{name}>"))
   }
 
   if next.can_end { options.add("</{element.name}>") }

@@ -1,7 +1,8 @@
 // Follows children through a pattern's graph. Several moves may take the same name, so it can be in
 // several states at once.
+import ./branch_order { PlainNames }
 import ./graph { Graph, Search, all_names, name_bit }
-import ./patterns { Children, Names, Pattern, are_equivalent, fits }
+import ./patterns { Children, Pattern, are_equivalent, fits }
 
 part proofs/automaton
 
@@ -48,7 +49,7 @@ fn Automaton.advance(self, edit active: List<Size>, name: Text, edit search: Sea
       active.has(target) == any i in 0..done { @graph.takes(search.moves[i], name, target) }
     }
 
-    if @graph.states[move].way is :move(names, target, _) and names.has(name) {
+    if @graph.states[move].way is :move(plain, target) and plain.names.has(name) {
       active.push(target)
     }
   }
@@ -78,10 +79,10 @@ pub fn Automaton.accepts(self, children: [Text], edit search: Search) -> Bool {
 }
 
 // What may come after some children. `choices` are shared with the pattern, and may overlap.
-pub data Next { choices: List<Frozen<Names>>, can_end: Bool }
+pub data Next { choices: List<Frozen<PlainNames>>, can_end: Bool }
 
 pub spec fn Next.allows(self, name: Text) -> Bool {
-  any names in @choices { names.has(name) }
+  any plain in @choices { plain.names.has(name) }
 }
 
 // Whether some children that fit the pattern begin with these.
@@ -106,15 +107,15 @@ fn Automaton.next(self, active: [Size], edit search: Search) -> Next {
   }
 
   @graph.find_moves(active, all_names, edit search)
-  choices = search.moves.filter_map(move => if @graph.states[move].way is :move(names, _, _) {
-    some(names)
+  choices = search.moves.filter_map(move => if @graph.states[move].way is :move(plain, _) {
+    some(plain)
   } else {
     none
   })
 
   prove every move in search.moves {
     every name: Text {
-      if @graph.states[move].way is :move(names, target, _) and names.has(name) {
+      if @graph.states[move].way is :move(plain, target) and plain.names.has(name) {
         @graph.takes(move, name, target)
           and @leads_to(active, name, target)
           and @can_take(active, name)

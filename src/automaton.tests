@@ -25,7 +25,7 @@ test "what may come next looks through optional and ambiguous parts" {
   // (a?, b) | (a, c)
   shape = Shape.either(:then(:maybe(:letter(:a)), :letter(:b)), :then(:letter(:a), :letter(:c)))
   found = Automaton(shape.pattern()).next_at_each(["a", "c", "c"])
-  expect found.map(next => next.choices.map(names => names.join("")).join(""))
+  expect found.map(next => next.choices.map(plain => plain.names.join("")).join(""))
     == ["aba", "bc", "", ""]
   expect found.map(next => next.can_end) == [false, false, true, false]
 }

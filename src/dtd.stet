@@ -1,11 +1,12 @@
 // Reads the declarations of a DTD.
 import ./attribute_rule { AttributeRule, Kind }
+import ./branch_order
 import ./content_model { ContentModel }
 import ./entities { Entities, Entity, Value }
 import ./input { Input }
 import ./local_files { FileName }
 import ./messages { Refusal }
-import ./patterns { Children, Names, Pattern, are_equivalent, fits }
+import ./patterns { Children, Names, Pattern, fits }
 import ./syntax
 
 pub type AttributeRules = Map<Text, AttributeRule>
@@ -79,34 +80,10 @@ pub fn Dtd.pattern_for(self, model: ContentModel) -> Pattern {
 
   match model.content {
     :empty => :empty
-    :mixed(pattern) | :elements(pattern) => @with_declared_first(pattern)
+    :mixed(pattern) | :elements(pattern) => branch_order.with_declared_first(pattern, @elements)
     :anything => {
       declared = Names.of(@elements.keys()) else panic("the model's own element is declared")
       patterns.any_number_of(declared)
-    }
-  }
-}
-
-// A repair inserts the first of a choice's names that are tied, which is of most use if it's
-// declared.
-fn Dtd.with_declared_first(self, pattern: Pattern) -> Pattern {
-  claim are_equivalent(result, pattern)
-
-  match pattern {
-    :empty => :empty
-    :one_of(names, is_summary) =>
-      patterns.one_of(names.sorted_by(name => not @elements.has(name)), is_summary)
-    :sequence(a, b) => patterns.sequence(@with_declared_first(a), @with_declared_first(b))
-    :choice(a, b) => patterns.choice(@with_declared_first(a), @with_declared_first(b))
-    :one_or_more(item) => {
-      repeated = patterns.one_or_more(@with_declared_first(item))
-      prove every children: Children {
-        fits(repeated, children.names) == fits(pattern, children.names)
-      } by {
-        patterns.same_repeats(repeated, pattern, children.names)
-      }
-
-      repeated
     }
   }
 }

@@ -4,6 +4,7 @@
 // edit_search/table.stet works out what's cheapest for each child and state. `shortest` then walks
 // through that table from the first child, and edit_search/ties.stet chooses each step.
 import ./automaton { Automaton }
+import ./branch_order
 import ./edit_search/answers { Answer, Cell }
 import ./edit_steps { Score, Step, edit_count, inserts_only_finishable, original, repaired, score }
 import ./finishing { Work, WorkByElement }
@@ -51,10 +52,11 @@ pub fn Repairer.new(take automaton: Frozen<Automaton>, work: WorkByElement) -> R
     insertions.push(none)
     match state.way {
       :end => {}
-      :move(names, target, _) => {
+      :move(plain, target) => {
+        names = plain.names
         best = names[easiest(names, work)]
         insertions[from] = Insertion { name: best, work: work.get(best) }
-        for done, name in names.value {
+        for done, name in names {
           invariant are_keeps(keeps, automaton.graph, from)
           invariant every i in 0..done { has_keep(keeps, from, names[i]) }
 

@@ -65,7 +65,7 @@ fn Search.add_goal(edit self, count: Size, parts: [Size], own_work: Work = 0) ->
 fn Search.add_pattern(edit self, pattern: Pattern) -> Size {
   match pattern {
     :empty => @add_goal(0, [])
-    :one_of(names, _) => @add_goal(1, names.filter_map(name => @elements.get(name)))
+    :one_of(plain) => @add_goal(1, plain.names.filter_map(name => @elements.get(name)))
     :sequence(first, second) => @add_goal(2, [@add_pattern(first), @add_pattern(second)])
     :choice(left, right) => @add_goal(1, [@add_pattern(left), @add_pattern(right)])
     :one_or_more(item) => @add_pattern(item)

@@ -4,16 +4,14 @@
 // the square of the pattern, so states share their moves by way of forks, and there are no more
 // than two states for each part of the pattern.
 import fnv
-import ./patterns { Children, Names, Pattern, are_equivalent, fits }
+import ./branch_order { PlainNames }
+import ./patterns { Children, Pattern, are_equivalent, fits }
 import ./visited { Visited }
 
 part proofs/graph
 
 // A move takes one child. A fork takes none, and offers all that either of its states does.
-pub type Way =
-  | end
-  | move(names: Frozen<Names>, target: Size, is_summary: Bool)
-  | fork(first: Size, second: Size)
+pub type Way = end | move(Frozen<PlainNames>, target: Size) | fork(first: Size, second: Size)
 
 pub data State {
   way: Way,
@@ -39,9 +37,9 @@ pub spec fn is_sound(states: [State], at: Int) -> Bool {
     and states[at].is_final == fits(states[at].pattern, [])
     and match states[at].way {
       :end => states[at].pattern is :empty
-      :move(names, target, _) => target < at
-        and is_move(states[at].pattern, names, states[target].pattern)
-        and has_bit_of_each(states[at].name_bits, names)
+      :move(plain, target) => target < at
+        and is_move(states[at].pattern, plain.names, states[target].pattern)
+        and has_bit_of_each(states[at].name_bits, plain.names)
       :fork(first, second) => first < states.size
         and second < at
         and is_either(states[at].pattern, states[first].pattern, states[second].pattern)
@@ -82,8 +80,8 @@ fn add_moves(edit states: List<State>, pattern: Pattern, next: Size) -> Size? {
   spec after: Pattern = states[next].pattern
   match pattern {
     :empty => none
-    :one_of(names, is_summary) => {
-      move = add_move(edit states, names, next, is_summary)
+    :one_of(plain) => {
+      move = add_move(edit states, plain, next)
       proof moves_of_names(states[move].pattern, pattern, after)
       move
     }
@@ -190,22 +188,17 @@ fn add_fork(edit states: List<State>, first: Size, second: Size) -> Size {
   states.size - 1
 }
 
-fn add_move(
-  edit states: List<State>,
-  names: Frozen<Names>,
-  target: Size,
-  is_summary: Bool,
-) -> Size {
+fn add_move(edit states: List<State>, plain: Frozen<PlainNames>, target: Size) -> Size {
   proved require target < states.size
   claim is_extension(states, old states) and result == (old states).size and result < states.size
-  claim is_move(states[result].pattern, names, states[target].pattern)
+  claim is_move(states[result].pattern, plain.names, states[target].pattern)
   claim not states[result].may_loop
 
   states.push(State {
-    way: :move(names, target, is_summary),
+    way: :move(plain, target),
     is_final: false,
-    name_bits: bits_of(names),
-    pattern: proof_only(one_then(names, states[target].pattern)),
+    name_bits: bits_of(plain.names),
+    pattern: proof_only(one_then(plain, states[target].pattern)),
     may_loop: proof_only(false),
   })
 
@@ -243,8 +236,8 @@ pub spec fn Graph.offers(self, from: Int, to: Int) -> Bool {
 
 pub spec fn Graph.takes(self, move: Int, name: Text, target: Int) -> Bool {
   0 <= move < @states.size
-    and @states[move].way is :move(names, to, _)
-    and names.has(name)
+    and @states[move].way is :move(plain, to)
+    and plain.names.has(name)
     and to == target
 }
 
@@ -260,7 +253,7 @@ pub fn Search.new() -> Search { Search {} }
 // The moves have each that the state offers, if it has a name whose bit is wanted.
 pub spec fn Graph.has_moves_of(self, from: Int, wanted: u64, moves: [Size]) -> Bool {
   every move in 0..@states.size {
-    if @offers(from, move) and @states[move].way is :move(_, _, _) {
+    if @offers(from, move) and @states[move].way is :move(_, _) {
       (@states[move].name_bits & wanted) == 0 or moves.has(move)
     }
   }
@@ -296,7 +289,7 @@ fn Graph.gather(self, from: Size, wanted: u64, edit search: Search) {
   if (@states[from].name_bits & wanted) == 0 or search.visited.has(from) { return }
   match @states[from].way {
     :end => {}
-    :move(_, _, _) => search.moves.push(from)
+    :move(_, _) => search.moves.push(from)
     :fork(first, second) => {
       @gather(first, wanted, edit search)
       @gather(second, wanted, edit search)

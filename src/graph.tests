@@ -5,8 +5,8 @@ fn fits_by_moves(graph: Graph, from: Size, names: [Text]) -> Bool {
   var search = Search()
   graph.find_moves([from], name_bit(first), edit search)
   search.moves.any(
-    move => graph.states[move].way is :move(options, target, _)
-      and options.has(first)
+    move => graph.states[move].way is :move(plain, target)
+      and plain.names.has(first)
       and fits_by_moves(graph, target, names[1..])
   )
 }
@@ -19,7 +19,7 @@ test "following the moves accepts what the model does" (shape: Shape, word: Word
 
 fn parts(pattern: Pattern) -> Int {
   match pattern {
-    :empty | :one_of(_, _) => 1
+    :empty | :one_of(_) => 1
     :sequence(a, b) | :choice(a, b) => 1 + parts(a) + parts(b)
     :one_or_more(item) => 1 + parts(item)
   }
@@ -33,8 +33,8 @@ test "there are no more than two states for each part of a pattern" (shape: Shap
 fn offered(graph: Graph, from: Size) -> List<(Text, Size)> {
   var search = Search()
   graph.find_moves([from], all_names, edit search)
-  search.moves.filter_map(move => if graph.states[move].way is :move(names, target, _) {
-    some((names.join(" "), target))
+  search.moves.filter_map(move => if graph.states[move].way is :move(plain, target) {
+    some((plain.names.join(" "), target))
   } else {
     none
   })

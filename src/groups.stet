@@ -1,5 +1,7 @@
-// Makes one pattern of a group's items, such as those of (a, b, c) or (a | b | c). It's arranged
-// for speed, and is proved to fit just the children that the group does as it's written.
+// Makes one pattern of a group's items, such as those of (a, b, c) or (a | b | c). It's proved to
+// fit just the children that the group does as it's written. Runs of names are merged for speed,
+// and branch_order.stet adds what a choice needs for ties and for `allowed`.
+import ./branch_order
 import ./patterns { Children, Names, Pattern, fits }
 
 part proofs/groups
@@ -30,7 +32,7 @@ pub fn pattern(connector: Connector, items: [Pattern]) -> Pattern {
 
   match connector {
     :sequence => balanced(connector, items)
-    :choice => balanced(connector, with_summary(with_names_merged(items)))
+    :choice => balanced(connector, branch_order.with_summary(with_names_merged(items)))
   }
 }
 
@@ -49,8 +51,8 @@ fn with_names_merged(choices: [Pattern]) -> List<Pattern> {
           or (children.names.size == 1 and names.has(children.names[0])))
     }
 
-    if choice is :one_of(more, _) {
-      names.extend(more)
+    if choice is :one_of(plain) {
+      names.extend(plain.names)
     } else {
       if Names.of(replace(edit names, [])) is some(run) { merged.push(patterns.one_of(run)) }
       merged.push(choice)
@@ -59,23 +61,6 @@ fn with_names_merged(choices: [Pattern]) -> List<Pattern> {
 
   if Names.of(names) is some(run) { merged.push(patterns.one_of(run)) }
   merged
-}
-
-// Puts a summary of the plain names before the branches, unless those names come first already.
-fn with_summary(take choices: List<Pattern>) -> List<Pattern> {
-  claim every children: Children {
-    fits_group(:choice, result, children.names) == fits_group(:choice, old choices, children.names)
-  }
-
-  if choices.find_last_where(choice => choice is :one_of(_, _)) is none | some(0) { return choices }
-  var names = List<Text>()
-  for choice in choices {
-    if choice is :one_of(more, _) { names.extend(more) }
-  }
-
-  listed = Names.of(names) else panic("a branch is a plain name")
-  choices.insert(0, patterns.one_of(listed, is_summary: true))
-  choices
 }
 
 // Joins the items into a tree that's shallow however many there are.

@@ -1,15 +1,14 @@
 // The patterns that a DTD declares for an element's children, and what it means to fit one.
+import ./branch_order { PlainNames }
 
 part proofs/patterns
 
 pub type Names = List<Text> where it.size > 0
 
-// `p?` and `p*` are written in terms of these, by `optional` and `zero_or_more`. A summary has all
-// of a choice's plain names, which its branches have too. It goes before them, so that those names
-// are offered first, but a repair follows the branches.
+// `p?` and `p*` are written in terms of these, by `optional` and `zero_or_more`.
 pub type Pattern =
   | empty
-  | one_of(Frozen<Names>, is_summary: Bool)
+  | one_of(Frozen<PlainNames>)
   | sequence(Frozen<Pattern>, Frozen<Pattern>)
   | choice(Frozen<Pattern>, Frozen<Pattern>)
   | one_or_more(Frozen<Pattern>)
@@ -20,7 +19,7 @@ pub spec fn fits(pattern: Pattern, names: [Text]) -> Bool {
 
   match pattern {
     :empty => names.size == 0
-    :one_of(options, _) => names.size == 1 and options.has(names[0])
+    :one_of(plain) => names.size == 1 and plain.names.has(names[0])
     :sequence(first, second) => any cut in 0..=names.size {
       fits(first, names[..cut]) and fits(second, names[cut..])
     }
@@ -35,15 +34,13 @@ pub spec fn weight(pattern: Pattern) -> Int {
   claim result >= 1
 
   match pattern {
-    :empty | :one_of(_, _) => 1
+    :empty | :one_of(_) => 1
     :sequence(a, b) | :choice(a, b) => 1 + weight(a) + weight(b)
     :one_or_more(item) => 1 + weight(item)
   }
 }
 
-pub fn one_of(take names: Names, is_summary: Bool = false) -> Pattern {
-  :one_of(Frozen.of(names), is_summary)
-}
+pub fn one_of(take names: Names) -> Pattern { :one_of(Frozen.of(PlainNames(names))) }
 
 pub fn sequence(take first: Pattern, take second: Pattern) -> Pattern {
   claim every children: Children {
@@ -94,7 +91,7 @@ pub fn Pattern.allows_no_children(self) -> Bool {
 
   match self {
     :empty => true
-    :one_of(_, _) => false
+    :one_of(_) => false
     :sequence(first, second) => first.allows_no_children() and second.allows_no_children()
     :choice(left, right) => left.allows_no_children() or right.allows_no_children()
     :one_or_more(item) => item.allows_no_children()
@@ -105,7 +102,7 @@ pub fn Pattern.allows_no_children(self) -> Bool {
 pub spec fn shortest_fit(pattern: Pattern) -> [Text] {
   match pattern {
     :empty => []
-    :one_of(options, _) => [options[0]]
+    :one_of(plain) => [plain.names[0]]
     :sequence(first, second) => shortest_fit(first) + shortest_fit(second)
     :choice(left, right) => if shortest_fit(left).size <= shortest_fit(right).size {
       shortest_fit(left)

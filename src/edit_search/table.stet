@@ -59,7 +59,7 @@ fn Repairer.last_row(self, removals: Size) -> Row {
       match @states()[i].way {
         :end => row.cells[i].answer() is :no_move
           and row.costs[i] == Cost { edits: removals, removals }
-        :move(_, _, _) =>
+        :move(_, _) =>
           row.cells[i].answer() is :move(:new_child) and @pays(i, row.costs, :move(:new_child))
         :fork(_, _) =>
           row.cells[i].answer() is :fork(:second) and @pays(i, row.costs, :fork(:second))
@@ -68,7 +68,7 @@ fn Repairer.last_row(self, removals: Size) -> Row {
 
     (cost, cell) = match state.way {
       :end => (Cost { edits: removals, removals }, Cell(:no_move))
-      :move(_, target, _) =>
+      :move(_, target) =>
         (row.costs[target].with_insertion(@insertion(from).work), Cell(:move(:new_child)))
       :fork(_, second) => (row.costs[second], Cell(:fork(:second)))
     }
@@ -151,7 +151,7 @@ fn Repairer.settle(self, edit row: Row, lowest: Size) {
 
       match states[from].way {
         :end => {}
-        :move(_, target, _) => row.try_insertion(from, target, @insertion(from).work)
+        :move(_, target) => row.try_insertion(from, target, @insertion(from).work)
         :fork(first, second) => row.take_cheaper(from, first, second)
       }
     }

@@ -5,8 +5,8 @@ part of edit_search
 data Next { step: Step, state: Size }
 
 // Of the cheapest repairs from a state, this prefers to keep the child, and then to insert one
-// before it. The first move that inserts an element decides which one, and the first branch as
-// written that keeps or inserts it decides what follows. Returns none once the repair is finished.
+// before it. Among the moves that do so, it goes by branch_order.stet. Returns none once the repair
+// is finished.
 fn Repairer.next_step(
   self,
   from: Size,
@@ -28,22 +28,14 @@ fn Repairer.next_step(
     return Next { step: :remove(child), state: from }
   }
 
-  // A summary gives way to a branch.
-  move = if @is_summary(first) {
-    tied.first_where(other => not @is_summary(other) and @can_stand_in(other, first, cells))
-      else panic("each of a summary's names is in a branch")
-  } else {
-    first
-  }
-
-  :move(_, target, _) = @states()[move].way else panic("only a move takes a child")
+  move =
+    branch_order.written_move(@states(), tied, first, other => @can_stand_in(other, first, cells))
+  :move(_, target) = @states()[move].way else panic("only a move takes a child")
   match taken {
     :kept_child => Next { step: :keep(remaining[0]), state: target }
     :new_child => Next { step: :insert(@insertion(first).name), state: target }
   }
 }
-
-fn Repairer.is_summary(self, move: Size) -> Bool { @states()[move].way is :move(_, _, true) }
 
 // Whether one tied move keeps the child as the other does, or is tied for the element that the
 // other inserts.
@@ -51,8 +43,8 @@ fn Repairer.can_stand_in(self, move: Size, other: Size, cells: [Cell]) -> Bool {
   if cells[move].answer() != cells[other].answer() { return false }
   if cells[move].answer() is :move(:kept_child) { return true }
   @insertion(move).work == @insertion(other).work
-    and @states()[move].way is :move(names, _, _)
-    and names.has(@insertion(other).name)
+    and @states()[move].way is :move(plain, _)
+    and plain.names.has(@insertion(other).name)
 }
 
 // Adds the moves, or the end, that begin the cheapest repairs from a state, in order.

@@ -38,11 +38,11 @@ spec fn price(work: Work?) -> Score {
 // Each move has one of its names, which is as easy as any.
 spec fn are_insertions(insertions: [Insertion?], states: [State], work: WorkByElement) -> Bool {
   insertions.size == states.size and every from, state in states {
-    if state.way is :move(names, _, _) {
+    if state.way is :move(plain, _) {
       insertions[from] is some(insertion)
-        and names.has(insertion.name)
+        and plain.names.has(insertion.name)
         and insertion.work == work.get(insertion.name)
-        and every name in names.value { price(insertion.work) <= price(work.get(name)) }
+        and every name in plain.names { price(insertion.work) <= price(work.get(name)) }
     }
   }
 }
@@ -59,8 +59,8 @@ spec fn are_keeps(keeps: Map<Text, List<Keep>>, graph: Graph, done: Int) -> Bool
     }
   })
     and every from, state in graph.states {
-      if from < done and state.way is :move(names, _, _) {
-        every name in names.value { has_keep(keeps, from, name) }
+      if from < done and state.way is :move(plain, _) {
+        every name in plain.names { has_keep(keeps, from, name) }
       }
     }
 }
@@ -83,7 +83,7 @@ spec fn Repairer.by_insertion(self, from: Int, rest: Cost) -> Score {
 spec fn Repairer.is_settled_at(self, from: Int, costs: [Cost]) -> Bool {
   0 <= from < costs.size and costs.size == @states().size and match @states()[from].way {
     :end => true
-    :move(_, target, _) => costs[from].score() <= @by_insertion(from, costs[target])
+    :move(_, target) => costs[from].score() <= @by_insertion(from, costs[target])
     :fork(first, second) => costs[from] <= costs[first] and costs[from] <= costs[second]
   }
 }
@@ -108,7 +108,7 @@ spec fn Repairer.is_settled_below(self, end: Int, costs: [Cost]) -> Bool {
 spec fn Repairer.pays(self, from: Int, costs: [Cost], answer: Answer) -> Bool {
   0 <= from < costs.size and from < @states().size and match @states()[from].way {
     :end => false
-    :move(_, target, _) =>
+    :move(_, target) =>
       answer is :move(:new_child) and @by_insertion(from, costs[target]) <= costs[from].score()
     :fork(first, second) => answer is :fork(_)
       and (answer is :fork(:second) or (first < costs.size and costs[first] <= costs[from]))
@@ -129,8 +129,8 @@ spec fn Repairer.pays_for_child(
     and costs.size == @states().size
     and next.size == costs.size
     and match answer {
-      :move(:kept_child) => @states()[from].way is :move(names, target, _)
-        and names.has(child)
+      :move(:kept_child) => @states()[from].way is :move(plain, target)
+        and plain.names.has(child)
         and next[target].score() <= plus(costs[from].score(), removals(1))
       :no_move => @states()[from].way is not :fork(_, _) and next[from] <= costs[from]
       else => false
@@ -165,7 +165,7 @@ spec fn Repairer.is_row(self, child: Text, next: [Cost], costs: [Cost], cells: [
     and cells.size == costs.size
     and every from, state in @states() {
       costs[from] <= next[from]
-        and (if state.way is :move(names, target, _) and names.has(child) {
+        and (if state.way is :move(plain, target) and plain.names.has(child) {
           plus(costs[from].score(), removals(1)) <= next[target].score()
         })
         and (@pays_for_child(from, child, next, costs, cells[from].answer())
@@ -228,7 +228,7 @@ spec fn Repairer.follows(
   0 <= move < @states().size and match found.step {
     :keep(name) => answer is :move(:kept_child)
       and remaining.first() == name
-      and @states()[move].way is :move(_, target, _)
+      and @states()[move].way is :move(_, target)
       and target == found.state
     :insert(name) => answer is :move(:new_child)
       and @automaton.graph.takes(move, name, found.state)
@@ -407,7 +407,7 @@ proof fn no_cheaper(
   first_score(steps, repairer.work)
   if steps[0] is :remove(_) {
     no_cheaper(repairer, children, costs, cells, later, at + 1, from)
-  } else if states[from].way is :move(_, target, _) {
+  } else if states[from].way is :move(_, target) {
     passed = if steps[0] is :keep(_) { at + 1 } else { at }
     no_cheaper(repairer, children, costs, cells, later, passed, target)
   }

@@ -13,10 +13,10 @@ pub spec fn is_move(pattern: Pattern, options: [Text], rest: Pattern) -> Bool {
   }
 }
 
-spec fn one_then(names: Frozen<Names>, rest: Pattern) -> Pattern {
-  claim is_move(result, names, rest) and not fits(result, [])
+spec fn one_then(plain: Frozen<PlainNames>, rest: Pattern) -> Pattern {
+  claim is_move(result, plain.names, rest) and not fits(result, [])
 
-  :sequence(Frozen.of(Pattern.one_of(names, false)), Frozen.of(rest))
+  :sequence(Frozen.of(Pattern.one_of(plain)), Frozen.of(rest))
 }
 
 // Here and below, none stands for a pattern that nothing fits.
@@ -139,7 +139,7 @@ proof fn start_of(start: Pattern, pattern: Pattern, next: Pattern, moves: Patter
 }
 
 proof fn moves_of_names(move: Pattern, pattern: Pattern, next: Pattern) {
-  require pattern is :one_of(names, _) and is_move(move, names, next)
+  require pattern is :one_of(plain) and is_move(move, plain.names, next)
   claim are_moves_of(move, pattern, next)
 }
 
@@ -253,8 +253,9 @@ pub proof fn unfold_way(graph: Graph, from: Int, names: [Text]) {
   require 0 <= from < graph.states.size
   claim fits(graph.states[from].pattern, names) == match graph.states[from].way {
     :end => names.size == 0
-    :move(options, target, _) =>
-      names.size > 0 and options.has(names[0]) and fits(graph.states[target].pattern, names[1..])
+    :move(plain, target) => names.size > 0
+      and plain.names.has(names[0])
+      and fits(graph.states[target].pattern, names[1..])
     :fork(first, second) =>
       fits(graph.states[first].pattern, names) or fits(graph.states[second].pattern, names)
   }
@@ -289,7 +290,7 @@ pub proof fn unfold_state(graph: Graph, from: Int, name: Text, rest: [Text]) {
 // A search for a name's bit, or for every name, finds each move that takes it.
 pub proof fn is_wanted(graph: Graph, name: Text) {
   claim every state in graph.states {
-    if state.way is :move(names, _, _) and names.has(name) {
+    if state.way is :move(plain, _) and plain.names.has(name) {
       (state.name_bits & name_bit(name)) != 0 and (state.name_bits & all_names) != 0
     }
   }

@@ -5,7 +5,7 @@ pub proof fn shortest_fits(pattern: Pattern) {
   claim fits(pattern, shortest_fit(pattern))
 
   match pattern {
-    :empty | :one_of(_, _) => {}
+    :empty | :one_of(_) => {}
     :sequence(first, second) => {
       shortest_fits(first)
       shortest_fits(second)
@@ -21,9 +21,7 @@ pub proof fn shortest_fits(pattern: Pattern) {
 }
 
 proof fn repeated_names(pattern: Pattern, options: [Text], names: [Text]) {
-  require pattern is :one_or_more(item)
-    and item.value is :one_of(listed, _)
-    and listed.value == options
+  require pattern is :one_or_more(item) and item.value is :one_of(plain) and plain.names == options
   claim fits(pattern, names) == (names.size > 0 and every name in names { options.has(name) })
   decreases names.size
 
