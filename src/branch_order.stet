@@ -16,6 +16,11 @@ pub type PlainNames { pub readonly names: Names, is_summary: Bool = false }
 
 pub fn PlainNames.new(take names: Names) -> PlainNames { PlainNames { names } }
 
+// A summary has none, since its names are all in the branches after it.
+pub fn PlainNames.as_written(self) -> [Text] {
+  if @is_summary { [] } else { @names }
+}
+
 // Puts a summary of the plain names before the branches, unless those names come first already.
 pub fn with_summary(take branches: List<Pattern>) -> List<Pattern> {
   claim every children: Children {

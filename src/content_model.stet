@@ -10,12 +10,8 @@ pub type Content =
   | mixed(Pattern)  // text and these elements
   | elements(Pattern)
 
-// The children that a model can't do without, so nothing for an item with `?` or `*`. Unlike a
-// Pattern, this keeps each choice in the order that it's written.
-pub type Needs = nothing | element(Text) | all_of(List<Needs>) | any_of(List<Needs>)
-
 // `text` is the model as it's shown in messages, with its parameter entities expanded.
-pub data ContentModel { content: Content, text: Text, needs: Needs = :nothing }
+pub data ContentModel { content: Content, text: Text }
 
 pub fn ContentModel.allows_text(self) -> Bool { @content is :anything | :mixed(_) }
 
@@ -32,7 +28,7 @@ pub fn parse(edit input: Input, entities: Entities) -> ContentModel {
     fail input.refusal("groups are nested more than {max_nesting} deep")
   }
 
-  ContentModel { content: :elements(group.pattern), text, needs: group.needs }
+  ContentModel { content: :elements(group), text }
 }
 
 // `opening` is the number of the text that had the group's "(".
@@ -68,14 +64,11 @@ fn parse_mixed(edit input: Input, entities: Entities, opening: Size) -> ContentM
 // Patterns are handled by recursion, so their depth has to fit on the stack.
 const max_nesting = 128
 
-// A name or a group.
-data Item { pattern: Pattern, needs: Needs }
-
 // Reads what follows a "(", and adds the whole group to `text`.
-fn parse_group(edit input: Input, entities: Entities, opening: Size, edit text: Text) -> Item {
+fn parse_group(edit input: Input, entities: Entities, opening: Size, edit text: Text) -> Pattern {
   max_depth max_nesting
 
-  var items = List<Pattern>(), needs = List<Needs>(), separator: u8? = none
+  var items = List<Pattern>(), separator: u8? = none
   text.add("(")
   loop {
     entities.skip_gap(edit input)
@@ -85,8 +78,7 @@ fn parse_group(edit input: Input, entities: Entities, opening: Size, edit text: 
       parse_name(edit input, edit text)
     }
 
-    items.push(take item.pattern)
-    needs.push(take item.needs)
+    items.push(item)
     entities.skip_gap(edit input)
     if input.eat(")") { break }
     next = input.peek()
@@ -102,29 +94,23 @@ fn parse_group(edit input: Input, entities: Entities, opening: Size, edit text: 
 
   check_nesting(edit input, opening)
   text.add(")")
-  group = if separator == '|' {
-    Item { pattern: groups.pattern(:choice, items), needs: :any_of(needs) }
-  } else {
-    Item { pattern: groups.pattern(:sequence, items), needs: :all_of(needs) }
-  }
-
+  group = groups.pattern(if separator == '|' { :choice } else { :sequence }, items)
   with_repetition(edit input, group, edit text)
 }
 
-fn parse_name(edit input: Input, edit text: Text) -> Item {
+fn parse_name(edit input: Input, edit text: Text) -> Pattern {
   name = input.name()
   text.add(name)
-  item = Item { pattern: patterns.one_of([name]), needs: :element(name) }
-  with_repetition(edit input, item, edit text)
+  with_repetition(edit input, patterns.one_of([name]), edit text)
 }
 
-fn with_repetition(edit input: Input, take item: Item, edit text: Text) -> Item {
+fn with_repetition(edit input: Input, take item: Pattern, edit text: Text) -> Pattern {
   if input.peek() is not some('?' | '*' | '+') { return item }
   mark = input.take_bytes(1)
   text.add(mark)
   match mark {
-    "?" => Item { pattern: patterns.optional(item.pattern), needs: :nothing }
-    "*" => Item { pattern: patterns.zero_or_more(item.pattern), needs: :nothing }
-    else => Item { pattern: patterns.one_or_more(item.pattern), needs: take item.needs }
+    "?" => patterns.optional(item)
+    "*" => patterns.zero_or_more(item)
+    else => patterns.one_or_more(item)
   }
 }

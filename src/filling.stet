@@ -1,8 +1,7 @@
 // Writes an inserted element, with the children of least work and the ID that it needs.
-import ./content_model { Needs }
 import ./dtd { Dtd }
 import ./encoding { Encoding }
-import ./finishing { Work, WorkByElement }
+import ./finishing { Work }
 import ./new_ids { NewIds }
 
 pub data Filling { work: Work, id_attributes: List<Text>, children: List<Text> }
@@ -15,36 +14,14 @@ pub fn by_element(dtd: Dtd) -> Fillings {
   ids = dtd.attributes_where(rule => rule.kind is :id and rule.presence is :required)
   var fillings = Fillings()
   for name, amount in work {
-    least = easiest(dtd.elements[name].needs, work) else panic("the element can be finished")
     fillings[name] = Filling {
       work: amount,
       id_attributes: ids.get(name) else [],
-      children: least.names,
+      children: finishing.easiest_children(dtd.elements[name], work),
     }
   }
 
   fillings
-}
-
-data Children { work: Size = 0, names: List<Text> = [] }
-
-// Returns none if every way needs an element that can't be finished.
-fn easiest(needs: Needs, work: WorkByElement) -> Children? {
-  match needs {
-    :nothing => Children {}
-    :element(name) => Children { work: try work.get(name), names: [name] }
-    :any_of(branches) => branches.filter_map(each => easiest(each, work)).min_by(each => each.work)
-    :all_of(items) => {
-      var all = Children {}
-      for item in items {
-        more = try easiest(item, work)
-        all.work += more.work
-        all.names.extend(more.names)
-      }
-
-      all
-    }
-  }
 }
 
 // The elements that would have a name in them, at any depth, that the encoding can't write. Some

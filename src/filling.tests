@@ -28,6 +28,15 @@ test filled {
   "((c | ((b, x?) | a)), b)" => "<r><b/><b/></r>"
 }
 
+test "branches of over a million work are still told apart" {
+  var declarations = "<!ELEMENT r ((e20, e20) | (e20, e0) | (e0, e20))><!ELEMENT e0 EMPTY>"
+  for level in 1..=20 {
+    declarations.add("<!ELEMENT e{level} (e{level - 1}, e{level - 1})>")
+  }
+
+  expect fillings_in(declarations)["r"].children == ["e20", "e0"]
+}
+
 test "a required ID is written, in the order of the start tags, and no other attribute is" {
   declarations = """
     <!ELEMENT r (a, b, a)><!ELEMENT a (b)><!ELEMENT b EMPTY>

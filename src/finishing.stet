@@ -1,8 +1,9 @@
-// Finds which elements an editor can finish, and how much work each one takes.
+// Finds which elements an editor can finish, how much work each one takes, and with which children.
 //
 // Declarations refer to each other in cycles, so this begins with what needs nothing, and goes on
 // to the easiest thing that has become possible (Knuth's form of Dijkstra's algorithm). It looks at
 // each part of each pattern once.
+import ./content_model { ContentModel }
 import ./dtd { Dtd }
 import ./patterns { Pattern }
 
@@ -24,11 +25,7 @@ pub fn work_by_element(dtd: Dtd) -> WorkByElement {
   }
 
   for name, model in dtd.elements {
-    content = match model.content {
-      :empty | :anything | :mixed(_) => search.add_pattern(:empty)
-      :elements(pattern) => search.add_pattern(pattern)
-    }
-
+    content = search.add_pattern(to_fill(model))
     search.goals[content].needed_by.push(search.elements[name])
   }
 
@@ -39,6 +36,11 @@ pub fn work_by_element(dtd: Dtd) -> WorkByElement {
   }
 
   found
+}
+
+// Only a pattern of elements can need any children.
+fn to_fill(model: ContentModel) -> Pattern {
+  if model.content is :elements(pattern) { pattern } else { :empty }
 }
 
 fn capped(work: Size) -> Work { min(work, max_work) }
@@ -82,5 +84,39 @@ fn Search.run(edit self) {
       goal.work = capped(goal.work + work)
       if goal.missing == 0 { @met.push((goal.work, number), (a, b) => a < b) }
     }
+  }
+}
+
+// The children that give an element its work. The search can't say which they are: it meets tied
+// branches in any order, and takes all those over `max_work` as tied.
+pub fn easiest_children(model: ContentModel, work: WorkByElement) -> List<Text> {
+  found = easiest(to_fill(model), work) else panic("the element can be finished")
+  take found.names
+}
+
+data Children { work: Size = 0, names: List<Text> = [] }
+
+// Returns none if every way needs an element that can't be finished. A tie goes to the first branch
+// as written.
+fn easiest(pattern: Pattern, work: WorkByElement) -> Children? {
+  match pattern {
+    :empty => Children {}
+    :one_of(plain) => {
+      name = try plain.as_written().min_by(each => work.get(each) else max_work + 1)
+      Children { work: try work.get(name), names: [name] }
+    }
+    :sequence(first, second) => {
+      var all = try easiest(first, work)
+      more = try easiest(second, work)
+      all.work += more.work
+      all.names.append(take more.names)
+      all
+    }
+    :choice(left, right) => {
+      other = easiest(right, work)
+      found = easiest(left, work) else return other
+      if other is some(later) and later.work < found.work { other } else { found }
+    }
+    :one_or_more(item) => easiest(item, work)
   }
 }
