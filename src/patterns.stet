@@ -98,21 +98,6 @@ pub fn Pattern.allows_no_children(self) -> Bool {
   }
 }
 
-// One of the shortest sequences that fit, which shows that some sequence does.
-pub spec fn shortest_fit(pattern: Pattern) -> [Text] {
-  match pattern {
-    :empty => []
-    :one_of(plain) => [plain.names[0]]
-    :sequence(first, second) => shortest_fit(first) + shortest_fit(second)
-    :choice(left, right) => if shortest_fit(left).size <= shortest_fit(right).size {
-      shortest_fit(left)
-    } else {
-      shortest_fit(right)
-    }
-    :one_or_more(item) => shortest_fit(item)
-  }
-}
-
 // A sequence of any length, for claims about all of them.
 pub spec data Children { names: List<Text> }
 

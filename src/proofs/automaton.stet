@@ -61,8 +61,8 @@ proof fn taken_begins(automaton: Automaton, active: [Size], names: [Text], name:
     if automaton.leads_to(active, name, target) { can_begin(automaton.pattern, names + [name]) }
   } by {
     after: Pattern = automaton.graph.states[target].pattern
-    rest = Children { names: patterns.shortest_fit(after) }
-    patterns.shortest_fits(after)
+    rest = Children { names: patterns.some_fit(after) }
+    patterns.something_fits(after)
     unfold_active(automaton, active, name, rest.names)
   }
 }

@@ -132,9 +132,9 @@ proof fn start_of(start: Pattern, pattern: Pattern, next: Pattern, moves: Patter
   claim is_joined(start, pattern, next)
 
   // Something fits every pattern, so one that has no moves can be left out.
-  own = patterns.shortest_fit(pattern)
-  later = patterns.shortest_fit(next)
-  patterns.shortest_fits(pattern)
+  own = patterns.some_fit(pattern)
+  later = patterns.some_fit(next)
+  patterns.something_fits(pattern)
   prove splits_at(pattern, next, own + later, own.size)
 }
 

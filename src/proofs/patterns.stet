@@ -1,22 +1,27 @@
 // Why something fits every pattern, and what repeated patterns fit.
 part of patterns
 
-pub proof fn shortest_fits(pattern: Pattern) {
-  claim fits(pattern, shortest_fit(pattern))
+pub spec fn some_fit(pattern: Pattern) -> [Text] {
+  match pattern {
+    :empty => []
+    :one_of(plain) => [plain.names[0]]
+    :sequence(first, second) => some_fit(first) + some_fit(second)
+    :choice(item, _) | :one_or_more(item) => some_fit(item)
+  }
+}
+
+pub proof fn something_fits(pattern: Pattern) {
+  claim fits(pattern, some_fit(pattern))
 
   match pattern {
     :empty | :one_of(_) => {}
     :sequence(first, second) => {
-      shortest_fits(first)
-      shortest_fits(second)
-      cut = shortest_fit(first).size
-      prove shortest_fit(pattern)[cut..] == shortest_fit(second)
+      something_fits(first)
+      something_fits(second)
+      cut = some_fit(first).size
+      prove some_fit(pattern)[cut..] == some_fit(second)
     }
-    :choice(left, right) => {
-      shortest_fits(left)
-      shortest_fits(right)
-    }
-    :one_or_more(item) => shortest_fits(item)
+    :choice(item, _) | :one_or_more(item) => something_fits(item)
   }
 }
 
