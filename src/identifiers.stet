@@ -1,34 +1,14 @@
 // Finds duplicate identifiers, and references to missing ones.
-import ./messages { Location, Problem }
+import ./document { Document, Element }
+import ./mentions { Mention, has_mention, reports }
+import ./messages { Problem }
 
-// A name in an attribute's value. An IDREFS attribute may have several.
-pub data Mention {
-  name: Frozen<Text>,
-  attribute: Str,
-  element: Str,
-  at: Location,
-  is_default: Bool = false,
-}
-
-pub fn Mention.problem(self, complaint: Str, detail: Str = "") -> Problem {
-  claim reports(result, self, complaint) and result.suggestions.is_empty()
-
-  shown = messages.abridged(@name)
-  Problem {
-    at: @at,
-    message: "the attribute {@attribute} of <{@element}> is \"{shown}\", {complaint}{detail}",
-  }
-}
-
-// The problem is at the mention, names its attribute and element, and quotes the name itself.
-pub spec fn reports(problem: Problem, mention: Mention, complaint: Str) -> Bool {
-  opaque
-
-  problem.at == mention.at and any shown: Text {
-    messages.is_abridgement(shown, mention.name)
-      and problem.message.starts_with(
-        "the attribute {mention.attribute} of <{mention.element}> is \"{shown}\", {complaint}"
-      )
+// One of these elements has the name as its ID.
+pub spec fn is_identifier(name: Str, document: Document, elements: [Element]) -> Bool {
+  any element in elements {
+    any identifier: Mention {
+      identifier.name == name and has_mention(document, element, [:id], identifier)
+    }
   }
 }
 
@@ -137,4 +117,31 @@ pub fn missing(references: [Mention]) -> List<Problem> {
   claim messages.suggest_nothing(result) and result.size == references.size
 
   references.map(reference => reference.problem("which no element has as its ID"))
+}
+
+pub fn identifiers_in(document: Document) -> List<Mention> {
+  claim have_one_default_each(result)
+  claim every index, element in document.elements {
+    every identifier: Mention {
+      if has_mention(document, element, [:id], identifier)
+          and is_identifier(identifier.name, document, document.elements[..index]) {
+        any at, found in result { found == identifier and is_duplicate(result, at) }
+      }
+    }
+  }
+
+  mentions.find(document, [:id], Set())
+}
+
+pub fn missing_references(document: Document, declared: [Mention]) -> List<Mention> {
+  from document
+  proved require have_one_default_each(declared)
+  claim every reference: Mention {
+    result.has(reference)
+      == (is_missing(reference, declared) and any element in document.elements {
+        has_mention(document, element, [:reference, :references], reference)
+      })
+  }
+
+  mentions.find(document, [:reference, :references], distinct_names(declared))
 }

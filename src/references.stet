@@ -1,9 +1,9 @@
 // Finds which elements can't be removed without breaking a reference, and which names are in use.
 import ./attribute_rule { is_in_value }
-import ./attributes { has_mention }
 import ./document { Document, Element }
 import ./dtd { AttributeRules }
-import ./identifiers { Mention }
+import ./identifiers
+import ./mentions { Mention, has_mention }
 
 part proofs/references
 
@@ -32,7 +32,7 @@ pub fn find(document: Document) -> References {
     if is_in_use(name, document) { result.names_in_use.has(name) }
   }
 
-  ids = attributes.identifiers_in(document)
+  ids = identifiers.identifiers_in(document)
   referrers = referrers_by_name(document)
   var names_in_use = identifiers.distinct_names(ids)
   names_in_use.extend(referrers.keys())

@@ -1,8 +1,9 @@
 // Finds all of a document's problems, and writes them as a report.
-import ./attributes { has_mention, is_identifier }
+import ./attributes
 import ./contents { is_needed_repair, needs_repair, repairs }
 import ./document { Document }
-import ./identifiers { Mention, is_duplicate, is_reported_duplicate, is_reported_missing }
+import ./identifiers { is_duplicate, is_identifier, is_reported_duplicate, is_reported_missing }
+import ./mentions { Mention, has_mention }
 import ./messages { Location, Problem }
 import ./standalone
 
@@ -56,15 +57,15 @@ pub fn problems(document: Document) -> List<Problem> {
   claim reports_duplicates(result, document) and reports_missing(result, document)
 
   // No other problem hides one with an identifier.
-  claim every index, identifier in attributes.identifiers_in(document) {
-    if is_duplicate(attributes.identifiers_in(document), index) {
+  claim every index, identifier in identifiers.identifiers_in(document) {
+    if is_duplicate(identifiers.identifiers_in(document), index) {
       is_reported_duplicate(identifier, result)
     }
   }
 
-  claim every reference in attributes.missing_references(
+  claim every reference in identifiers.missing_references(
     document,
-    attributes.identifiers_in(document),
+    identifiers.identifiers_in(document),
   ) {
     is_reported_missing(reference, result)
   }
@@ -84,18 +85,18 @@ pub fn problems(document: Document) -> List<Problem> {
 }
 
 fn identifier_problems(document: Document) -> List<Problem> {
-  spec found = attributes.identifiers_in(document)
+  spec found = identifiers.identifiers_in(document)
   claim result.size
     == range_list(0, found.size).count(index => is_duplicate(found, index))
-      + attributes.missing_references(document, found).size
+      + identifiers.missing_references(document, found).size
   claim reports_duplicates(result, document) and reports_missing(result, document)
   claim messages.suggest_nothing(result)
   claim every index, identifier in found {
     if is_duplicate(found, index) { is_reported_duplicate(identifier, result) }
   }
 
-  declared = attributes.identifiers_in(document)
-  missing = attributes.missing_references(document, declared)
+  declared = identifiers.identifiers_in(document)
+  missing = identifiers.missing_references(document, declared)
   prove every reference: Mention {
     is_identifier(reference.name, document, document.elements)
       or identifiers.is_missing(reference, declared)
