@@ -3,8 +3,59 @@ import ./document { Document, Element }
 import ./mentions { Mention, has_mention, reports }
 import ./messages { Problem }
 
+// The rule for identifiers. Every other claim in this file is a step toward it, or a count.
+pub spec fn are_all_reported(found: [Problem], document: Document) -> Bool {
+  reports_duplicates(found, document)
+    and reports_twins(found, document)
+    and reports_missing(found, document)
+}
+
+// Each ID that an earlier element has too is reported, by its name.
+spec fn reports_duplicates(found: [Problem], document: Document) -> Bool {
+  every index, element in document.elements {
+    every identifier: Mention {
+      if has_mention(document, element, [:id], identifier)
+          and is_identifier(identifier.name, document, document.elements[..index]) {
+        is_reported_duplicate(identifier, found)
+      }
+    }
+  }
+}
+
+// Of two equal IDs on one element, at least one is reported, by its name.
+spec fn reports_twins(found: [Problem], document: Document) -> Bool {
+  every element in document.elements {
+    every one: Mention {
+      every other: Mention {
+        if are_twins(one, other, document, element) {
+          is_reported_duplicate(one, found) or is_reported_duplicate(other, found)
+        }
+      }
+    }
+  }
+}
+
+spec fn are_twins(one: Mention, other: Mention, document: Document, element: Element) -> Bool {
+  one != other
+    and one.name == other.name
+    and has_mention(document, element, [:id], one)
+    and has_mention(document, element, [:id], other)
+}
+
+// Each name in an IDREF or IDREFS attribute that no element has as its ID is reported, by its name.
+spec fn reports_missing(found: [Problem], document: Document) -> Bool {
+  every element in document.elements {
+    every reference: Mention {
+      if has_mention(document, element, [:reference, :references], reference)
+          and not is_identifier(reference.name, document, document.elements) {
+        is_reported_missing(reference, found)
+      }
+    }
+  }
+}
+
 // One of these elements has the name as its ID.
-pub spec fn is_identifier(name: Str, document: Document, elements: [Element]) -> Bool {
+spec fn is_identifier(name: Str, document: Document, elements: [Element]) -> Bool {
   any element in elements {
     any identifier: Mention {
       identifier.name == name and has_mention(document, element, [:id], identifier)
@@ -12,14 +63,37 @@ pub spec fn is_identifier(name: Str, document: Document, elements: [Element]) ->
   }
 }
 
-pub spec fn is_reported_duplicate(identifier: Mention, problems: [Problem]) -> Bool {
+spec fn is_reported_duplicate(identifier: Mention, problems: [Problem]) -> Bool {
   any problem in problems { reports(problem, identifier, "which is already the ID of") }
 }
 
-pub spec fn is_reported_missing(reference: Mention, problems: [Problem]) -> Bool {
+spec fn is_reported_missing(reference: Mention, problems: [Problem]) -> Bool {
   any problem in problems {
     reports(problem, reference, "which no element has as its ID")
   }
+}
+
+pub fn check(document: Document) -> List<Problem> {
+  claim are_all_reported(result, document) and messages.suggest_nothing(result)
+
+  // There's just one problem for each name that's wrong.
+  spec found = identifiers_in(document)
+  claim result.size
+    == range_list(0, found.size).count(index => is_duplicate(found, index))
+      + missing_references(document, found).size
+
+  declared = identifiers_in(document)
+  references = missing_references(document, declared)
+  prove every reference: Mention {
+    is_identifier(reference.name, document, document.elements) or is_missing(reference, declared)
+  }
+
+  repeated = duplicates(declared)
+  prove reports_duplicates(repeated, document)
+  prove reports_twins(repeated, document)
+  unknown = missing(references)
+  prove reports_missing(unknown, document)
+  repeated + unknown
 }
 
 pub spec fn is_duplicate(identifiers: [Mention], index: Int) -> Bool {
@@ -42,7 +116,7 @@ pub spec fn have_one_default_each(identifiers: [Mention]) -> Bool {
   }
 }
 
-pub fn duplicates(identifiers: [Mention]) -> List<Problem> {
+fn duplicates(identifiers: [Mention]) -> List<Problem> {
   proved require have_one_default_each(identifiers)
   claim every index, identifier in identifiers {
     if is_duplicate(identifiers, index) { is_reported_duplicate(identifier, result) }
@@ -112,7 +186,7 @@ pub fn distinct_names(identifiers: [Mention]) -> Set<Frozen<Text>> {
   Set.of(Set.of(first_uses(identifiers)).keys().map(first => identifiers[first].name))
 }
 
-pub fn missing(references: [Mention]) -> List<Problem> {
+fn missing(references: [Mention]) -> List<Problem> {
   claim every reference in references { is_reported_missing(reference, result) }
   claim messages.suggest_nothing(result) and result.size == references.size
 
@@ -133,7 +207,7 @@ pub fn identifiers_in(document: Document) -> List<Mention> {
   mentions.find(document, [:id], Set())
 }
 
-pub fn missing_references(document: Document, declared: [Mention]) -> List<Mention> {
+fn missing_references(document: Document, declared: [Mention]) -> List<Mention> {
   from document
   proved require have_one_default_each(declared)
   claim every reference: Mention {

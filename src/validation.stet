@@ -2,34 +2,9 @@
 import ./attributes
 import ./contents { is_needed_repair, needs_repair, repairs }
 import ./document { Document }
-import ./identifiers { is_duplicate, is_identifier, is_reported_duplicate, is_reported_missing }
-import ./mentions { Mention, has_mention }
+import ./identifiers
 import ./messages { Location, Problem }
 import ./standalone
-
-// Each ID that an earlier element has too is reported, by its name.
-spec fn reports_duplicates(found: [Problem], document: Document) -> Bool {
-  every index, element in document.elements {
-    every identifier: Mention {
-      if has_mention(document, element, [:id], identifier)
-          and is_identifier(identifier.name, document, document.elements[..index]) {
-        is_reported_duplicate(identifier, found)
-      }
-    }
-  }
-}
-
-// Each name in an IDREF or IDREFS attribute that no element has as its ID is reported, by its name.
-spec fn reports_missing(found: [Problem], document: Document) -> Bool {
-  every element in document.elements {
-    every reference: Mention {
-      if has_mention(document, element, [:reference, :references], reference)
-          and not is_identifier(reference.name, document, document.elements) {
-        is_reported_missing(reference, found)
-      }
-    }
-  }
-}
 
 // In the order in which their places were read.
 pub fn problems(document: Document) -> List<Problem> {
@@ -54,59 +29,21 @@ pub fn problems(document: Document) -> List<Problem> {
     }
   }
 
-  claim reports_duplicates(result, document) and reports_missing(result, document)
-
   // No other problem hides one with an identifier.
-  claim every index, identifier in identifiers.identifiers_in(document) {
-    if is_duplicate(identifiers.identifiers_in(document), index) {
-      is_reported_duplicate(identifier, result)
-    }
-  }
-
-  claim every reference in identifiers.missing_references(
-    document,
-    identifiers.identifiers_in(document),
-  ) {
-    is_reported_missing(reference, result)
-  }
+  claim identifiers.are_all_reported(result, document)
 
   // Long names that are shortened to the same text still get a problem each.
-  claim every problem in identifier_problems(document) {
-    result.count_of(problem) >= identifier_problems(document).count_of(problem)
+  claim every problem in identifiers.check(document) {
+    result.count_of(problem) >= identifiers.check(document).count_of(problem)
   }
 
   var found = document.problems
   found.append(contents.check(document))
   found.append(attributes.check(document))
   found.append(standalone.check(document))
-  found.append(identifier_problems(document))
+  found.append(identifiers.check(document))
   found.sort_by(problem => problem.at.order)
   found
-}
-
-fn identifier_problems(document: Document) -> List<Problem> {
-  spec found = identifiers.identifiers_in(document)
-  claim result.size
-    == range_list(0, found.size).count(index => is_duplicate(found, index))
-      + identifiers.missing_references(document, found).size
-  claim reports_duplicates(result, document) and reports_missing(result, document)
-  claim messages.suggest_nothing(result)
-  claim every index, identifier in found {
-    if is_duplicate(found, index) { is_reported_duplicate(identifier, result) }
-  }
-
-  declared = identifiers.identifiers_in(document)
-  missing = identifiers.missing_references(document, declared)
-  prove every reference: Mention {
-    is_identifier(reference.name, document, document.elements)
-      or identifiers.is_missing(reference, declared)
-  }
-
-  repeated = identifiers.duplicates(declared)
-  prove reports_duplicates(repeated, document)
-  unknown = identifiers.missing(missing)
-  prove reports_missing(unknown, document)
-  repeated + unknown
 }
 
 // Passes `print` one line at a time.
