@@ -1,33 +1,8 @@
 #!/bin/sh
 # Runs the built program on documents that would take minutes if the work for one declaration were
 # done again at each use. Each takes two seconds or less, and is stopped after 15 s of CPU time.
-set -e
-
-repeat() { yes "$2" | head -n "$1" | tr -d '\n'; }
-
-# Checks the document on standard input. $1 says what it has, and its report has to end with $2.
-check() {
-  cat >a.xml
-  verdict=$(ulimit -t 15; "$PROGRAM" check a.xml 2>&1 | tail -n 1)
-  [ "$verdict" = "a.xml: $2" ] || { echo "$1: ${verdict:-no verdict in time}"; return 1; }
-}
-
-# Opens a DOCTYPE, in which &long; is a name of 4 MB.
-begin() {
-  echo '<!DOCTYPE r [<!ELEMENT r ANY><!ELEMENT a ANY>'
-  echo "<!ENTITY part '$(repeat 2000 x)'><!ENTITY long '$(repeat 2000 '&part;')'>"
-}
-
-# Writes $2 for each number up to $1, with the number in place of its &.
-numbered() { seq "$1" | sed "s,.*,$2,"; }
-
-# Gives <a> the attribute rules $1. The root has the children $2, and then 200,000 of $3.
-many_uses() {
-  begin
-  echo "<!ATTLIST r id ID #IMPLIED><!ENTITY % rules \"<!ATTLIST a $1>\">%rules;]><r>$2"
-  repeat 200000 "$3"
-  echo '</r>'
-}
+. "$(dirname "$0")/helpers.sh"
+time_limit=15
 
 while read -r kind expected; do
   for presence in '' '#FIXED'; do
@@ -57,12 +32,12 @@ many_uses "$(numbered 50000 "b& IDREF 'n'")" '<r id="n"/>' '<a/>' |
   many_uses "$(numbered 200000 'b& CDATA #IMPLIED')" "<a $(numbered 200000 'b&=""')/>" '<a/>'
 } | check 'many rules in a standalone document' valid
 
-echo "<!DOCTYPE r [<!ELEMENT r ($(numbered 2500 'n&?' | paste -sd,))>]><r/>" |
+echo "<!DOCTYPE r [<!ELEMENT r ($(joined 2500 'n&?' ,))>]><r/>" |
   check 'many optional names' valid
 
 # Each kind of group, with each mark on its items and on itself.
 while read -r count connector item mark; do
-  group="($(numbered "$count" "$item" | paste -sd "$connector"))$mark"
+  group="($(joined "$count" "$item" "$connector"))$mark"
   echo "<!DOCTYPE r [<!ELEMENT r ($group)?>]><r/>" |
     check "$count of ($item$connector)$mark" valid
 done <<END
@@ -77,11 +52,11 @@ END
 # Each element's work depends on the one before or after it, and one more element needs them all.
 for step in 1 -1; do
   {
-    echo "<!DOCTYPE r [<!ELEMENT r (x | e50000)><!ELEMENT all ($(numbered 100000 'e&' | paste -sd,))>"
+    echo "<!DOCTYPE r [<!ELEMENT r (x | e50000)><!ELEMENT all ($(joined 100000 'e&' ,))>"
     seq 100000 | awk -v step="$step" '{ printf "<!ELEMENT e%d (e%d)>\n", $1, $1 + step }'
     echo '<!ELEMENT e0 EMPTY><!ELEMENT e100001 EMPTY>]><r/>'
   } | check "a chain of declarations, by $step" '1 problem'
-  "$PROGRAM" check a.xml | grep -qF 'insert <e50000>' || { echo "no <e50000>, by $step"; exit 1; }
+  grep -qF 'insert <e50000>' out || fail "no <e50000>, by $step"
 done
 
 {
@@ -90,9 +65,3 @@ done
   repeat 200000 '<a/>'
   echo '</r>'
 } | check 'many repairs that choose among many names' '200,000 problems'
-
-{
-  echo "<!DOCTYPE t [<!ELEMENT t (row*)><!ELEMENT c EMPTY><!ELEMENT row (c$(repeat 255 ',c?'))>]><t>"
-  repeat 10000 "<row>$(repeat 20 '<c/>')</row>"
-  echo '</t>'
-} | check 'rows of up to 256 cells' valid

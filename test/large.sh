@@ -1,52 +1,50 @@
 #!/bin/sh
 # Runs the built program on long, deep and hostile documents.
-set -e
+. "$(dirname "$0")/helpers.sh"
 
-repeat() { yes "$2" | head -n "$1"; }
-
-# Runs the program, which has to exit with $1. Its output is left in the file "out".
-run() {
+# Runs the program, which has to exit with $1. Its messages are added to the file "out".
+exits_with() {
   expected=$1
   shift
-  code=0
-  "$PROGRAM" "$@" >out 2>&1 || code=$?
-  [ "$code" = "$expected" ] || { echo "$*: exit code $code"; head -n 5 out; exit 1; }
+  run "$@"
+  cat err >>out
+  [ "$code" = "$expected" ] || { head -n 5 out; fail "$*: exit code $code"; }
 }
 
-printed() { grep -qF -- "$1" out || { echo "not printed: $1"; head -n 5 out; exit 1; }; }
+printed() { grep -qF -- "$1" out || { head -n 5 out; fail "not printed: $1"; }; }
 
 # A million children, with one missing in the middle.
 {
   echo '<!DOCTYPE r [<!ELEMENT r (a, b)*><!ELEMENT a EMPTY><!ELEMENT b EMPTY>]><r>'
-  repeat 250000 '<a/><b/>'
+  lines_of 250000 '<a/><b/>'
   echo '<b/>'
-  repeat 250000 '<a/><b/>'
+  lines_of 250000 '<a/><b/>'
   echo '</r>'
 } >wide.xml
-run 1 check wide.xml
+exits_with 1 check wide.xml
 printed 'the shortest repair is 1 edit:'
 printed 'wide.xml:250002:1: insert <a> before child 500001, <b>'
-run 0 allowed wide.xml 250002:1
+exits_with 0 allowed wide.xml 250002:1
 printed 'before child 500001, <b>: <a>, </r>'
-run 0 allowed wide.xml /r
+exits_with 0 allowed wide.xml /r
 [ "$(wc -l <out)" -eq 1000003 ]
 
 # A million levels.
 {
   echo '<!DOCTYPE r [<!ELEMENT r (r?)>]>'
-  repeat 1000000 '<r>'
-  repeat 1000000 '</r>'
+  lines_of 1000000 '<r>'
+  lines_of 1000000 '</r>'
 } >deep.xml
-run 0 check deep.xml
+exits_with 0 check deep.xml
 
 # Many identifiers, of which one is repeated and one is missing.
 {
   echo '<!DOCTYPE r [<!ELEMENT r (r*)><!ATTLIST r id ID #REQUIRED to IDREF #REQUIRED>]>'
   echo '<r id="i200000" to="i0">'
-  seq 200000 | sed 's|.*|<r id="i&" to="i&"/>|'
+  numbered 200000 '<r id="i&" to="i&"/>'
   echo '</r>'
 } >ids.xml
-run 1 check ids.xml
+exits_with 1 check ids.xml
 printed '"i0", which no element has as its ID'
 printed '"i200000", which is already the ID of <r> at ids.xml:2:4'
 printed 'ids.xml: 2 problems'
@@ -55,11 +53,11 @@ printed 'ids.xml: 2 problems'
 {
   echo '<!DOCTYPE r [<!ELEMENT r ANY><!ENTITY e0 "">'
   for level in $(seq 10); do
-    echo "<!ENTITY e$level '$(repeat 10 "&e$((level - 1));" | tr -d '\n')'>"
+    echo "<!ENTITY e$level '$(repeat 10 "&e$((level - 1));")'>"
   done
   echo ']><r>&e10;</r>'
 } >bomb.xml
-run 2 check bomb.xml
+exits_with 2 check bomb.xml
 printed 'beyond the limit of 10,000,000 bytes: &e10; -> &e9; -> &e8;'
 
 # A cycle of 100,000 entities.
@@ -68,19 +66,19 @@ printed 'beyond the limit of 10,000,000 bytes: &e10; -> &e9; -> &e8;'
   seq 100000 | awk '{ printf "<!ENTITY e%d \"&e%d;\">\n", $1, $1 % 100000 + 1 }'
   echo ']><r>&e1;</r>'
 } >cycle.xml
-run 2 check cycle.xml
+exits_with 2 check cycle.xml
 printed '&e99999; -> &e100000; -> &e1;'
 
 # A pipe that nobody writes to would never end.
 mkfifo pipe
 echo '<!DOCTYPE r SYSTEM "pipe"><r/>' >pipe.xml
-run 2 check pipe.xml
+exits_with 2 check pipe.xml
 printed 'pipe: not a regular file'
 
 # A report that couldn't be written isn't taken for a verdict.
 if [ -w /dev/full ]; then
   code=0
-  "$PROGRAM" check ids.xml >/dev/full 2>out || code=$?
-  [ "$code" = 3 ] || { echo "lost output: exit code $code"; exit 1; }
+  adviser check ids.xml >/dev/full 2>out || code=$?
+  [ "$code" = 3 ] || fail "lost output: exit code $code"
   printed 'output was lost'
 fi

@@ -1,14 +1,15 @@
 #!/bin/sh
 # Runs the built program on tables whose rows have a long pattern, of each kind. Each run takes a few
 # seconds at most if its cost is the children times the pattern, and far longer if it's the children
-# times the pattern's square. It's stopped after 30 s of CPU time.
+# times the pattern's square. It's stopped after 30 s of CPU time, unless a lower limit is set.
+. "$(dirname "$0")/helpers.sh"
 
 # Writes a table of $1 rows, which are declared $2. Each has about 20 children that are drawn at
 # random, and then $4. They're <c> and <d> if $3 is "cells", or else some of <f1> to <f1000> in order.
 table() {
   echo "<!DOCTYPE t [<!ELEMENT t (row*)><!ELEMENT row $2>"
   echo '<!ELEMENT c EMPTY><!ELEMENT d EMPTY><!ELEMENT end EMPTY>'
-  seq 1000 | sed 's,.*,<!ELEMENT f& EMPTY>,'
+  numbered 1000 '<!ELEMENT f& EMPTY>'
   echo ']><t>'
   awk -v rows="$1" -v kind="$3" -v last="$4" 'BEGIN {
     for (row = 0; row < rows; row++) {
@@ -22,22 +23,14 @@ table() {
   echo '</t>'
 }
 
-# Runs the command $1 on a.xml, which has $2. What it prints has to end with $3.
-run() {
-  verdict=$(ulimit -t 30; "$PROGRAM" "$1" a.xml 2>&1 | tail -n 1)
-  [ "$verdict" = "a.xml: $3" ] || { echo "$1, $2: ${verdict:-no verdict in time}"; failed=1; }
-}
-
 # A group has 1,000 items, with the number of each in place of its &, and then its own mark.
-failed=0
 while read -r kind connector item mark; do
-  group="($(seq 1000 | sed "s/.*/$item/" | paste -sd "$connector"))$mark"
-  table 2000 "$group" "$kind" >a.xml
-  run check "($item$connector)$mark" valid
+  group="($(joined 1000 "$item" "$connector"))$mark"
+  table 2000 "$group" "$kind" | check "check, ($item$connector)$mark" valid
 
   # Each row has to lose an <old> and gain an <end>.
-  table 1000 "($group, end)" "$kind" '<old/>' >a.xml
-  run repair "($item$connector)$mark" '2,000 edits made, 0 problems left'
+  table 1000 "($group, end)" "$kind" '<old/>' |
+    repair "repair, ($item$connector)$mark" 'a.xml: 2,000 edits made, 0 problems left'
 done <<END
 cells , (c|d)?
 cells , (c|d)*
@@ -52,4 +45,16 @@ fields , (f&?|c+) *
 fields | f&+ *
 END
 
-exit $failed
+start="<!DOCTYPE t [<!ELEMENT t (row*)><!ELEMENT row (f0?$(joined 299 ',f&?'))>
+<!ELEMENT f0 EMPTY>$(joined 299 '<!ELEMENT f& EMPTY>')]><t>"
+fields="<f0/>$(joined 18 '<f&/>')"
+echo "$start$(repeat 100000 "<row>$fields<old/></row>")</t>" |
+  repair 'records with 300 optional fields' 'a.xml: 100,000 edits made, 0 problems left'
+echo "$start$(repeat 100000 "<row>$fields</row>")</t>" | cmp - out
+
+time_limit=15
+{
+  echo "<!DOCTYPE t [<!ELEMENT t (row*)><!ELEMENT c EMPTY><!ELEMENT row (c$(repeat 255 ',c?'))>]><t>"
+  repeat 10000 "<row>$(repeat 20 '<c/>')</row>"
+  echo '</t>'
+} | check 'rows of up to 256 cells' valid
