@@ -115,7 +115,7 @@ spec fn makes_no_edit(decisions: [Decision]) -> Bool {
 }
 
 // The repairs are in the order of their elements, so each comes before those inside it.
-fn plan_for(repairs: [Problem], judge: Judge) -> Plan {
+fn plan_for(take repairs: List<Problem>, judge: Judge) -> Plan {
   proved require every repair in repairs { repair.suggestions.size > 0 }
   claim before pieces.for_repair(_, parent, changes, _) { judge.is_harmless(parent, changes) }
   claim if makes_no_edit(result.decisions) { result.pieces.is_empty() }
@@ -125,7 +125,7 @@ fn plan_for(repairs: [Problem], judge: Judge) -> Plan {
 
   ends = judge.document.subtree_ends()
   var plan = Plan {}, is_removed = List.filled(ends.size, false)
-  for repair in repairs {
+  for repair in take repairs {
     index = judge.document.element_at(repair.at)
     if is_removed[index] { continue }
     parent = judge.document.elements[index]
