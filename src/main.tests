@@ -74,7 +74,9 @@ test "the example in README.md" with scenarios {
         guide.xml:11:5: before child 3, <note>: <para>, <steps>, <note>, </chapter>
 
       """
-    expect run_command("repair guide.xml").stderr == """
+    repaired = run_command("repair guide.xml")
+    expect repaired.stdout.contains("<title/><para>") and not repaired.stdout.contains("<note>")
+    expect repaired.stderr == """
       guide.xml:6:5: insert <title> before child 1, <para>
       guide.xml:11:5: remove child 3, <note>
       guide.xml: 2 edits made, 2 problems left
