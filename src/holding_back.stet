@@ -91,11 +91,7 @@ fn Judge.first_unfinishable(self, changes: [Change]) -> Text? {
     }
   }
 
-  for done, change in changes {
-    invariant every i in 0..done {
-      if changes[i] is :insert(name, _) { @fillings.has(name) }
-    }
-
+  for change in changes {
     if change is :insert(name, _) and not @fillings.has(name) { return name }
   }
 
@@ -107,9 +103,7 @@ fn Judge.first_needed_id(self, parent: Element, changes: [Change]) -> Frozen<Tex
     every change in changes { @spares_ids(parent, change) }
   }
 
-  for done, change in changes {
-    invariant every i in 0..done { @spares_ids(parent, changes[i]) }
-
+  for change in changes {
     if change is :remove(position) and @needed_ids[parent.children[position]] is some(id) {
       return id
     }

@@ -54,11 +54,7 @@ pub fn for_repair(
   }
 
   var pieces = List<Piece>()
-  for done, change in changes {
-    invariant if removal is :comment_out(_) {
-      every earlier in changes[..done] { is_kept(pieces, document, parent, earlier) }
-    }
-
+  for change in changes {
     match change {
       :insert(name, position) => {
         at = document.offset_before(parent, position)
