@@ -22,6 +22,8 @@ pub type Decision = made(edits: List<Note>) | held_back(Note)
 pub data Rewritten { bytes: List<u8>, decisions: List<Decision> = [] }
 
 pub fn Rewritten.edit_count(self) -> Size {
+  claim (result == 0) == makes_no_edit(@decisions)
+
   @decisions.sum(decision => if decision is :made(edits) { edits.size } else { 0 })
 }
 
